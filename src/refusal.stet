@@ -1,0 +1,6 @@
+// Why a request was refused. The client gets "ERR" and the case's name, and nothing has changed.
+pub type Refusal =
+  | unknown_command
+  | bad_arguments  // There are too many or too few, or one is malformed or out of range.
+  | name_taken     // A station of that name stands somewhere else.
+  | too_many_stations

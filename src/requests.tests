@@ -1,0 +1,20 @@
+test "a malformed or out-of-range argument is refused" {
+  line = each(
+    "STATION ash 50",
+    "STATION ash 50 0 0",
+    "STATION ash 90.000001 0",
+    "STATION ash 0 -180.000001",
+    "STATION ash 0.1234567 0",
+    "STATION ash north 0",
+    "STATION a/b 50 0",
+    "STATION {"a".repeat(33)} 50 0",
+  )
+  expect parse(line) fails :bad_arguments
+}
+
+expect parse("") fails :unknown_command
+expect parse("station ash 50 0") fails :unknown_command
+
+test "no line makes the parser panic" (line: List<u8>) {
+  _ = parse(line) catch _ { return }
+}

@@ -1,0 +1,35 @@
+// The stations of the network. One is never moved, renamed or removed, so its id always means the
+// same station.
+import bytes { Bytes }
+import ./places { Place }
+import ./refusal { Refusal }
+
+pub const max_stations = 10_000
+
+pub type StationId = u16 where it < max_stations
+pub type Name = Text where is_name(it)
+
+fn is_name(text: Str) -> Bool {
+  1 <= text.size <= 32 and text.bytes.all(c => c is 'a'..='z' | 'A'..='Z' | '0'..='9' | '-' | '_')
+}
+
+pub data Station { name: Name, place: Place }
+pub Station is Bytes
+
+pub type Stations {
+  pub readonly all: List<Station> = [],  // A station's id is its position here.
+  ids: Map<Text, StationId> = Map(),
+}
+
+pub fn Stations.new() -> Stations { Stations {} }
+
+// Adding the same station again does nothing, so a client can safely retry.
+pub fn Stations.add(edit self, station: Station) {
+  if @ids.get(station.name) is some(id) {
+    if @all[id].place != station.place { fail Refusal.name_taken }
+    return
+  }
+
+  @ids[station.name] = StationId.of(@all.size) else fail Refusal.too_many_stations
+  @all.push(station)
+}
