@@ -1,5 +1,6 @@
-// Places on the globe.
+// Places on the globe, and the distances between them.
 import bytes { Bytes }
+import ./units { Distance }
 
 pub type Degrees = Decimal(6)
 pub type Latitude = Degrees where -90 <= it <= 90
@@ -7,3 +8,33 @@ pub type Longitude = Degrees where -180 <= it <= 180
 
 pub data Place { latitude: Latitude, longitude: Longitude }
 pub Place is Bytes
+
+const earth_radius = 6_371_008.8       // The mean, in meters.
+const min_meters_per_degree = 111_000  // Of latitude. It's a little less than the true length.
+
+// Returns the distance between two places, unless it's more than `radius`.
+pub fn distance_within(a: Place, b: Place, radius: Distance) -> Distance? {
+  claim if result is some(meters) { meters <= radius }
+
+  // This rules out most of a network without any trigonometry.
+  if (a.latitude - b.latitude).abs() * min_meters_per_degree > Degrees(radius + 1) { return none }
+
+  meters = distance(a, b)
+  if meters <= radius { meters } else { none }
+}
+
+// The great-circle distance by the haversine formula, to the nearest meter. It has to be exactly
+// the same in both directions, since a report finds the stations that count it by measuring from
+// itself.
+fn distance(a: Place, b: Place) -> Distance {
+  cosines = radians(a.latitude).cos() * radians(b.latitude).cos()
+  arc = haversine(a.latitude - b.latitude) + cosines * haversine(a.longitude - b.longitude)
+
+  // Between opposite places, rounding can take `arc` just past 1.
+  meters = 2.0 * earth_radius * arc.clamp(0.0, 1.0).sqrt().asin()
+  Distance(meters.round().to_int(0, units.max_distance) else panic("it's at most half the globe"))
+}
+
+fn haversine(angle: Degrees) -> F64 { (radians(angle.abs()) / 2.0).sin().powi(2) }
+
+fn radians(angle: Degrees) -> F64 { F64(angle).to_radians() }
