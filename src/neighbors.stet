@@ -1,0 +1,87 @@
+// Finds the stations that a reading is compared with.
+import bytes { Bytes }
+import ./places
+import ./stations { Station, StationId }
+import ./units { Distance, Reading }
+
+// What each station has reported for one hour.
+pub type Readings = Map<StationId, Reading>
+
+pub data Neighbor { station: StationId, distance: Distance, reading: Reading }
+pub Neighbor is Bytes
+
+// Returns the other stations within `radius` of `center` that have a reading. They come in the
+// order of their ids, so an estimate doesn't depend on the order in which the reports arrived.
+pub fn find(
+  network: [Station],
+  readings: Readings,
+  center: StationId,
+  radius: Distance,
+) -> List<Neighbor> {
+  require center < network.size <= stations.max_stations
+
+  claim result.size <= network.size and are_distinct(result)
+  claim every neighbor in result { is_neighbor(neighbor, network, readings, center, radius) }
+
+  // None is left out.
+  claim every id in 0..network.size {
+    if counts(StationId(id), network, readings, center, radius) {
+      any neighbor in result { neighbor.station == id }
+    }
+  }
+
+  var found = List<Neighbor>()
+  for id, other in network {
+    invariant found.size <= id and are_distinct(found)
+    invariant every neighbor in found {
+      neighbor.station < id and is_neighbor(neighbor, network, readings, center, radius)
+    }
+    invariant every earlier in 0..id {
+      if counts(StationId(earlier), network, readings, center, radius) {
+        any neighbor in found { neighbor.station == earlier }
+      }
+    }
+
+    station = StationId(id)
+    if station == center { continue }
+    distance = places.distance_within(network[center].place, other.place, radius) else continue
+    reading = readings.get(station) else continue
+    found.push(Neighbor { station, distance, reading })
+  }
+
+  found
+}
+
+pub spec fn are_distinct(found: [Neighbor]) -> Bool {
+  every j in 0..found.size { every i in 0..j { found[i].station != found[j].station } }
+}
+
+// Whether `station` is another one that has reported, and is within the radius.
+pub spec fn counts(
+  station: StationId,
+  network: [Station],
+  readings: Readings,
+  center: StationId,
+  radius: Distance,
+) -> Bool {
+  station != center
+    and readings.has(station)
+    and station < network.size
+    and center < network.size
+    and places.distance_within(network[center].place, network[station].place, radius) is not none
+}
+
+// Whether `neighbor` counts, and has its station's true reading and distance.
+pub spec fn is_neighbor(
+  neighbor: Neighbor,
+  network: [Station],
+  readings: Readings,
+  center: StationId,
+  radius: Distance,
+) -> Bool {
+  counts(neighbor.station, network, readings, center, radius)
+    and readings.get(neighbor.station) == neighbor.reading
+    and neighbor.distance <= radius
+    and places.distance_within(network[center].place, network[neighbor.station].place, radius)
+      == neighbor.distance
+}
