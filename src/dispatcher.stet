@@ -1,29 +1,97 @@
 // All that the server knows, and the rules for changing it. Nothing here waits or reads a clock.
 import bytes { Bytes }
 import server/state_machine
+import ./backlog { Backlog }
+import ./bundles { Rules, StationHour }
+import ./neighbors { Neighbor, Readings }
 import ./stations { Station, Stations }
+import ./units { Hour, Reading }
 
-pub type Dispatcher { pub readonly stations: Stations = Stations() }
+pub type Dispatcher {
+  pub readonly rules: Rules,
+  pub readonly stations: Stations = Stations(),
+  hours: Map<Hour, Readings> = Map(),
+  backlog: Backlog = Backlog(),
+}
 
-pub fn Dispatcher.new() -> Dispatcher { Dispatcher {} }
+pub fn Dispatcher.new(rules: Rules) -> Dispatcher { Dispatcher { rules } }
+
+// The rules apply to every bundle that's released from now on.
+pub fn Dispatcher.set_rules(edit self, rules: Rules) {
+  @rules = rules
+  for subject in @backlog.short.keys() { @schedule(subject) }
+}
 
 pub fn Dispatcher.add_station(edit self, station: Station) { @stations.add(station) }
 
+// ## Reports
+
+// A second report for a station-hour corrects the first. Repeating one does nothing, so a client
+// can safely retry.
+pub fn Dispatcher.report(edit self, subject: StationHour, reading: Reading) {
+  edit readings = @hours.get_or_insert(subject.hour, Readings())
+  if readings.get(subject.station) == reading { return }
+  readings[subject.station] = reading
+
+  @schedule(subject)
+  for neighbor in @neighbors_of(subject) {
+    @schedule(StationHour { ..subject, station: neighbor.station })
+  }
+}
+
+// Puts a station-hour that has news in the backlog.
+fn Dispatcher.schedule(edit self, subject: StationHour) {
+  if @backlog.is_queued(subject) { return }
+
+  if @neighbors_of(subject).size >= @rules.min_neighbors {
+    @backlog.enqueue(subject)
+  } else {
+    @backlog.hold(subject)
+  }
+}
+
+fn Dispatcher.neighbors_of(self, subject: StationHour) -> List<Neighbor> {
+  neighbors.find(@stations.all, @hours[subject.hour], subject.station, @rules.radius)
+}
+
+// ## Queries
+
+// How many station-hours are short of neighbors, and how many are ready for a worker.
+pub data Status { short: Size, ready: Size }
+
+pub fn Dispatcher.status(self) -> Status {
+  Status { short: @backlog.short.size, ready: @backlog.queue.size }
+}
+
 // ## Snapshots
 
-pub type Row = station(Station)
+pub type Row =
+  | rules(Rules)
+  | station(Station)
+  | hour(hour: Hour, readings: Readings)
+  | short(StationHour)
+  | queued(StationHour)
+
 pub Row is Bytes
 
 pub Dispatcher is state_machine.InRows {
   Row = Row
 
   fn each_row(self, save: fn(take Row)) {
+    save(:rules(@rules))
     for station in @stations.all { save(:station(station)) }
+    for hour, readings in @hours { save(:hour(hour, readings)) }
+    for subject in @backlog.short { save(:short(subject)) }
+    for subject in @backlog.queue { save(:queued(subject)) }
   }
 
   fn restore(edit self, row: Row) {
     match row {
+      :rules(rules) => @rules = rules
       :station(station) => @stations.add(station) catch _ { panic("it was accepted before") }
+      :hour(hour, readings) => @hours[hour] = readings
+      :short(subject) => @backlog.hold(subject)
+      :queued(subject) => @backlog.enqueue(subject)
     }
   }
 }

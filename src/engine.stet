@@ -1,33 +1,64 @@
 // Runs commands on the Dispatcher, one at a time, and saves each before its caller gets the reply.
 import bytes { Bytes }
 import server/state_machine
-import ./dispatcher { Dispatcher }
+import ./bundles { Rules, StationHour }
+import ./dispatcher { Dispatcher, Status }
 import ./refusal { Refusal }
-import ./stations { Station }
+import ./stations { Name, Station }
+import ./units { Hour, Reading }
 
-pub type Command = add_station(Station)
+pub type Command =
+  | set_rules(Rules)
+  | add_station(Station)
+  | report(name: Name, hour: Hour, reading: Reading)
+
 pub Command is Bytes
 
-pub shared port Engine = state_machine.Machine<Dispatcher, Command, (), Text, Refusal, ()>
+pub shared port Engine = state_machine.Machine<Dispatcher, Command, (), Text, Refusal, Status>
 
-// Loads what's saved in `folder`, and answers commands for as long as `serve` runs.
-pub fn run(folder: Path, serve: concurrent fn()) {
+// Loads what's saved in `folder`, and answers commands under `rules` for as long as `serve` runs.
+pub fn run(folder: Path, rules: Rules, serve: concurrent fn()) {
   state_machine.run(
     Engine,
     folder,
-    Dispatcher.new,
+    () => Dispatcher(rules),
     execute: (state, command) => apply(edit state, command),
-    look_up: (_, _) => (),
-    serve: () => serve(),
+    look_up: (state, _) => state.status(),
+    serve: () => {
+      maintain(:set_rules(rules))
+      serve()
+    },
+    precheck: (state, command) => refuse_idle(state, command),
   )
 }
 
 // Returns the reply, once the command is on disk.
 pub fn execute(command: Command) -> Text { state_machine.execute(Engine, command) }
 
+// Runs one of the server's own commands, which are only refused when there's nothing to do.
+pub fn maintain(command: Command) {
+  _ = execute(command) catch Refusal(_) { return }
+}
+
+pub fn status() -> Status { state_machine.look_up(Engine, ()) }
+
+// Keeps the server's own commands out of the log when they'd change nothing, so it can start on a
+// full disk.
+fn refuse_idle(state: Dispatcher, command: Command) {
+  is_idle = match command {
+    :set_rules(rules) => rules == state.rules
+    :add_station(_) | :report(_, _, _) => false
+  }
+
+  if is_idle { fail Refusal.nothing_to_do }
+}
+
 fn apply(edit state: Dispatcher, command: Command) -> Text {
   match command {
+    :set_rules(rules) => state.set_rules(rules)
     :add_station(station) => state.add_station(station)
+    :report(name, hour, reading) =>
+      state.report(StationHour { station: state.stations.id_of(name), hour }, reading)
   }
 
   "OK"

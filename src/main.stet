@@ -5,13 +5,18 @@ import system
 import tasks
 import server/listener
 import server/state_machine
+import ./bundles { NeighborCount, Rules, Tolerance }
 import ./engine { Engine }
 import ./talk
+import ./units { Distance }
 
 // Hands weather readings to quality-control workers, once enough neighbors have reported.
 data Options is cli.Cli {
-  listen: net.Address,  // where stations and workers connect
-  data: cli.File,       // the folder for the saved data
+  listen: net.Address,               // where stations and workers connect
+  data: cli.File,                    // the folder for the saved data
+  radius: Distance = 50_000,         // how far to look for neighbors, in meters
+  min_neighbors: NeighborCount = 3,  // how many of them have to report
+  tolerance: Tolerance = 5,          // how far a reading may be from its estimate
 }
 
 fn serve(address: net.Address) {
@@ -29,5 +34,13 @@ fn serve(address: net.Address) {
 fn main() {
   system.private_file_modes()  // so that this machine's other users can't read what it saves
   options = cli.read<Options>("buddy-check")
-  with Engine = state_machine.new() { engine.run(options.data.path(), () => serve(options.listen)) }
+  rules = Rules {
+    radius: options.radius,
+    min_neighbors: options.min_neighbors,
+    tolerance: options.tolerance,
+  }
+
+  with Engine = state_machine.new() {
+    engine.run(options.data.path(), rules, () => serve(options.listen))
+  }
 }

@@ -1,16 +1,39 @@
 // These tests run the real main on a simulated network, disk and clock.
 import tasks
-import server/scenarios { checkpoint, power_loss, send_sigterm, start, write_bytes }
+import server/scenarios { checkpoint, close, power_loss, send_sigterm, start, write_bytes }
 
 with scenarios
 
-fn with_server(scene: fn()) {
-  scenarios.run(main, settings: ["--listen", "127.0.0.1:8090", "--data", "data"], scene)
+const flags: List<Text> = ["--listen", "127.0.0.1:8090", "--data", "data"]
+const hour = "2027-01-07T09"
+
+fn with_server(scene: fn()) { scenarios.run(main, settings: flags, scene) }
+
+// The first five stations are within 50 km of each other, and `far` has no neighbors.
+fn with_network(scene: fn()) {
+  with_server(() => {
+    for station in ["ash 50", "birch 50.1", "cedar 49.9", "elm 50.2", "fir 49.8", "far 52"] {
+      expect ask("setup", "STATION {station} 0") == "OK"
+    }
+
+    scene()
+  })
 }
 
 // Sends a line on the named connection, and returns what arrives within a second.
 fn ask(connection: Str, line: Str) -> Text {
   write_bytes(connection, "{line}\n", 1s).bytes().utf8_lossy().trim_suffix("\n")
+}
+
+// Each report is a name and a reading, as in "ash 10". The connection is closed afterward, so that
+// this still works after a restart.
+fn report(reports: [Str]) {
+  for each_report in reports {
+    (name, reading) = each_report.cut(' ')
+    expect ask("stations", "REPORT {name} {hour} {reading else ""}") == "OK"
+  }
+
+  close("stations")
 }
 
 // A power loss leaves the log to be replayed, and SIGTERM leaves a snapshot.
@@ -51,5 +74,26 @@ test "a shutdown doesn't wait for an idle client" {
     send_sigterm()
     expect since.exit_codes() == [0]
     expect checkpoint().at - since.at < 1000
+  })
+}
+
+test "a reading is ready once three neighbors have reported for its hour" {
+  with_network(() => {
+    report(["ash 10", "birch 11", "cedar 12", "far 13", "ash 10", "ash 9"])
+    expect ask("a", "REPORT elm 2027-01-07T10 13") == "OK"
+    expect ask("a", "REPORT oak {hour} 13") == "ERR unknown_station"
+    expect ask("a", "STATUS") == "OK short=5 ready=0"
+
+    restart(is_clean: each(true, false))
+    report(["elm 13"])
+    expect ask("b", "STATUS") == "OK short=2 ready=4"
+  })
+}
+
+test "asking for fewer neighbors frees the readings that were short of them" {
+  with_network(() => {
+    report(["ash 10", "birch 11", "far 13"])
+    start(flags + ["--min-neighbors", "1"])
+    expect ask("a", "STATUS") == "OK short=1 ready=2"
   })
 }

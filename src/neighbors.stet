@@ -36,6 +36,7 @@ pub fn find(
     invariant every neighbor in found {
       neighbor.station < id and is_neighbor(neighbor, network, readings, center, radius)
     }
+
     invariant every earlier in 0..id {
       if counts(StationId(earlier), network, readings, center, radius) {
         any neighbor in found { neighbor.station == earlier }
@@ -53,7 +54,9 @@ pub fn find(
 }
 
 pub spec fn are_distinct(found: [Neighbor]) -> Bool {
-  every j in 0..found.size { every i in 0..j { found[i].station != found[j].station } }
+  every j in 0..found.size {
+    every i in 0..j { found[i].station != found[j].station }
+  }
 }
 
 // Whether `station` is another one that has reported, and is within the radius.

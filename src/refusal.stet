@@ -4,3 +4,5 @@ pub type Refusal =
   | bad_arguments  // There are too many or too few, or one is malformed or out of range.
   | name_taken     // A station of that name stands somewhere else.
   | too_many_stations
+  | unknown_station
+  | nothing_to_do  // This is for the server's own commands, and no client sees it.

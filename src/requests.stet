@@ -3,8 +3,9 @@ import ./engine { Command }
 import ./places { Degrees, Latitude, Longitude, Place }
 import ./refusal { Refusal }
 import ./stations { Name, Station }
+import ./units { Hour, Hundredths, Reading }
 
-pub type Request = command(Command)
+pub type Request = command(Command) | status
 
 pub fn parse(line: [u8]) -> Request {
   words = line.utf8_lossy().words().map(word => Text(word))
@@ -12,6 +13,8 @@ pub fn parse(line: [u8]) -> Request {
   arguments = words[1..]
   request = match verb {
     "STATION" => parse_station(arguments)
+    "REPORT" => parse_report(arguments)
+    "STATUS" => if arguments.is_empty() { Request.status } else { none }
     else => fail Refusal.unknown_command
   }
 
@@ -26,4 +29,10 @@ fn parse_station(arguments: [Text]) -> Request? {
   }
 
   :command(:add_station(Station { name: try Name.of(name), place }))
+}
+
+fn parse_report(arguments: [Text]) -> Request? {
+  [name, hour, value] = arguments else return none
+  reading = try Reading.of(try Hundredths.read(value))
+  :command(:report(try Name.of(name), try Hour.read(hour), reading))
 }

@@ -33,3 +33,7 @@ pub fn Stations.add(edit self, station: Station) {
   @ids[station.name] = StationId.of(@all.size) else fail Refusal.too_many_stations
   @all.push(station)
 }
+
+pub fn Stations.id_of(self, name: Str) -> StationId {
+  @ids.get(name) else fail Refusal.unknown_station
+}

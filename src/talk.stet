@@ -38,6 +38,10 @@ pub fn handle_connection(edit connection: listener.Connection) {
 fn respond(line: [u8]) -> Text {
   match requests.parse(line) {
     :command(command) => engine.execute(command)
+    :status => {
+      status = engine.status()
+      "OK short={status.short} ready={status.ready}"
+    }
   }
 }
 

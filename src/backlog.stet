@@ -1,0 +1,20 @@
+// The station-hours that need a bundle. Each is either short of neighbors, or in the queue for a
+// worker, where it has just one place however many reports ask for it.
+import ./bundles { StationHour }
+
+pub type Backlog {
+  pub readonly short: Set<StationHour> = Set(),
+  pub readonly queue: Deque<StationHour> = Deque(),
+  queued: Set<StationHour> = Set(),  // What's in `queue`, to look up quickly.
+}
+
+pub fn Backlog.new() -> Backlog { Backlog {} }
+
+pub fn Backlog.is_queued(self, subject: StationHour) -> Bool { @queued.has(subject) }
+
+pub fn Backlog.enqueue(edit self, subject: StationHour) {
+  @short.swap_remove(subject)
+  if @queued.add(subject) { @queue.push_back(subject) }
+}
+
+pub fn Backlog.hold(edit self, subject: StationHour) { @short.add(subject) }
