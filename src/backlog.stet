@@ -18,3 +18,9 @@ pub fn Backlog.enqueue(edit self, subject: StationHour) {
 }
 
 pub fn Backlog.hold(edit self, subject: StationHour) { @short.add(subject) }
+
+pub fn Backlog.dequeue(edit self) -> StationHour? {
+  subject = try @queue.pop_front()
+  @queued.swap_remove(subject)
+  subject
+}

@@ -1,8 +1,9 @@
 // All that the server knows, and the rules for changing it. Nothing here waits or reads a clock.
 import bytes { Bytes }
 import server/state_machine
+import ./archive { Archive, BundleId }
 import ./backlog { Backlog }
-import ./bundles { Rules, StationHour }
+import ./bundles { Bundle, Rules, StationHour }
 import ./neighbors { Neighbor, Readings }
 import ./stations { Station, Stations }
 import ./units { Hour, Reading }
@@ -10,6 +11,7 @@ import ./units { Hour, Reading }
 pub type Dispatcher {
   pub readonly rules: Rules,
   pub readonly stations: Stations = Stations(),
+  pub readonly archive: Archive = Archive(),
   hours: Map<Hour, Readings> = Map(),
   backlog: Backlog = Backlog(),
 }
@@ -54,6 +56,24 @@ fn Dispatcher.neighbors_of(self, subject: StationHour) -> List<Neighbor> {
   neighbors.find(@stations.all, @hours[subject.hour], subject.station, @rules.radius)
 }
 
+// ## Work
+
+// Releases a bundle for the station-hour that has been ready the longest, with every neighbor that
+// has reported by now.
+pub fn Dispatcher.release(edit self) -> BundleId? {
+  loop {
+    subject = try @backlog.dequeue()
+    if @bundle_for(subject) is some(bundle) { return @archive.add(bundle) }
+
+    // The rules are stricter than they were when it was queued.
+    @backlog.hold(subject)
+  }
+}
+
+fn Dispatcher.bundle_for(self, subject: StationHour) -> Bundle? {
+  Bundle.of(subject, @hours[subject.hour][subject.station], @rules, @neighbors_of(subject))
+}
+
 // ## Queries
 
 // How many station-hours are short of neighbors, and how many are ready for a worker.
@@ -69,6 +89,7 @@ pub type Row =
   | rules(Rules)
   | station(Station)
   | hour(hour: Hour, readings: Readings)
+  | bundle(id: BundleId, bundle: Bundle)
   | short(StationHour)
   | queued(StationHour)
 
@@ -81,6 +102,7 @@ pub Dispatcher is state_machine.InRows {
     save(:rules(@rules))
     for station in @stations.all { save(:station(station)) }
     for hour, readings in @hours { save(:hour(hour, readings)) }
+    for id, bundle in @archive.bundles { save(:bundle(id, bundle)) }
     for subject in @backlog.short { save(:short(subject)) }
     for subject in @backlog.queue { save(:queued(subject)) }
   }
@@ -90,6 +112,7 @@ pub Dispatcher is state_machine.InRows {
       :rules(rules) => @rules = rules
       :station(station) => @stations.add(station) catch _ { panic("it was accepted before") }
       :hour(hour, readings) => @hours[hour] = readings
+      :bundle(id, bundle) => @archive.restore(id, bundle)
       :short(subject) => @backlog.hold(subject)
       :queued(subject) => @backlog.enqueue(subject)
     }

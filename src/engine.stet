@@ -1,9 +1,11 @@
 // Runs commands on the Dispatcher, one at a time, and saves each before its caller gets the reply.
 import bytes { Bytes }
 import server/state_machine
+import ./archive { BundleId }
 import ./bundles { Rules, StationHour }
 import ./dispatcher { Dispatcher, Status }
 import ./refusal { Refusal }
+import ./replies
 import ./stations { Name, Station }
 import ./units { Hour, Reading }
 
@@ -11,10 +13,14 @@ pub type Command =
   | set_rules(Rules)
   | add_station(Station)
   | report(name: Name, hour: Hour, reading: Reading)
+  | hand_out
 
 pub Command is Bytes
 
-pub shared port Engine = state_machine.Machine<Dispatcher, Command, (), Text, Refusal, Status>
+pub type Query = status | bundle(BundleId)
+pub type Found = status(Status) | reply(Text) | refused(Refusal)
+
+pub shared port Engine = state_machine.Machine<Dispatcher, Command, Query, Text, Refusal, Found>
 
 // Loads what's saved in `folder`, and answers commands under `rules` for as long as `serve` runs.
 pub fn run(folder: Path, rules: Rules, serve: concurrent fn()) {
@@ -23,7 +29,7 @@ pub fn run(folder: Path, rules: Rules, serve: concurrent fn()) {
     folder,
     () => Dispatcher(rules),
     execute: (state, command) => apply(edit state, command),
-    look_up: (state, _) => state.status(),
+    look_up: (state, query) => find(state, query) catch reason { Found.refused(reason) },
     serve: () => {
       maintain(:set_rules(rules))
       serve()
@@ -40,13 +46,21 @@ pub fn maintain(command: Command) {
   _ = execute(command) catch Refusal(_) { return }
 }
 
-pub fn status() -> Status { state_machine.look_up(Engine, ()) }
+// Returns the reply, which shows nothing that a crash could undo.
+pub fn look_up(query: Query) -> Text {
+  match state_machine.look_up(Engine, query) {
+    :status(counts) => replies.status(counts)
+    :reply(text) => text
+    :refused(reason) => fail reason
+  }
+}
 
-// Keeps the server's own commands out of the log when they'd change nothing, so it can start on a
-// full disk.
+// Keeps the commands that usually change nothing out of the log. That also lets the server start on
+// a full disk.
 fn refuse_idle(state: Dispatcher, command: Command) {
   is_idle = match command {
     :set_rules(rules) => rules == state.rules
+    :hand_out => state.status().ready == 0
     :add_station(_) | :report(_, _, _) => false
   }
 
@@ -59,7 +73,18 @@ fn apply(edit state: Dispatcher, command: Command) -> Text {
     :add_station(station) => state.add_station(station)
     :report(name, hour, reading) =>
       state.report(StationHour { station: state.stations.id_of(name), hour }, reading)
+    :hand_out => {
+      id = state.release() else fail Refusal.nothing_to_do
+      return replies.bundle(state, id)
+    }
   }
 
   "OK"
+}
+
+fn find(state: Dispatcher, query: Query) -> Found {
+  match query {
+    :status => :status(state.status())
+    :bundle(id) => :reply(replies.bundle(state, id))
+  }
 }

@@ -97,3 +97,35 @@ test "asking for fewer neighbors frees the readings that were short of them" {
     expect ask("a", "STATUS") == "OK short=1 ready=2"
   })
 }
+
+const first_bundle = """
+  BUNDLE 1 elm 2027-01-07T09 check=1 reading=13.00 estimate=10.91 tolerance=5.00 strays=no neighbors=3
+  ash reading=10.00 meters=22239 weight=0.272734704
+  birch reading=11.00 meters=11120 weight=0.545444886
+  cedar reading=12.00 meters=33359 weight=0.181820410
+  """
+
+test "a bundle has the neighbors, their weights and the estimate, and outlasts a restart" {
+  with_network(() => {
+    report(["ash 10", "birch 11", "cedar 12"])
+    expect ask("a", "NEXT") == "NONE"
+    expect ask("a", "SHOW 1") == "ERR unknown_bundle"
+    report(["elm 13"])
+    expect ask("a", "NEXT") == first_bundle
+
+    restart(is_clean: each(true, false))
+    expect ask("b", "SHOW 1") == first_bundle
+    expect ask("b", "NEXT").starts_with("BUNDLE 2 ash ")
+  })
+}
+
+test "stricter rules hold back the readings that were ready" {
+  with_network(() => {
+    report(["ash 10", "birch 11", "cedar 12", "elm 13"])
+    start(flags + ["--radius", "25000"])
+    expect ask("a", "NEXT").starts_with("BUNDLE 1 ash ")
+    expect ask("a", "NEXT").starts_with("BUNDLE 2 birch ")
+    expect ask("a", "NEXT") == "NONE"
+    expect ask("a", "STATUS") == "OK short=2 ready=0"
+  })
+}

@@ -5,4 +5,5 @@ pub type Refusal =
   | name_taken     // A station of that name stands somewhere else.
   | too_many_stations
   | unknown_station
-  | nothing_to_do  // This is for the server's own commands, and no client sees it.
+  | unknown_bundle
+  | nothing_to_do  // The server handles this itself, and no client sees it.

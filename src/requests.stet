@@ -1,11 +1,12 @@
 // Parses a line into a request. README.md describes the protocol.
-import ./engine { Command }
+import ./archive { BundleId }
+import ./engine { Command, Query }
 import ./places { Degrees, Latitude, Longitude, Place }
 import ./refusal { Refusal }
 import ./stations { Name, Station }
 import ./units { Hour, Hundredths, Reading }
 
-pub type Request = command(Command) | status
+pub type Request = command(Command) | query(Query) | next
 
 pub fn parse(line: [u8]) -> Request {
   words = line.utf8_lossy().words().map(word => Text(word))
@@ -14,7 +15,9 @@ pub fn parse(line: [u8]) -> Request {
   request = match verb {
     "STATION" => parse_station(arguments)
     "REPORT" => parse_report(arguments)
-    "STATUS" => if arguments.is_empty() { Request.status } else { none }
+    "NEXT" => if arguments.is_empty() { Request.next } else { none }
+    "SHOW" => parse_show(arguments)
+    "STATUS" => if arguments.is_empty() { Request.query(:status) } else { none }
     else => fail Refusal.unknown_command
   }
 
@@ -35,4 +38,9 @@ fn parse_report(arguments: [Text]) -> Request? {
   [name, hour, value] = arguments else return none
   reading = try Reading.of(try Hundredths.read(value))
   :command(:report(try Name.of(name), try Hour.read(hour), reading))
+}
+
+fn parse_show(arguments: [Text]) -> Request? {
+  [id] = arguments else return none
+  :query(:bundle(BundleId(try id.parse_digits(10))))
 }

@@ -37,3 +37,5 @@ pub fn Stations.add(edit self, station: Station) {
 pub fn Stations.id_of(self, name: Str) -> StationId {
   @ids.get(name) else fail Refusal.unknown_station
 }
+
+pub fn Stations.name_of(self, id: StationId) -> Str { @all[id].name }

@@ -38,10 +38,8 @@ pub fn handle_connection(edit connection: listener.Connection) {
 fn respond(line: [u8]) -> Text {
   match requests.parse(line) {
     :command(command) => engine.execute(command)
-    :status => {
-      status = engine.status()
-      "OK short={status.short} ready={status.ready}"
-    }
+    :query(query) => engine.look_up(query)
+    :next => engine.execute(:hand_out) catch Refusal(:nothing_to_do) { "NONE" }
   }
 }
 

@@ -1,0 +1,29 @@
+// Words the replies that have more to say than OK. README.md describes them.
+import ./archive { BundleId }
+import ./dispatcher { Dispatcher, Status }
+import ./refusal { Refusal }
+
+type Billionths = Decimal(9)
+
+pub fn bundle(state: Dispatcher, id: BundleId) -> Text {
+  found = state.archive.bundles.get(id) else fail Refusal.unknown_bundle
+  subject = found.subject
+  earlier_checks = state.archive.history(subject).count(other => other < id)
+
+  var reply = "BUNDLE {id} {state.stations.name_of(subject.station)} {subject.hour.text()}"
+  reply.add(" check={earlier_checks + 1} reading={found.reading} estimate={found.estimate}")
+  reply.add(" tolerance={found.rules.tolerance} strays={yes_or_no(found.strays())}")
+  reply.add(" neighbors={found.neighbors.size}")
+  for at, neighbor in found.neighbors {
+    reply.add("\n{state.stations.name_of(neighbor.station)} reading={neighbor.reading}")
+    reply.add(" meters={neighbor.distance} weight={Billionths.units(found.weights[at])}")
+  }
+
+  reply
+}
+
+pub fn status(counts: Status) -> Text { "OK short={counts.short} ready={counts.ready}" }
+
+fn yes_or_no(answer: Bool) -> Str {
+  if answer { "yes" } else { "no" }
+}
