@@ -55,6 +55,11 @@ pub fn look_up(query: Query) -> Text {
   }
 }
 
+pub fn status() -> Status {
+  :status(counts) = state_machine.look_up(Engine, :status) else panic("that's how it's answered")
+  counts
+}
+
 // Keeps the commands that usually change nothing out of the log. That also lets the server start on
 // a full disk.
 fn refuse_idle(state: Dispatcher, command: Command) {

@@ -9,6 +9,7 @@ import ./bundles { NeighborCount, Rules, Tolerance }
 import ./engine { Engine }
 import ./talk
 import ./units { Distance }
+import ./workers { Workers }
 
 // Hands weather readings to quality-control workers, once enough neighbors have reported.
 data Options is cli.Cli {
@@ -27,6 +28,7 @@ fn serve(address: net.Address) {
     port => Console.line("listening on {address.line_with_port(port)}"),
     connection => talk.handle_connection(edit connection),
     talk.send_goodbye,
+    background: workers.follow_engine,
   )
   if not has_listened { tasks.quit(1) }
 }
@@ -40,7 +42,7 @@ fn main() {
     tolerance: options.tolerance,
   }
 
-  with Engine = state_machine.new() {
+  with Engine = state_machine.new(), Workers = workers.Line() {
     engine.run(options.data.path(), rules, () => serve(options.listen))
   }
 }

@@ -1,6 +1,6 @@
 // These tests run the real main on a simulated network, disk and clock.
 import tasks
-import server/scenarios { checkpoint, close, power_loss, send_sigterm, start, write_bytes }
+import server/scenarios { checkpoint, close, power_loss, send_sigterm, start, wait, write_bytes }
 
 with scenarios
 
@@ -23,6 +23,10 @@ fn with_network(scene: fn()) {
 // Sends a line on the named connection, and returns what arrives within a second.
 fn ask(connection: Str, line: Str) -> Text {
   write_bytes(connection, "{line}\n", 1s).bytes().utf8_lossy().trim_suffix("\n")
+}
+
+fn receive(connection: Str) -> Text {
+  write_bytes(connection, "", 1s).bytes().utf8_lossy().trim_suffix("\n")
 }
 
 // Each report is a name and a reading, as in "ash 10". The connection is closed afterward, so that
@@ -108,14 +112,14 @@ const first_bundle = """
 test "a bundle has the neighbors, their weights and the estimate, and outlasts a restart" {
   with_network(() => {
     report(["ash 10", "birch 11", "cedar 12"])
-    expect ask("a", "NEXT") == "NONE"
+    expect ask("a", "NEXT 0") == "NONE"
     expect ask("a", "SHOW 1") == "ERR unknown_bundle"
     report(["elm 13"])
-    expect ask("a", "NEXT") == first_bundle
+    expect ask("a", "NEXT 0") == first_bundle
 
     restart(is_clean: each(true, false))
     expect ask("b", "SHOW 1") == first_bundle
-    expect ask("b", "NEXT").starts_with("BUNDLE 2 ash ")
+    expect ask("b", "NEXT 0").starts_with("BUNDLE 2 ash ")
   })
 }
 
@@ -123,9 +127,64 @@ test "stricter rules hold back the readings that were ready" {
   with_network(() => {
     report(["ash 10", "birch 11", "cedar 12", "elm 13"])
     start(flags + ["--radius", "25000"])
-    expect ask("a", "NEXT").starts_with("BUNDLE 1 ash ")
-    expect ask("a", "NEXT").starts_with("BUNDLE 2 birch ")
-    expect ask("a", "NEXT") == "NONE"
+    expect ask("a", "NEXT 0").starts_with("BUNDLE 1 ash ")
+    expect ask("a", "NEXT 0").starts_with("BUNDLE 2 birch ")
+    expect ask("a", "NEXT 0") == "NONE"
     expect ask("a", "STATUS") == "OK short=2 ready=0"
+  })
+}
+
+test "workers wait for the report that completes a bundle, and are served in order" {
+  with_network(() => {
+    for i in 1..=5 { expect ask("worker-{i}", "NEXT 60") == "" }
+    report(["ash 10", "birch 11", "cedar 12"])
+    expect receive("worker-1") == ""
+
+    report(["elm 13"])
+    expect receive("worker-1") == first_bundle
+    for i in 2..=4 { expect receive("worker-{i}").starts_with("BUNDLE {i} ") }
+    expect receive("worker-5") == ""
+    wait(60s)
+    expect receive("worker-5") == "NONE"
+  })
+}
+
+test "a waiting worker is woken at once, however long it has waited" {
+  with_network(() => {
+    report(["ash 10", "birch 11", "cedar 12"])
+    expect ask("worker", "NEXT {Int.max_value()}") == ""
+    wait(6m)
+    since = checkpoint()
+    report(["elm 13"])
+    expect receive("worker") == first_bundle
+    expect checkpoint().at - since.at < 300
+  })
+}
+
+test "a worker that hangs up while it waits takes nothing" {
+  with_network(() => {
+    expect ask("gone", "NEXT 60") == ""
+    close("gone")
+    report(["ash 10", "birch 11", "cedar 12", "elm 13"])
+    expect ask("a", "NEXT 0") == first_bundle
+  })
+}
+
+test "workers that ask at once never get the same bundle" {
+  with_network(() => {
+    report(["ash 10", "birch 11", "cedar 12", "elm 13"])
+    replies = simulate(only: [], () => tasks.map_index(5, i => ask("worker-{i}", "NEXT 0")))
+    expect replies.map(reply => Text(reply.first_bytes(8))).sorted()
+      == ["BUNDLE 1", "BUNDLE 2", "BUNDLE 3", "BUNDLE 4", "NONE"]
+  })
+}
+
+test "a shutdown answers a waiting worker" {
+  with_server(() => {
+    expect ask("worker", "NEXT 60") == ""
+    since = checkpoint()
+    send_sigterm()
+    expect receive("worker") == "NONE"
+    expect since.exit_codes() == [0]
   })
 }

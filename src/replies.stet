@@ -1,4 +1,5 @@
 // Words the replies that have more to say than OK. README.md describes them.
+import error
 import ./archive { BundleId }
 import ./dispatcher { Dispatcher, Status }
 import ./refusal { Refusal }
@@ -23,6 +24,12 @@ pub fn bundle(state: Dispatcher, id: BundleId) -> Text {
 }
 
 pub fn status(counts: Status) -> Text { "OK short={counts.short} ready={counts.ready}" }
+
+// The disk or the memory let a request down. The details go to the log, and not to the client.
+pub fn failure(cause: error.Error) -> Text {
+  Log.line("can't carry out a request: {cause}")
+  if cause.had_no_effect() { "ERR unavailable" } else { "ERR unconfirmed" }
+}
 
 fn yes_or_no(answer: Bool) -> Str {
   if answer { "yes" } else { "no" }

@@ -6,7 +6,7 @@ import ./refusal { Refusal }
 import ./stations { Name, Station }
 import ./units { Hour, Hundredths, Reading }
 
-pub type Request = command(Command) | query(Query) | next
+pub type Request = command(Command) | query(Query) | next(timeout: Duration)
 
 pub fn parse(line: [u8]) -> Request {
   words = line.utf8_lossy().words().map(word => Text(word))
@@ -15,7 +15,7 @@ pub fn parse(line: [u8]) -> Request {
   request = match verb {
     "STATION" => parse_station(arguments)
     "REPORT" => parse_report(arguments)
-    "NEXT" => if arguments.is_empty() { Request.next } else { none }
+    "NEXT" => parse_next(arguments)
     "SHOW" => parse_show(arguments)
     "STATUS" => if arguments.is_empty() { Request.query(:status) } else { none }
     else => fail Refusal.unknown_command
@@ -38,6 +38,11 @@ fn parse_report(arguments: [Text]) -> Request? {
   [name, hour, value] = arguments else return none
   reading = try Reading.of(try Hundredths.read(value))
   :command(:report(try Name.of(name), try Hour.read(hour), reading))
+}
+
+fn parse_next(arguments: [Text]) -> Request? {
+  [seconds] = arguments else return none
+  :next(Duration.from_seconds(try seconds.parse_digits(10)))
 }
 
 fn parse_show(arguments: [Text]) -> Request? {

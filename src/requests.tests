@@ -13,6 +13,8 @@ test "a malformed or out-of-range argument is refused" {
     "REPORT ash 2027-01-07T09 1.505",
     "REPORT ash 2027-01-07T09 NaN",
     "REPORT ash 2027-01-07T09 1000000.01",
+    "NEXT",
+    "NEXT 1.5",
     "SHOW -1",
     "STATUS now",
   )

@@ -4,7 +4,9 @@ import net
 import server/listener
 import ./engine
 import ./refusal { Refusal }
+import ./replies
 import ./requests
+import ./workers
 
 const max_line_size = 256
 
@@ -18,15 +20,13 @@ pub fn handle_connection(edit connection: listener.Connection) {
   loop {
     connection.mark_idle()  // A shutdown doesn't wait for a connection that is between requests.
     line = connection.read_line(max_line_size)
-    reply = respond(line) catch e {
+    reply = respond(edit connection, line) catch e {
       match e {
         // The client may be speaking another protocol, so its later lines mustn't run as commands.
         Refusal(:unknown_command) => return connection.send("ERR unknown_command\n")
         Refusal(reason) => "ERR {reason.name}"
-        error.Error(failure) => {
-          Log.line("can't carry out a request: {failure}")
-          if failure.had_no_effect() { "ERR unavailable" } else { "ERR unconfirmed" }
-        }
+        error.Error(failure) => replies.failure(failure)
+        listener.EndReason(reason) => fail reason
       }
     }
 
@@ -35,11 +35,11 @@ pub fn handle_connection(edit connection: listener.Connection) {
   }
 }
 
-fn respond(line: [u8]) -> Text {
+fn respond(edit connection: listener.Connection, line: [u8]) -> Text {
   match requests.parse(line) {
     :command(command) => engine.execute(command)
     :query(query) => engine.look_up(query)
-    :next => engine.execute(:hand_out) catch Refusal(:nothing_to_do) { "NONE" }
+    :next(timeout) => workers.wait_for_bundle(edit connection, timeout)
   }
 }
 
