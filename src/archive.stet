@@ -1,18 +1,32 @@
-// The bundles that have been released.
+// The bundles that have been released, and the flags that workers gave them.
+import bytes { Bytes }
 import ./bundles { Bundle, StationHour }
+import ./refusal { Refusal }
 
 pub type BundleId = distinct Int  // They count from 1, in the order of release.
 
+pub type Flag = good | suspect | bad
+pub Flag is Bytes
+
 pub type Archive {
   pub readonly bundles: Map<BundleId, Bundle> = Map(),
+  pub readonly flags: Map<BundleId, Flag> = Map(),
   pub readonly last_id: BundleId = 0,
   by_subject: Map<StationHour, List<BundleId>> = Map(),
 }
   claim every id, _ in @bundles { id <= @last_id }
+
+  // **No stray passes.** A flag belongs to a bundle, and is never `good` if the reading strays.
+  claim every id, flag in @flags {
+    @bundles.get(id) is some(bundle) and not (flag is :good and bundle.strays())
+  }
+
+  // **Results are final.** Only loading a snapshot is exempt.
   claim every method except [restore] { keeps_results(old self, self) }
 
 pub spec fn keeps_results(before: Archive, after: Archive) -> Bool {
-  every id, bundle in before.bundles { after.bundles.get(id) == bundle }
+  (every id, bundle in before.bundles { after.bundles.get(id) == bundle })
+    and (every id, flag in before.flags { after.flags.get(id) == flag })
 }
 
 pub fn Archive.new() -> Archive { Archive {} }
@@ -26,9 +40,33 @@ pub fn Archive.add(edit self, take bundle: Bundle) -> BundleId {
 }
 
 pub fn Archive.restore(edit self, id: BundleId, take bundle: Bundle) {
+  require not @bundles.has(id)
+
   @last_id = max(@last_id, id)
   @by_subject.get_or_insert(bundle.subject, []).push(id)
   @bundles[id] = bundle
+}
+
+// Giving the same flag again does nothing, so a worker can safely retry.
+pub fn Archive.set_flag(edit self, id: BundleId, flag: Flag) {
+  claim succeeds
+    == (old @bundles.get(id) is some(bundle)
+      and (old @flags.get(id) else flag) == flag
+      and not (flag is :good and bundle.strays()))
+  claim if succeeds { @flags.get(id) == flag }
+
+  bundle = @bundles.get(id) else fail Refusal.unknown_bundle
+  if @flags.get(id) is some(earlier) and earlier != flag { fail Refusal.already_flagged }
+  if flag is :good and bundle.strays() { fail Refusal.strays }
+  @flags[id] = flag
+}
+
+// The newest of a station-hour's bundles that has a flag.
+pub fn Archive.published(self, subject: StationHour) -> BundleId? {
+  claim if result is some(id) { @flags.has(id) }
+
+  ids = @history(subject)
+  ids[try ids.find_last_where(id => @flags.has(id))]
 }
 
 // A station-hour's first bundle, and then each of its rechecks.

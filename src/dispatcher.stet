@@ -1,7 +1,7 @@
 // All that the server knows, and the rules for changing it. Nothing here waits or reads a clock.
 import bytes { Bytes }
 import server/state_machine
-import ./archive { Archive, BundleId }
+import ./archive { Archive, BundleId, Flag }
 import ./backlog { Backlog }
 import ./bundles { Bundle, Rules, StationHour }
 import ./neighbors { Neighbor, Readings }
@@ -70,6 +70,8 @@ pub fn Dispatcher.release(edit self) -> BundleId? {
   }
 }
 
+pub fn Dispatcher.set_flag(edit self, id: BundleId, flag: Flag) { @archive.set_flag(id, flag) }
+
 fn Dispatcher.bundle_for(self, subject: StationHour) -> Bundle? {
   Bundle.of(subject, @hours[subject.hour][subject.station], @rules, @neighbors_of(subject))
 }
@@ -90,6 +92,7 @@ pub type Row =
   | station(Station)
   | hour(hour: Hour, readings: Readings)
   | bundle(id: BundleId, bundle: Bundle)
+  | flag(id: BundleId, flag: Flag)
   | short(StationHour)
   | queued(StationHour)
 
@@ -103,6 +106,7 @@ pub Dispatcher is state_machine.InRows {
     for station in @stations.all { save(:station(station)) }
     for hour, readings in @hours { save(:hour(hour, readings)) }
     for id, bundle in @archive.bundles { save(:bundle(id, bundle)) }
+    for id, flag in @archive.flags { save(:flag(id, flag)) }
     for subject in @backlog.short { save(:short(subject)) }
     for subject in @backlog.queue { save(:queued(subject)) }
   }
@@ -113,6 +117,7 @@ pub Dispatcher is state_machine.InRows {
       :station(station) => @stations.add(station) catch _ { panic("it was accepted before") }
       :hour(hour, readings) => @hours[hour] = readings
       :bundle(id, bundle) => @archive.restore(id, bundle)
+      :flag(id, flag) => @archive.set_flag(id, flag) catch _ { panic("it was accepted before") }
       :short(subject) => @backlog.hold(subject)
       :queued(subject) => @backlog.enqueue(subject)
     }

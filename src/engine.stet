@@ -1,7 +1,7 @@
 // Runs commands on the Dispatcher, one at a time, and saves each before its caller gets the reply.
 import bytes { Bytes }
 import server/state_machine
-import ./archive { BundleId }
+import ./archive { BundleId, Flag }
 import ./bundles { Rules, StationHour }
 import ./dispatcher { Dispatcher, Status }
 import ./refusal { Refusal }
@@ -14,10 +14,11 @@ pub type Command =
   | add_station(Station)
   | report(name: Name, hour: Hour, reading: Reading)
   | hand_out
+  | set_flag(id: BundleId, flag: Flag)
 
 pub Command is Bytes
 
-pub type Query = status | bundle(BundleId)
+pub type Query = status | bundle(BundleId) | published(name: Name, hour: Hour)
 pub type Found = status(Status) | reply(Text) | refused(Refusal)
 
 pub shared port Engine = state_machine.Machine<Dispatcher, Command, Query, Text, Refusal, Found>
@@ -66,7 +67,7 @@ fn refuse_idle(state: Dispatcher, command: Command) {
   is_idle = match command {
     :set_rules(rules) => rules == state.rules
     :hand_out => state.status().ready == 0
-    :add_station(_) | :report(_, _, _) => false
+    :add_station(_) | :report(_, _, _) | :set_flag(_, _) => false
   }
 
   if is_idle { fail Refusal.nothing_to_do }
@@ -76,12 +77,12 @@ fn apply(edit state: Dispatcher, command: Command) -> Text {
   match command {
     :set_rules(rules) => state.set_rules(rules)
     :add_station(station) => state.add_station(station)
-    :report(name, hour, reading) =>
-      state.report(StationHour { station: state.stations.id_of(name), hour }, reading)
+    :report(name, hour, reading) => state.report(subject_of(state, name, hour), reading)
     :hand_out => {
       id = state.release() else fail Refusal.nothing_to_do
       return replies.bundle(state, id)
     }
+    :set_flag(id, flag) => state.set_flag(id, flag)
   }
 
   "OK"
@@ -91,5 +92,10 @@ fn find(state: Dispatcher, query: Query) -> Found {
   match query {
     :status => :status(state.status())
     :bundle(id) => :reply(replies.bundle(state, id))
+    :published(name, hour) => :reply(replies.published(state, subject_of(state, name, hour)))
   }
+}
+
+fn subject_of(state: Dispatcher, name: Name, hour: Hour) -> StationHour {
+  StationHour { station: state.stations.id_of(name), hour }
 }

@@ -188,3 +188,40 @@ test "a shutdown answers a waiting worker" {
     expect since.exit_codes() == [0]
   })
 }
+
+test "a reading is published once it's flagged, and its flag is final" {
+  with_network(() => {
+    report(["ash 10", "birch 11", "cedar 12", "elm 13"])
+    expect ask("a", "FLAG 1 good") == "ERR unknown_bundle"
+    expect ask("a", "NEXT 0") == first_bundle
+    expect ask("a", "PUBLISHED elm {hour}") == "ERR unchecked"
+    expect ask("a", "FLAG 1 good") == "OK"
+
+    restart(is_clean: each(true, false))
+    expect ask("b", "FLAG 1 bad") == "ERR already_flagged"
+    expect ask("b", "FLAG 1 good") == "OK"
+    expect ask("b", "PUBLISHED elm {hour}") == "OK reading=13.00 flag=good bundle=1"
+  })
+}
+
+test "a reading that strays can't be passed as good" {
+  with_network(() => {
+    report(["ash 10", "birch 11", "cedar 12", "elm 31"])
+    expect ask("a", "NEXT 0").contains(" reading=31.00 estimate=10.91 tolerance=5.00 strays=yes ")
+    expect ask("a", "FLAG 1 good") == "ERR strays"
+    expect ask("a", "FLAG 1 suspect") == "OK"
+    expect ask("a", "PUBLISHED elm {hour}") == "OK reading=31.00 flag=suspect bundle=1"
+  })
+}
+
+test "of the workers that flag one bundle at once, only one is heard" {
+  with_network(() => {
+    report(["ash 10", "birch 11", "cedar 12", "elm 13"])
+    expect ask("a", "NEXT 0") == first_bundle
+    choices = ["good", "suspect", "bad"]
+    replies = simulate(only: [], () => tasks.map(choices, flag => ask(flag, "FLAG 1 {flag}")))
+    expect replies.sorted() == ["ERR already_flagged", "ERR already_flagged", "OK"]
+    expect replies.find("OK") is some(winner)
+      and ask("a", "PUBLISHED elm {hour}").contains(" flag={choices[winner]} ")
+  })
+}

@@ -6,4 +6,7 @@ pub type Refusal =
   | too_many_stations
   | unknown_station
   | unknown_bundle
-  | nothing_to_do  // The server handles this itself, and no client sees it.
+  | already_flagged  // The bundle has a different flag.
+  | strays           // The reading is too far from its estimate to be flagged as good.
+  | unchecked        // No worker has flagged a bundle for that station-hour.
+  | nothing_to_do    // The server handles this itself, and no client sees it.

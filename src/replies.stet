@@ -1,6 +1,7 @@
 // Words the replies that have more to say than OK. README.md describes them.
 import error
 import ./archive { BundleId }
+import ./bundles { StationHour }
 import ./dispatcher { Dispatcher, Status }
 import ./refusal { Refusal }
 
@@ -21,6 +22,12 @@ pub fn bundle(state: Dispatcher, id: BundleId) -> Text {
   }
 
   reply
+}
+
+// The reading comes from the bundle that was flagged, since a later correction hasn't been checked.
+pub fn published(state: Dispatcher, subject: StationHour) -> Text {
+  id = state.archive.published(subject) else fail Refusal.unchecked
+  "OK reading={state.archive.bundles[id].reading} flag={state.archive.flags[id].name} bundle={id}"
 }
 
 pub fn status(counts: Status) -> Text { "OK short={counts.short} ready={counts.ready}" }

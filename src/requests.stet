@@ -1,5 +1,5 @@
 // Parses a line into a request. README.md describes the protocol.
-import ./archive { BundleId }
+import ./archive { BundleId, Flag }
 import ./engine { Command, Query }
 import ./places { Degrees, Latitude, Longitude, Place }
 import ./refusal { Refusal }
@@ -16,6 +16,8 @@ pub fn parse(line: [u8]) -> Request {
     "STATION" => parse_station(arguments)
     "REPORT" => parse_report(arguments)
     "NEXT" => parse_next(arguments)
+    "FLAG" => parse_flag(arguments)
+    "PUBLISHED" => parse_published(arguments)
     "SHOW" => parse_show(arguments)
     "STATUS" => if arguments.is_empty() { Request.query(:status) } else { none }
     else => fail Refusal.unknown_command
@@ -43,6 +45,16 @@ fn parse_report(arguments: [Text]) -> Request? {
 fn parse_next(arguments: [Text]) -> Request? {
   [seconds] = arguments else return none
   :next(Duration.from_seconds(try seconds.parse_digits(10)))
+}
+
+fn parse_flag(arguments: [Text]) -> Request? {
+  [id, flag] = arguments else return none
+  :command(:set_flag(BundleId(try id.parse_digits(10)), try Flag.from_name(flag)))
+}
+
+fn parse_published(arguments: [Text]) -> Request? {
+  [name, hour] = arguments else return none
+  :query(:published(try Name.of(name), try Hour.read(hour)))
 }
 
 fn parse_show(arguments: [Text]) -> Request? {

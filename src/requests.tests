@@ -15,6 +15,9 @@ test "a malformed or out-of-range argument is refused" {
     "REPORT ash 2027-01-07T09 1000000.01",
     "NEXT",
     "NEXT 1.5",
+    "FLAG 1 fine",
+    "FLAG one good",
+    "PUBLISHED ash",
     "SHOW -1",
     "STATUS now",
   )
