@@ -69,6 +69,8 @@ pub fn Archive.published(self, subject: StationHour) -> BundleId? {
   ids[try ids.find_last_where(id => @flags.has(id))]
 }
 
+pub fn Archive.has_released(self, subject: StationHour) -> Bool { @by_subject.has(subject) }
+
 // A station-hour's first bundle, and then each of its rechecks.
 pub fn Archive.history(self, subject: StationHour) -> List<BundleId> {
   @by_subject.get(subject) else []

@@ -21,7 +21,9 @@ pub fn Dispatcher.new(rules: Rules) -> Dispatcher { Dispatcher { rules } }
 // The rules apply to every bundle that's released from now on.
 pub fn Dispatcher.set_rules(edit self, rules: Rules) {
   @rules = rules
-  for subject in @backlog.short.keys() { @schedule(subject) }
+  for subject in @backlog.short.keys() {
+    if @has_enough_neighbors(subject) { @backlog.enqueue(subject) }
+  }
 }
 
 pub fn Dispatcher.add_station(edit self, station: Station) { @stations.add(station) }
@@ -29,7 +31,8 @@ pub fn Dispatcher.add_station(edit self, station: Station) { @stations.add(stati
 // ## Reports
 
 // A second report for a station-hour corrects the first. Repeating one does nothing, so a client
-// can safely retry.
+// can safely retry. Any other report needs a new bundle for its own station and for each neighbor,
+// which is a recheck for those that have had one.
 pub fn Dispatcher.report(edit self, subject: StationHour, reading: Reading) {
   edit readings = @hours.get_or_insert(subject.hour, Readings())
   if readings.get(subject.station) == reading { return }
@@ -45,11 +48,16 @@ pub fn Dispatcher.report(edit self, subject: StationHour, reading: Reading) {
 fn Dispatcher.schedule(edit self, subject: StationHour) {
   if @backlog.is_queued(subject) { return }
 
-  if @neighbors_of(subject).size >= @rules.min_neighbors {
+  // One that was released had enough neighbors then, so they needn't be counted for its recheck.
+  if @archive.has_released(subject) or @has_enough_neighbors(subject) {
     @backlog.enqueue(subject)
   } else {
     @backlog.hold(subject)
   }
+}
+
+fn Dispatcher.has_enough_neighbors(self, subject: StationHour) -> Bool {
+  @neighbors_of(subject).size >= @rules.min_neighbors
 }
 
 fn Dispatcher.neighbors_of(self, subject: StationHour) -> List<Neighbor> {
@@ -77,6 +85,13 @@ fn Dispatcher.bundle_for(self, subject: StationHour) -> Bundle? {
 }
 
 // ## Queries
+
+// Whether a report has come in since the station-hour's published bundle was released.
+pub fn Dispatcher.awaits_recheck(self, subject: StationHour) -> Bool {
+  @backlog.is_queued(subject)
+    or @backlog.short.has(subject)
+    or @archive.history(subject).last() != @archive.published(subject)
+}
 
 // How many station-hours are short of neighbors, and how many are ready for a worker.
 pub data Status { short: Size, ready: Size }

@@ -18,7 +18,12 @@ pub type Command =
 
 pub Command is Bytes
 
-pub type Query = status | bundle(BundleId) | published(name: Name, hour: Hour)
+pub type Query =
+  | status
+  | bundle(BundleId)
+  | published(name: Name, hour: Hour)
+  | history(name: Name, hour: Hour)
+
 pub type Found = status(Status) | reply(Text) | refused(Refusal)
 
 pub shared port Engine = state_machine.Machine<Dispatcher, Command, Query, Text, Refusal, Found>
@@ -92,6 +97,7 @@ fn find(state: Dispatcher, query: Query) -> Found {
   match query {
     :status => :status(state.status())
     :bundle(id) => :reply(replies.bundle(state, id))
+    :history(name, hour) => :reply(replies.history(state, subject_of(state, name, hour)))
     :published(name, hour) => :reply(replies.published(state, subject_of(state, name, hour)))
   }
 }

@@ -200,7 +200,7 @@ test "a reading is published once it's flagged, and its flag is final" {
     restart(is_clean: each(true, false))
     expect ask("b", "FLAG 1 bad") == "ERR already_flagged"
     expect ask("b", "FLAG 1 good") == "OK"
-    expect ask("b", "PUBLISHED elm {hour}") == "OK reading=13.00 flag=good bundle=1"
+    expect ask("b", "PUBLISHED elm {hour}") == "OK reading=13.00 flag=good bundle=1 recheck=no"
   })
 }
 
@@ -210,7 +210,7 @@ test "a reading that strays can't be passed as good" {
     expect ask("a", "NEXT 0").contains(" reading=31.00 estimate=10.91 tolerance=5.00 strays=yes ")
     expect ask("a", "FLAG 1 good") == "ERR strays"
     expect ask("a", "FLAG 1 suspect") == "OK"
-    expect ask("a", "PUBLISHED elm {hour}") == "OK reading=31.00 flag=suspect bundle=1"
+    expect ask("a", "PUBLISHED elm {hour}") == "OK reading=31.00 flag=suspect bundle=1 recheck=no"
   })
 }
 
@@ -223,5 +223,65 @@ test "of the workers that flag one bundle at once, only one is heard" {
     expect replies.sorted() == ["ERR already_flagged", "ERR already_flagged", "OK"]
     expect replies.find("OK") is some(winner)
       and ask("a", "PUBLISHED elm {hour}").contains(" flag={choices[winner]} ")
+  })
+}
+
+// Has four stations report, and flags their bundles as good. Bundle 1 is elm's.
+fn check_four_stations() {
+  report(["ash 10", "birch 11", "cedar 12", "elm 13"])
+  for id in 1..=4 {
+    expect ask("first", "NEXT 0").starts_with("BUNDLE {id} ")
+    expect ask("first", "FLAG {id} good") == "OK"
+  }
+}
+
+test "a late neighbor leaves a result alone, and queues a recheck" {
+  with_network(() => {
+    check_four_stations()
+    report(["far 0", "elm 13"])
+    expect ask("a", "NEXT 0") == "NONE"
+
+    report(["fir 14"])
+    restart(is_clean: each(true, false))
+    expect ask("b", "SHOW 1") == first_bundle
+    expect ask("b", "PUBLISHED elm {hour}") == "OK reading=13.00 flag=good bundle=1 recheck=yes"
+
+    for name in ["fir", "ash", "birch", "cedar"] {
+      expect ask("b", "NEXT 0").contains("{name} {hour}")
+    }
+
+    recheck = ask("b", "NEXT 0")
+    expect recheck.starts_with("BUNDLE 9 elm {hour} check=2 ") and recheck.contains("\nfir ")
+    expect ask("b", "HISTORY elm {hour}") == "OK 1=good 9=none"
+    expect ask("b", "PUBLISHED elm {hour}") == "OK reading=13.00 flag=good bundle=1 recheck=yes"
+
+    expect ask("b", "FLAG 9 suspect") == "OK"
+    expect ask("b", "PUBLISHED elm {hour}") == "OK reading=13.00 flag=suspect bundle=9 recheck=no"
+    expect ask("b", "HISTORY elm {hour}") == "OK 1=good 9=suspect"
+    expect ask("b", "SHOW 1") == first_bundle
+  })
+}
+
+test "corrections share one recheck, and aren't published until it's flagged" {
+  with_network(() => {
+    check_four_stations()
+    report(["elm 31", "elm 30"])
+    expect ask("a", "STATUS").starts_with("OK short=0 ready=4")
+    expect ask("a", "NEXT 0").starts_with("BUNDLE 5 elm {hour} check=2 reading=30.00 ")
+    expect ask("a", "PUBLISHED elm {hour}") == "OK reading=13.00 flag=good bundle=1 recheck=yes"
+    expect ask("a", "FLAG 5 bad") == "OK"
+    expect ask("a", "PUBLISHED elm {hour}") == "OK reading=30.00 flag=bad bundle=5 recheck=no"
+  })
+}
+
+test "a slow worker's flag doesn't displace the recheck's" {
+  with_network(() => {
+    report(["ash 10", "birch 11", "cedar 12", "elm 13"])
+    for _ in 0..4 { _ = ask("slow", "NEXT 0") }
+    report(["elm 14"])
+    expect ask("quick", "NEXT 0").starts_with("BUNDLE 5 elm ")
+    expect ask("quick", "FLAG 5 good") == "OK"
+    expect ask("slow", "FLAG 1 bad") == "OK"
+    expect ask("slow", "PUBLISHED elm {hour}") == "OK reading=14.00 flag=good bundle=5 recheck=no"
   })
 }

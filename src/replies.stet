@@ -27,7 +27,18 @@ pub fn bundle(state: Dispatcher, id: BundleId) -> Text {
 // The reading comes from the bundle that was flagged, since a later correction hasn't been checked.
 pub fn published(state: Dispatcher, subject: StationHour) -> Text {
   id = state.archive.published(subject) else fail Refusal.unchecked
-  "OK reading={state.archive.bundles[id].reading} flag={state.archive.flags[id].name} bundle={id}"
+  reading = state.archive.bundles[id].reading
+  recheck = yes_or_no(state.awaits_recheck(subject))
+  "OK reading={reading} flag={state.archive.flags[id].name} bundle={id} recheck={recheck}"
+}
+
+pub fn history(state: Dispatcher, subject: StationHour) -> Text {
+  var reply = "OK"
+  for id in state.archive.history(subject) {
+    reply.add(" {id}={state.archive.flags.get(id)?.name else "none"}")
+  }
+
+  reply
 }
 
 pub fn status(counts: Status) -> Text { "OK short={counts.short} ready={counts.ready}" }

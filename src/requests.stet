@@ -18,6 +18,7 @@ pub fn parse(line: [u8]) -> Request {
     "NEXT" => parse_next(arguments)
     "FLAG" => parse_flag(arguments)
     "PUBLISHED" => parse_published(arguments)
+    "HISTORY" => parse_history(arguments)
     "SHOW" => parse_show(arguments)
     "STATUS" => if arguments.is_empty() { Request.query(:status) } else { none }
     else => fail Refusal.unknown_command
@@ -55,6 +56,11 @@ fn parse_flag(arguments: [Text]) -> Request? {
 fn parse_published(arguments: [Text]) -> Request? {
   [name, hour] = arguments else return none
   :query(:published(try Name.of(name), try Hour.read(hour)))
+}
+
+fn parse_history(arguments: [Text]) -> Request? {
+  [name, hour] = arguments else return none
+  :query(:history(try Name.of(name), try Hour.read(hour)))
 }
 
 fn parse_show(arguments: [Text]) -> Request? {

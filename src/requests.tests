@@ -18,6 +18,7 @@ test "a malformed or out-of-range argument is refused" {
     "FLAG 1 fine",
     "FLAG one good",
     "PUBLISHED ash",
+    "HISTORY ash today",
     "SHOW -1",
     "STATUS now",
   )
