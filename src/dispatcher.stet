@@ -4,6 +4,7 @@ import server/state_machine
 import ./archive { Archive, BundleId, Flag }
 import ./backlog { Backlog }
 import ./bundles { Bundle, Rules, StationHour }
+import ./leases { Leases }
 import ./neighbors { Neighbor, Readings }
 import ./stations { Station, Stations }
 import ./units { Hour, Reading }
@@ -14,6 +15,7 @@ pub type Dispatcher {
   pub readonly archive: Archive = Archive(),
   hours: Map<Hour, Readings> = Map(),
   backlog: Backlog = Backlog(),
+  pub readonly leases: Leases = Leases(),
 }
 
 pub fn Dispatcher.new(rules: Rules) -> Dispatcher { Dispatcher { rules } }
@@ -66,9 +68,17 @@ fn Dispatcher.neighbors_of(self, subject: StationHour) -> List<Neighbor> {
 
 // ## Work
 
+// Picks a bundle for a worker. Those that other workers left unflagged come first, just as they
+// were.
+pub fn Dispatcher.hand_out(edit self, now: Moment) -> BundleId? {
+  id = try (@leases.overdue.first() else @release())
+  @leases.lend(id, now)
+  id
+}
+
 // Releases a bundle for the station-hour that has been ready the longest, with every neighbor that
 // has reported by now.
-pub fn Dispatcher.release(edit self) -> BundleId? {
+fn Dispatcher.release(edit self) -> BundleId? {
   loop {
     subject = try @backlog.dequeue()
     if @bundle_for(subject) is some(bundle) { return @archive.add(bundle) }
@@ -78,10 +88,18 @@ pub fn Dispatcher.release(edit self) -> BundleId? {
   }
 }
 
-pub fn Dispatcher.set_flag(edit self, id: BundleId, flag: Flag) { @archive.set_flag(id, flag) }
-
 fn Dispatcher.bundle_for(self, subject: StationHour) -> Bundle? {
   Bundle.of(subject, @hours[subject.hour][subject.station], @rules, @neighbors_of(subject))
+}
+
+// A flag is welcome from any worker, even after its lease has run out.
+pub fn Dispatcher.set_flag(edit self, id: BundleId, flag: Flag) {
+  @archive.set_flag(id, flag)
+  @leases.end(id)
+}
+
+pub fn Dispatcher.expire_leases(edit self, now: Moment, length: Duration) {
+  for id in @leases.expired(now, length) { @leases.mark_overdue(id) }
 }
 
 // ## Queries
@@ -93,11 +111,18 @@ pub fn Dispatcher.awaits_recheck(self, subject: StationHour) -> Bool {
     or @archive.history(subject).last() != @archive.published(subject)
 }
 
-// How many station-hours are short of neighbors, and how many are ready for a worker.
-pub data Status { short: Size, ready: Size }
+pub data Status {
+  short: Size,  // Station-hours that need more neighbors.
+  ready: Size,  // Work that NEXT can hand out.
+  lent: Size,   // Bundles that workers are checking.
+}
 
 pub fn Dispatcher.status(self) -> Status {
-  Status { short: @backlog.short.size, ready: @backlog.queue.size }
+  Status {
+    short: @backlog.short.size,
+    ready: @backlog.queue.size + @leases.overdue.size(),
+    lent: @leases.lent_at.size,
+  }
 }
 
 // ## Snapshots
@@ -110,6 +135,8 @@ pub type Row =
   | flag(id: BundleId, flag: Flag)
   | short(StationHour)
   | queued(StationHour)
+  | lent(id: BundleId, at: Moment)
+  | overdue(BundleId)
 
 pub Row is Bytes
 
@@ -124,6 +151,8 @@ pub Dispatcher is state_machine.InRows {
     for id, flag in @archive.flags { save(:flag(id, flag)) }
     for subject in @backlog.short { save(:short(subject)) }
     for subject in @backlog.queue { save(:queued(subject)) }
+    for id, at in @leases.lent_at { save(:lent(id, at)) }
+    for id in @leases.overdue.keys() { save(:overdue(id)) }
   }
 
   fn restore(edit self, row: Row) {
@@ -135,6 +164,8 @@ pub Dispatcher is state_machine.InRows {
       :flag(id, flag) => @archive.set_flag(id, flag) catch _ { panic("it was accepted before") }
       :short(subject) => @backlog.hold(subject)
       :queued(subject) => @backlog.enqueue(subject)
+      :lent(id, at) => @leases.lend(id, at)
+      :overdue(id) => @leases.mark_overdue(id)
     }
   }
 }

@@ -13,7 +13,8 @@ pub type Command =
   | set_rules(Rules)
   | add_station(Station)
   | report(name: Name, hour: Hour, reading: Reading)
-  | hand_out
+  | hand_out(now: Moment)
+  | expire_leases(now: Moment, length: Duration)
   | set_flag(id: BundleId, flag: Flag)
 
 pub Command is Bytes
@@ -71,7 +72,8 @@ pub fn status() -> Status {
 fn refuse_idle(state: Dispatcher, command: Command) {
   is_idle = match command {
     :set_rules(rules) => rules == state.rules
-    :hand_out => state.status().ready == 0
+    :hand_out(_) => state.status().ready == 0
+    :expire_leases(now, length) => state.leases.expired(now, length).is_empty()
     :add_station(_) | :report(_, _, _) | :set_flag(_, _) => false
   }
 
@@ -83,10 +85,11 @@ fn apply(edit state: Dispatcher, command: Command) -> Text {
     :set_rules(rules) => state.set_rules(rules)
     :add_station(station) => state.add_station(station)
     :report(name, hour, reading) => state.report(subject_of(state, name, hour), reading)
-    :hand_out => {
-      id = state.release() else fail Refusal.nothing_to_do
+    :hand_out(now) => {
+      id = state.hand_out(now) else fail Refusal.nothing_to_do
       return replies.bundle(state, id)
     }
+    :expire_leases(now, length) => state.expire_leases(now, length)
     :set_flag(id, flag) => state.set_flag(id, flag)
   }
 

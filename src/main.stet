@@ -11,6 +11,8 @@ import ./talk
 import ./units { Distance }
 import ./workers { Workers }
 
+type Lease = Duration where it >= 1s
+
 // Hands weather readings to quality-control workers, once enough neighbors have reported.
 data Options is cli.Cli {
   listen: net.Address,               // where stations and workers connect
@@ -18,9 +20,10 @@ data Options is cli.Cli {
   radius: Distance = 50_000,         // how far to look for neighbors, in meters
   min_neighbors: NeighborCount = 3,  // how many of them have to report
   tolerance: Tolerance = 5,          // how far a reading may be from its estimate
+  lease: Lease = 1m,                 // how long a worker has to flag a bundle
 }
 
-fn serve(address: net.Address) {
+fn serve(address: net.Address, lease: Duration) {
   has_listened = listener.serve(
     address.host,
     address.port,
@@ -28,7 +31,7 @@ fn serve(address: net.Address) {
     port => Console.line("listening on {address.line_with_port(port)}"),
     connection => talk.handle_connection(edit connection),
     talk.send_goodbye,
-    background: workers.follow_engine,
+    background: () => workers.keep_supplied(lease),
   )
   if not has_listened { tasks.quit(1) }
 }
@@ -43,6 +46,6 @@ fn main() {
   }
 
   with Engine = state_machine.new(), Workers = workers.Line() {
-    engine.run(options.data.path(), rules, () => serve(options.listen))
+    engine.run(options.data.path(), rules, () => serve(options.listen, options.lease))
   }
 }

@@ -1,6 +1,8 @@
 // These tests run the real main on a simulated network, disk and clock.
 import tasks
-import server/scenarios { checkpoint, close, power_loss, send_sigterm, start, wait, write_bytes }
+import server/scenarios {
+  checkpoint, close, move_clock, power_loss, send_sigterm, start, wait, write_bytes,
+}
 
 with scenarios
 
@@ -86,11 +88,11 @@ test "a reading is ready once three neighbors have reported for its hour" {
     report(["ash 10", "birch 11", "cedar 12", "far 13", "ash 10", "ash 9"])
     expect ask("a", "REPORT elm 2027-01-07T10 13") == "OK"
     expect ask("a", "REPORT oak {hour} 13") == "ERR unknown_station"
-    expect ask("a", "STATUS") == "OK short=5 ready=0"
+    expect ask("a", "STATUS") == "OK short=5 ready=0 lent=0"
 
     restart(is_clean: each(true, false))
     report(["elm 13"])
-    expect ask("b", "STATUS") == "OK short=2 ready=4"
+    expect ask("b", "STATUS") == "OK short=2 ready=4 lent=0"
   })
 }
 
@@ -98,7 +100,7 @@ test "asking for fewer neighbors frees the readings that were short of them" {
   with_network(() => {
     report(["ash 10", "birch 11", "far 13"])
     start(flags + ["--min-neighbors", "1"])
-    expect ask("a", "STATUS") == "OK short=1 ready=2"
+    expect ask("a", "STATUS") == "OK short=1 ready=2 lent=0"
   })
 }
 
@@ -130,13 +132,13 @@ test "stricter rules hold back the readings that were ready" {
     expect ask("a", "NEXT 0").starts_with("BUNDLE 1 ash ")
     expect ask("a", "NEXT 0").starts_with("BUNDLE 2 birch ")
     expect ask("a", "NEXT 0") == "NONE"
-    expect ask("a", "STATUS") == "OK short=2 ready=0"
+    expect ask("a", "STATUS") == "OK short=2 ready=0 lent=2"
   })
 }
 
 test "workers wait for the report that completes a bundle, and are served in order" {
   with_network(() => {
-    for i in 1..=5 { expect ask("worker-{i}", "NEXT 60") == "" }
+    for i in 1..=5 { expect ask("worker-{i}", "NEXT 30") == "" }
     report(["ash 10", "birch 11", "cedar 12"])
     expect receive("worker-1") == ""
 
@@ -144,7 +146,7 @@ test "workers wait for the report that completes a bundle, and are served in ord
     expect receive("worker-1") == first_bundle
     for i in 2..=4 { expect receive("worker-{i}").starts_with("BUNDLE {i} ") }
     expect receive("worker-5") == ""
-    wait(60s)
+    wait(30s)
     expect receive("worker-5") == "NONE"
   })
 }
@@ -266,7 +268,7 @@ test "corrections share one recheck, and aren't published until it's flagged" {
   with_network(() => {
     check_four_stations()
     report(["elm 31", "elm 30"])
-    expect ask("a", "STATUS").starts_with("OK short=0 ready=4")
+    expect ask("a", "STATUS") == "OK short=0 ready=4 lent=0"
     expect ask("a", "NEXT 0").starts_with("BUNDLE 5 elm {hour} check=2 reading=30.00 ")
     expect ask("a", "PUBLISHED elm {hour}") == "OK reading=13.00 flag=good bundle=1 recheck=yes"
     expect ask("a", "FLAG 5 bad") == "OK"
@@ -283,5 +285,52 @@ test "a slow worker's flag doesn't displace the recheck's" {
     expect ask("quick", "FLAG 5 good") == "OK"
     expect ask("slow", "FLAG 1 bad") == "OK"
     expect ask("slow", "PUBLISHED elm {hour}") == "OK reading=14.00 flag=good bundle=5 recheck=no"
+  })
+}
+
+// Releases four bundles, and flags all but the first.
+fn abandon_first_bundle() {
+  report(["ash 10", "birch 11", "cedar 12", "elm 13"])
+  for _ in 1..=4 { _ = ask("gone", "NEXT 0") }
+  for id in 2..=4 { expect ask("gone", "FLAG {id} good") == "OK" }
+  close("gone")
+}
+
+test "a bundle that isn't flagged in time goes to a waiting worker" {
+  with_network(() => {
+    abandon_first_bundle()
+    restart(is_clean: each(true, false))
+    expect ask("a", "NEXT 120") == ""
+    wait(50s)
+    expect receive("a") == ""
+    wait(10s)
+    expect receive("a") == first_bundle
+    expect ask("a", "STATUS") == "OK short=0 ready=0 lent=1"
+  })
+}
+
+test "an overdue bundle comes first and unchanged, unless its flag has turned up" {
+  with_network(() => {
+    abandon_first_bundle()
+    report(["fir 14"])
+    wait(62s)
+    restart(is_clean: each(true, false))
+    expect ask("a", "STATUS") == "OK short=0 ready=6 lent=0"
+    if each(true, false) {
+      expect ask("a", "NEXT 0") == first_bundle
+    } else {
+      expect ask("a", "FLAG 1 good") == "OK"
+    }
+
+    expect ask("a", "NEXT 0").starts_with("BUNDLE 5 fir ")
+  })
+}
+
+test "setting the clock back doesn't strand a bundle" {
+  with_network(() => {
+    abandon_first_bundle()
+    move_clock(-24h)
+    wait(3s)
+    expect ask("a", "NEXT 0") == first_bundle
   })
 }

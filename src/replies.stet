@@ -41,7 +41,9 @@ pub fn history(state: Dispatcher, subject: StationHour) -> Text {
   reply
 }
 
-pub fn status(counts: Status) -> Text { "OK short={counts.short} ready={counts.ready}" }
+pub fn status(counts: Status) -> Text {
+  "OK short={counts.short} ready={counts.ready} lent={counts.lent}"
+}
 
 // The disk or the memory let a request down. The details go to the log, and not to the client.
 pub fn failure(cause: error.Error) -> Text {

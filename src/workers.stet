@@ -47,7 +47,7 @@ pub fn wait_for_bundle(edit connection: listener.Connection, timeout: Duration) 
 
 // A failure is a reply too, since returning none would have the waiter try again at once.
 fn take_bundle() -> Text? {
-  engine.execute(:hand_out) catch e {
+  engine.execute(:hand_out(Clock.now())) catch e {
     match e {
       Refusal(_) => return none
       error.Error(failure) => replies.failure(failure)
@@ -55,8 +55,21 @@ fn take_bundle() -> Text? {
   }
 }
 
-// Keeps the line told of how many bundles are ready, until the server stops.
-pub fn follow_engine() {
+// Runs until the server stops. `lease` is how long a worker has to flag its bundle.
+pub fn keep_supplied(lease: Duration) {
+  _ = tasks.all(() => follow_engine(), () => expire_leases(lease))
+}
+
+fn expire_leases(lease: Duration) {
+  while tasks.sleep(1s) is :woke {
+    engine.maintain(:expire_leases(Clock.now(), lease)) catch failure {
+      if not tasks.is_canceled() { Log.line("can't take back overdue bundles: {failure}") }
+    }
+  }
+}
+
+// Keeps the line told of how many bundles are ready.
+fn follow_engine() {
   while not tasks.is_canceled() {
     state_machine.on_change().watch(watch => {
       Workers.set_ready(engine.status().ready) catch failure {
