@@ -7,6 +7,9 @@ pub type Backlog {
   pub readonly queue: Deque<StationHour> = Deque(),
   queued: Set<StationHour> = Set(),  // What's in `queue`, to look up quickly.
 }
+  claim every subject in @queued {
+    any at in 0..@queue.size { @queue[at] == subject }
+  }
 
 pub fn Backlog.new() -> Backlog { Backlog {} }
 
@@ -20,7 +23,9 @@ pub fn Backlog.enqueue(edit self, subject: StationHour) {
 pub fn Backlog.hold(edit self, subject: StationHour) { @short.add(subject) }
 
 pub fn Backlog.dequeue(edit self) -> StationHour? {
+  spec before = @queue
   subject = try @queue.pop_front()
+  prove every at in 1..before.size { @queue[at - 1] == before[at] }
   @queued.swap_remove(subject)
   subject
 }

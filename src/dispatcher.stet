@@ -6,7 +6,7 @@ import ./backlog { Backlog }
 import ./bundles { Bundle, Rules, StationHour }
 import ./leases { Leases }
 import ./neighbors { Neighbor, Readings }
-import ./stations { Station, Stations }
+import ./stations { Station, StationId, Stations }
 import ./units { Hour, Reading }
 
 pub type Dispatcher {
@@ -17,6 +17,8 @@ pub type Dispatcher {
   backlog: Backlog = Backlog(),
   pub readonly leases: Leases = Leases(),
 }
+  // **Results are final.** No command changes or removes a bundle or its flag.
+  claim every method except [restore] { archive.keeps_results(old @archive, @archive) }
 
 pub fn Dispatcher.new(rules: Rules) -> Dispatcher { Dispatcher { rules } }
 
@@ -36,18 +38,46 @@ pub fn Dispatcher.add_station(edit self, station: Station) { @stations.add(stati
 // can safely retry. Any other report needs a new bundle for its own station and for each neighbor,
 // which is a recheck for those that have had one.
 pub fn Dispatcher.report(edit self, subject: StationHour, reading: Reading) {
+  claim @reading_of(subject) == reading
+  claim identical(@archive, old @archive)
+
+  // **Late reports.** News queues a recheck of each released bundle that it bears on.
+  claim if (old self).reading_of(subject) != reading {
+    every id in 0..@stations.all.size {
+      spec other = StationHour { ..subject, station: StationId(id) }
+      if @archive.has_released(other) and (other == subject or @is_near(other.station, subject)) {
+        @backlog.is_queued(other)
+      }
+    }
+  }
+
   edit readings = @hours.get_or_insert(subject.hour, Readings())
   if readings.get(subject.station) == reading { return }
   readings[subject.station] = reading
 
   @schedule(subject)
-  for neighbor in @neighbors_of(subject) {
+  found = @neighbors_of(subject)
+  spec before = self
+  for at, neighbor in found {
+    invariant identical(self, Dispatcher { ..before, backlog: @backlog })
+    invariant if @archive.has_released(subject) { @backlog.is_queued(subject) }
+    invariant every done in found[..at] {
+      spec other = StationHour { ..subject, station: done.station }
+      if @archive.has_released(other) { @backlog.is_queued(other) }
+    }
+
     @schedule(StationHour { ..subject, station: neighbor.station })
   }
 }
 
 // Puts a station-hour that has news in the backlog.
 fn Dispatcher.schedule(edit self, subject: StationHour) {
+  claim identical(self, Dispatcher { ..old self, backlog: @backlog })
+  claim if @archive.has_released(subject) { @backlog.is_queued(subject) }
+  claim every other: StationHour {
+    if (old @backlog).is_queued(other) { @backlog.is_queued(other) }
+  }
+
   if @backlog.is_queued(subject) { return }
 
   // One that was released had enough neighbors then, so they needn't be counted for its recheck.
@@ -56,6 +86,16 @@ fn Dispatcher.schedule(edit self, subject: StationHour) {
   } else {
     @backlog.hold(subject)
   }
+}
+
+spec fn Dispatcher.reading_of(self, subject: StationHour) -> Reading? {
+  @hours.get(subject.hour)?.get(subject.station)
+}
+
+// Whether `station` is one of the neighbors that have reported.
+spec fn Dispatcher.is_near(self, station: StationId, subject: StationHour) -> Bool {
+  @hours.get(subject.hour) is some(readings)
+    and neighbors.counts(station, @stations.all, readings, subject.station, @rules.radius)
 }
 
 fn Dispatcher.has_enough_neighbors(self, subject: StationHour) -> Bool {
@@ -71,6 +111,8 @@ fn Dispatcher.neighbors_of(self, subject: StationHour) -> List<Neighbor> {
 // Picks a bundle for a worker. Those that other workers left unflagged come first, just as they
 // were.
 pub fn Dispatcher.hand_out(edit self, now: Moment) -> BundleId? {
+  claim every id, bundle in @archive.bundles { (old @archive).bundles.has(id) or @is_true(bundle) }
+
   id = try (@leases.overdue.first() else @release())
   @leases.lend(id, now)
   id
@@ -88,7 +130,19 @@ fn Dispatcher.release(edit self) -> BundleId? {
   }
 }
 
+// **Real neighbors.** The bundle follows today's rules, and its readings are the latest that were
+// reported for its hour. It has each neighbor that has reported, once.
+spec fn Dispatcher.is_true(self, bundle: Bundle) -> Bool {
+  subject = bundle.subject
+  readings = @hours.get(subject.hour) else return false
+  bundle.rules == @rules
+    and readings.get(subject.station) == bundle.reading
+    and neighbors.are_all(bundle.neighbors, @stations.all, readings, subject.station, @rules.radius)
+}
+
 fn Dispatcher.bundle_for(self, subject: StationHour) -> Bundle? {
+  claim if result is some(bundle) { @is_true(bundle) }
+
   Bundle.of(subject, @hours[subject.hour][subject.station], @rules, @neighbors_of(subject))
 }
 

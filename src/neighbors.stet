@@ -20,15 +20,7 @@ pub fn find(
 ) -> List<Neighbor> {
   require center < network.size <= stations.max_stations
 
-  claim result.size <= network.size and are_distinct(result)
-  claim every neighbor in result { is_neighbor(neighbor, network, readings, center, radius) }
-
-  // None is left out.
-  claim every id in 0..network.size {
-    if counts(StationId(id), network, readings, center, radius) {
-      any neighbor in result { neighbor.station == id }
-    }
-  }
+  claim result.size <= network.size and are_all(result, network, readings, center, radius)
 
   var found = List<Neighbor>()
   for id, other in network {
@@ -53,7 +45,25 @@ pub fn find(
   found
 }
 
-pub spec fn are_distinct(found: [Neighbor]) -> Bool {
+// Whether `found` has every neighbor once, and nothing else.
+pub spec fn are_all(
+  found: [Neighbor],
+  network: [Station],
+  readings: Readings,
+  center: StationId,
+  radius: Distance,
+) -> Bool {
+  network.size <= stations.max_stations
+    and are_distinct(found)
+    and (every neighbor in found { is_neighbor(neighbor, network, readings, center, radius) })
+    and every id in 0..network.size {
+      if counts(StationId(id), network, readings, center, radius) {
+        any neighbor in found { neighbor.station == id }
+      }
+    }
+}
+
+spec fn are_distinct(found: [Neighbor]) -> Bool {
   every j in 0..found.size {
     every i in 0..j { found[i].station != found[j].station }
   }
@@ -75,7 +85,7 @@ pub spec fn counts(
 }
 
 // Whether `neighbor` counts, and has its station's true reading and distance.
-pub spec fn is_neighbor(
+spec fn is_neighbor(
   neighbor: Neighbor,
   network: [Station],
   readings: Readings,

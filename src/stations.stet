@@ -20,6 +20,7 @@ pub type Stations {
   pub readonly all: List<Station> = [],  // A station's id is its position here.
   ids: Map<Text, StationId> = Map(),
 }
+  claim @all.size <= max_stations
 
 pub fn Stations.new() -> Stations { Stations {} }
 
