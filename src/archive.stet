@@ -2,6 +2,7 @@
 import bytes { Bytes }
 import ./bundles { Bundle, StationHour }
 import ./refusal { Refusal }
+import ./units { Hour }
 
 pub type BundleId = distinct Int  // They count from 1, in the order of release.
 
@@ -21,8 +22,8 @@ pub type Archive {
     @bundles.get(id) is some(bundle) and not (flag is :good and bundle.strays())
   }
 
-  // **Results are final.** Only loading a snapshot is exempt.
-  claim every method except [restore] { keeps_results(old self, self) }
+  // **Results are final.** Only loading a snapshot, and forgetting old hours, are exempt.
+  claim every method except [restore, forget] { keeps_results(old self, self) }
 
 pub spec fn keeps_results(before: Archive, after: Archive) -> Bool {
   (every id, bundle in before.bundles { after.bundles.get(id) == bundle })
@@ -45,6 +46,23 @@ pub fn Archive.restore(edit self, id: BundleId, take bundle: Bundle) {
   @last_id = max(@last_id, id)
   @by_subject.get_or_insert(bundle.subject, []).push(id)
   @bundles[id] = bundle
+}
+
+// The newest bundles may have been forgotten, and their ids mustn't be used again.
+pub fn Archive.restore_last_id(edit self, id: BundleId) { @last_id = max(@last_id, id) }
+
+pub fn Archive.forget(edit self, hours: Set<Hour>) {
+  claim every id, bundle in old @bundles {
+    hours.has(bundle.subject.hour)
+      or (@bundles.get(id) == bundle and @flags.get(id) == (old @flags).get(id))
+  }
+
+  @bundles.retain((_, bundle) => not hours.has(bundle.subject.hour))
+  @flags.retain((id, _) => @bundles.has(id))
+  @by_subject.retain((subject, _) => not hours.has(subject.hour))
+  @bundles.shrink_to_fit()
+  @flags.shrink_to_fit()
+  @by_subject.shrink_to_fit()
 }
 
 // Giving the same flag again does nothing, so a worker can safely retry.

@@ -1,6 +1,7 @@
 // The station-hours that need a bundle. Each is either short of neighbors, or in the queue for a
 // worker, where it has just one place however many reports ask for it.
 import ./bundles { StationHour }
+import ./units { Hour }
 
 pub type Backlog {
   pub readonly short: Set<StationHour> = Set(),
@@ -28,4 +29,9 @@ pub fn Backlog.dequeue(edit self) -> StationHour? {
   prove every at in 1..before.size { @queue[at - 1] == before[at] }
   @queued.swap_remove(subject)
   subject
+}
+
+// Gives up on the readings of those hours that are still short of neighbors.
+pub fn Backlog.forget(edit self, hours: Set<Hour>) {
+  @short.retain(subject => not hours.has(subject.hour))
 }

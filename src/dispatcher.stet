@@ -6,6 +6,7 @@ import ./backlog { Backlog }
 import ./bundles { Bundle, Rules, StationHour }
 import ./leases { Leases }
 import ./neighbors { Neighbor, Readings }
+import ./refusal { Refusal }
 import ./stations { Station, StationId, Stations }
 import ./units { Hour, Reading }
 
@@ -13,12 +14,15 @@ pub type Dispatcher {
   pub readonly rules: Rules,
   pub readonly stations: Stations = Stations(),
   pub readonly archive: Archive = Archive(),
+  pub readonly first_open_hour: Hour = 0,  // Earlier hours take no more reports.
   hours: Map<Hour, Readings> = Map(),
   backlog: Backlog = Backlog(),
   pub readonly leases: Leases = Leases(),
 }
-  // **Results are final.** No command changes or removes a bundle or its flag.
-  claim every method except [restore] { archive.keeps_results(old @archive, @archive) }
+  // **Results are final.** No client's command changes or removes a bundle or its flag.
+  claim every method except [restore, forget_before] {
+    archive.keeps_results(old @archive, @archive)
+  }
 
 pub fn Dispatcher.new(rules: Rules) -> Dispatcher { Dispatcher { rules } }
 
@@ -38,11 +42,12 @@ pub fn Dispatcher.add_station(edit self, station: Station) { @stations.add(stati
 // can safely retry. Any other report needs a new bundle for its own station and for each neighbor,
 // which is a recheck for those that have had one.
 pub fn Dispatcher.report(edit self, subject: StationHour, reading: Reading) {
-  claim @reading_of(subject) == reading
+  claim succeeds == (subject.hour >= @first_open_hour)
+  claim if succeeds { @reading_of(subject) == reading }
   claim identical(@archive, old @archive)
 
   // **Late reports.** News queues a recheck of each released bundle that it bears on.
-  claim if (old self).reading_of(subject) != reading {
+  claim if succeeds and (old self).reading_of(subject) != reading {
     every id in 0..@stations.all.size {
       spec other = StationHour { ..subject, station: StationId(id) }
       if @archive.has_released(other) and (other == subject or @is_near(other.station, subject)) {
@@ -51,6 +56,7 @@ pub fn Dispatcher.report(edit self, subject: StationHour, reading: Reading) {
     }
   }
 
+  if subject.hour < @first_open_hour { fail Refusal.forgotten }
   edit readings = @hours.get_or_insert(subject.hour, Readings())
   if readings.get(subject.station) == reading { return }
   readings[subject.station] = reading
@@ -156,6 +162,37 @@ pub fn Dispatcher.expire_leases(edit self, now: Moment, length: Duration) {
   for id in @leases.expired(now, length) { @leases.mark_overdue(id) }
 }
 
+// ## Forgetting
+
+// Closes the hours before `limit` to reports for good, and drops all that's known of them. An hour
+// that still has work for a worker is kept, until a later call.
+pub fn Dispatcher.forget_before(edit self, limit: Hour) {
+  claim every id, bundle in (old @archive).bundles {
+    bundle.subject.hour < limit
+      or (@archive.bundles.get(id) == bundle
+        and @archive.flags.get(id) == (old @archive).flags.get(id))
+  }
+
+  var finished = Set.of(@hours.keys().filter(hour => hour < limit))
+  for subject in @backlog.queue { finished.swap_remove(subject.hour) }
+  for id, bundle in @archive.bundles {
+    if not @archive.flags.has(id) { finished.swap_remove(bundle.subject.hour) }
+  }
+
+  @first_open_hour = max(@first_open_hour, limit)
+  @hours.retain((hour, _) => not finished.has(hour))
+  @backlog.forget(finished)
+  @archive.forget(finished)
+}
+
+pub fn Dispatcher.has_forgotten(self, hour: Hour) -> Bool {
+  hour < @first_open_hour and not @hours.has(hour)
+}
+
+pub fn Dispatcher.has_forgotten_all_before(self, limit: Hour) -> Bool {
+  limit <= @first_open_hour and @hours.all((hour, _) => hour >= limit)
+}
+
 // ## Queries
 
 // Whether a report has come in since the station-hour's published bundle was released.
@@ -183,6 +220,8 @@ pub fn Dispatcher.status(self) -> Status {
 
 pub type Row =
   | rules(Rules)
+  | first_open_hour(Hour)
+  | last_id(BundleId)
   | station(Station)
   | hour(hour: Hour, readings: Readings)
   | bundle(id: BundleId, bundle: Bundle)
@@ -199,6 +238,8 @@ pub Dispatcher is state_machine.InRows {
 
   fn each_row(self, save: fn(take Row)) {
     save(:rules(@rules))
+    save(:first_open_hour(@first_open_hour))
+    save(:last_id(@archive.last_id))
     for station in @stations.all { save(:station(station)) }
     for hour, readings in @hours { save(:hour(hour, readings)) }
     for id, bundle in @archive.bundles { save(:bundle(id, bundle)) }
@@ -212,6 +253,8 @@ pub Dispatcher is state_machine.InRows {
   fn restore(edit self, row: Row) {
     match row {
       :rules(rules) => @rules = rules
+      :first_open_hour(hour) => @first_open_hour = hour
+      :last_id(id) => @archive.restore_last_id(id)
       :station(station) => @stations.add(station) catch _ { panic("it was accepted before") }
       :hour(hour, readings) => @hours[hour] = readings
       :bundle(id, bundle) => @archive.restore(id, bundle)

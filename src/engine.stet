@@ -11,6 +11,7 @@ import ./units { Hour, Reading }
 
 pub type Command =
   | set_rules(Rules)
+  | forget_before(Hour)
   | add_station(Station)
   | report(name: Name, hour: Hour, reading: Reading)
   | hand_out(now: Moment)
@@ -30,15 +31,17 @@ pub type Found = status(Status) | reply(Text) | refused(Refusal)
 pub shared port Engine = state_machine.Machine<Dispatcher, Command, Query, Text, Refusal, Found>
 
 // Loads what's saved in `folder`, and answers commands under `rules` for as long as `serve` runs.
-pub fn run(folder: Path, rules: Rules, serve: concurrent fn()) {
+pub fn run(folder: Path, rules: Rules, forget_before: Hour?, serve: concurrent fn()) {
   state_machine.run(
     Engine,
     folder,
     () => Dispatcher(rules),
+    state_machine.Config<Command> { may_grow: needs_room },
     execute: (state, command) => apply(edit state, command),
     look_up: (state, query) => find(state, query) catch reason { Found.refused(reason) },
     serve: () => {
       maintain(:set_rules(rules))
+      if forget_before is some(limit) { maintain(:forget_before(limit)) }
       serve()
     },
     precheck: (state, command) => refuse_idle(state, command),
@@ -67,11 +70,21 @@ pub fn status() -> Status {
   counts
 }
 
+// When memory is short, these are refused. Workers can still flag what they hold, and the operator
+// can still make room.
+fn needs_room(command: Command) -> Bool {
+  match command {
+    :add_station(_) | :report(_, _, _) | :hand_out(_) => true
+    :set_rules(_) | :forget_before(_) | :expire_leases(_, _) | :set_flag(_, _) => false
+  }
+}
+
 // Keeps the commands that usually change nothing out of the log. That also lets the server start on
 // a full disk.
 fn refuse_idle(state: Dispatcher, command: Command) {
   is_idle = match command {
     :set_rules(rules) => rules == state.rules
+    :forget_before(limit) => state.has_forgotten_all_before(limit)
     :hand_out(_) => state.status().ready == 0
     :expire_leases(now, length) => state.leases.expired(now, length).is_empty()
     :add_station(_) | :report(_, _, _) | :set_flag(_, _) => false
@@ -83,6 +96,7 @@ fn refuse_idle(state: Dispatcher, command: Command) {
 fn apply(edit state: Dispatcher, command: Command) -> Text {
   match command {
     :set_rules(rules) => state.set_rules(rules)
+    :forget_before(limit) => state.forget_before(limit)
     :add_station(station) => state.add_station(station)
     :report(name, hour, reading) => state.report(subject_of(state, name, hour), reading)
     :hand_out(now) => {
@@ -106,5 +120,6 @@ fn find(state: Dispatcher, query: Query) -> Found {
 }
 
 fn subject_of(state: Dispatcher, name: Name, hour: Hour) -> StationHour {
+  if state.has_forgotten(hour) { fail Refusal.forgotten }
   StationHour { station: state.stations.id_of(name), hour }
 }

@@ -3,12 +3,13 @@ import cli
 import net
 import system
 import tasks
+import time
 import server/listener
 import server/state_machine
 import ./bundles { NeighborCount, Rules, Tolerance }
 import ./engine { Engine }
 import ./talk
-import ./units { Distance }
+import ./units { Distance, Hour }
 import ./workers { Workers }
 
 type Lease = Duration where it >= 1s
@@ -21,6 +22,7 @@ data Options is cli.Cli {
   min_neighbors: NeighborCount = 3,  // how many of them have to report
   tolerance: Tolerance = 5,          // how far a reading may be from its estimate
   lease: Lease = 1m,                 // how long a worker has to flag a bundle
+  forget_before: time.Date?,         // delete the hours before this date, for good
 }
 
 fn serve(address: net.Address, lease: Duration) {
@@ -36,6 +38,16 @@ fn serve(address: net.Address, lease: Duration) {
   if not has_listened { tasks.quit(1) }
 }
 
+// A mistyped year would delete everything, and shut out today's reports.
+fn first_hour_to_keep(date: time.Date?) -> Hour? {
+  first_day = try date
+  if first_day > time.date(Clock.now()) {
+    fail cli.invalid("buddy-check", "--forget-before can't be after today")
+  }
+
+  Hour.starting(first_day)
+}
+
 fn main() {
   system.private_file_modes()  // so that this machine's other users can't read what it saves
   options = cli.read<Options>("buddy-check")
@@ -45,7 +57,13 @@ fn main() {
     tolerance: options.tolerance,
   }
 
+  forget_before = first_hour_to_keep(options.forget_before)
   with Engine = state_machine.new(), Workers = workers.Line() {
-    engine.run(options.data.path(), rules, () => serve(options.listen, options.lease))
+    engine.run(
+      options.data.path(),
+      rules,
+      forget_before,
+      () => serve(options.listen, options.lease),
+    )
   }
 }

@@ -1,7 +1,7 @@
 // These tests run the real main on a simulated network, disk and clock.
 import tasks
 import server/scenarios {
-  checkpoint, close, move_clock, power_loss, send_sigterm, start, wait, write_bytes,
+  checkpoint, close, move_clock, power_loss, send_sigterm, set_disk_fault, start, wait, write_bytes,
 }
 
 with scenarios
@@ -332,5 +332,65 @@ test "setting the clock back doesn't strand a bundle" {
     move_clock(-24h)
     wait(3s)
     expect ask("a", "NEXT 0") == first_bundle
+  })
+}
+
+test "a forgotten hour stays closed, and its ids aren't used again" {
+  with_network(() => {
+    check_four_stations()
+    report(["far 0"])
+    for name in ["ash", "birch", "cedar", "elm"] {
+      expect ask("a", "REPORT {name} 2027-01-08T00 10") == "OK"
+    }
+
+    start(flags + ["--forget-before", "2027-01-08"])
+    if each(true, false) { power_loss() }
+    start(flags)
+    expect ask("b", "SHOW 1") == "ERR unknown_bundle"
+    expect ask("b", "PUBLISHED elm {hour}") == "ERR forgotten"
+    expect ask("b", "REPORT elm {hour} 13") == "ERR forgotten"
+    expect ask("b", "STATUS") == "OK short=0 ready=4 lent=0"
+    expect ask("b", "NEXT 0").starts_with("BUNDLE 5 elm 2027-01-08T00 ")
+  })
+}
+
+test "an hour isn't forgotten until the workers have finished it" {
+  with_network(() => {
+    report(["ash 10", "birch 11", "cedar 12", "elm 13"])
+    start(flags + ["--forget-before", "2027-02-01"])
+    expect ask("a", "REPORT fir {hour} 14") == "ERR forgotten"
+    for id in 1..=4 { expect ask("a", "NEXT 0").starts_with("BUNDLE {id} ") }
+
+    start([])
+    for id in 1..=4 { expect ask("b", "FLAG {id} good") == "OK" }
+    expect ask("b", "SHOW 1") == first_bundle
+
+    start([])
+    expect ask("c", "HISTORY elm {hour}") == "ERR forgotten"
+  })
+}
+
+test "the server won't forget the future" {
+  with_network(() => {
+    check_four_stations()
+    send_sigterm()
+    since = checkpoint()
+    start(flags + ["--forget-before", "2072-01-01"])
+    expect since.exit_codes() == [2]
+    start(flags)
+    expect ask("a", "SHOW 1") == first_bundle
+  })
+}
+
+test "on a full disk a report is refused, and results can still be read" {
+  with_network(() => {
+    check_four_stations()
+    set_disk_fault(:full)
+    expect ask("a", "REPORT fir {hour} 14") == "ERR unavailable"
+    expect ask("a", "PUBLISHED elm {hour}") == "OK reading=13.00 flag=good bundle=1 recheck=no"
+
+    set_disk_fault(:ok)
+    wait(10s)
+    report(["fir 14"])
   })
 }

@@ -9,4 +9,5 @@ pub type Refusal =
   | already_flagged  // The bundle has a different flag.
   | strays           // The reading is too far from its estimate to be flagged as good.
   | unchecked        // No worker has flagged a bundle for that station-hour.
+  | forgotten        // The operator has had the server forget that hour.
   | nothing_to_do    // The server handles this itself, and no client sees it.
