@@ -16,6 +16,7 @@ pub type Archive {
   by_subject: Map<StationHour, List<BundleId>> = Map(),
 }
   claim every id, _ in @bundles { id <= @last_id }
+  claim every _, bundle in @bundles { @by_subject.has(bundle.subject) }
 
   // **No stray passes.** A flag belongs to a bundle, and is never `good` if the reading strays.
   claim every id, flag in @flags {

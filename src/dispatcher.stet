@@ -44,6 +44,10 @@ pub fn Dispatcher.add_station(edit self, station: Station) { @stations.add(stati
 pub fn Dispatcher.report(edit self, subject: StationHour, reading: Reading) {
   claim succeeds == (subject.hour >= @first_open_hour)
   claim if succeeds { @reading_of(subject) == reading }
+  claim every other: StationHour {
+    other == subject or @reading_of(other) == (old self).reading_of(other)
+  }
+
   claim identical(@archive, old @archive)
 
   // **Late reports.** News queues a recheck of each released bundle that it bears on.
@@ -117,7 +121,9 @@ fn Dispatcher.neighbors_of(self, subject: StationHour) -> List<Neighbor> {
 // Picks a bundle for a worker. Those that other workers left unflagged come first, just as they
 // were.
 pub fn Dispatcher.hand_out(edit self, now: Moment) -> BundleId? {
-  claim every id, bundle in @archive.bundles { (old @archive).bundles.has(id) or @is_true(bundle) }
+  claim every id, bundle in @archive.bundles {
+    (old @archive).bundles.has(id) or @matches_reports(bundle)
+  }
 
   id = try (@leases.overdue.first() else @release())
   @leases.lend(id, now)
@@ -138,7 +144,7 @@ fn Dispatcher.release(edit self) -> BundleId? {
 
 // **Real neighbors.** The bundle follows today's rules, and its readings are the latest that were
 // reported for its hour. It has each neighbor that has reported, once.
-spec fn Dispatcher.is_true(self, bundle: Bundle) -> Bool {
+spec fn Dispatcher.matches_reports(self, bundle: Bundle) -> Bool {
   subject = bundle.subject
   readings = @hours.get(subject.hour) else return false
   bundle.rules == @rules
@@ -147,7 +153,7 @@ spec fn Dispatcher.is_true(self, bundle: Bundle) -> Bool {
 }
 
 fn Dispatcher.bundle_for(self, subject: StationHour) -> Bundle? {
-  claim if result is some(bundle) { @is_true(bundle) }
+  claim if result is some(bundle) { @matches_reports(bundle) }
 
   Bundle.of(subject, @hours[subject.hour][subject.station], @rules, @neighbors_of(subject))
 }
