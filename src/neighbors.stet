@@ -29,6 +29,7 @@ pub fn find(
       neighbor.station < id and is_neighbor(neighbor, network, readings, center, radius)
     }
 
+    // No neighbor has been passed over.
     invariant every earlier in 0..id {
       if counts(StationId(earlier), network, readings, center, radius) {
         any neighbor in found { neighbor.station == earlier }
