@@ -1,5 +1,12 @@
 # Notes
 
+## Open questions
+- **Who may connect?** The spec has no sign-in, so there is none. Anyone who can reach the port can register a station, report for any station and flag any bundle.
+- **Who decides a flag?** The spec says both that a straying reading is flagged and that workers return the flags. Here the worker chooses, but `good` is refused for a reading that strays, so a true local extreme can be no better than `suspect`.
+- **How far is too far?** It's one fixed `--tolerance` for the whole network, with no allowance for elevation or for how much the neighbors disagree.
+- **What about a station that never gets enough neighbors?** Its readings wait, and are never published.
+- **How long is data kept?** Until the operator passes `--forget-before`.
+
 ## Rules that must always hold
 1. No reading is judged on too few neighbors. A bundle is released only when at least the configured number of other stations within the radius have reported for that hour.
 2. A station never vouches for itself, and no neighbor counts twice.
@@ -7,3 +14,18 @@
 4. A late report never changes a bundle that was released, or its flag. It queues a recheck.
 5. Nothing is published before a worker has checked it, and a reading that strays too far is never published as good.
 6. Nothing is lost. What the server confirmed survives a crash, and every reading with enough neighbors reaches a worker, even if another worker took it and vanished.
+
+Rules 4 and 6 end for an hour when the operator has the server forget it.
+
+## Other rules
+- Names are case-sensitive. A station can't be moved, renamed or removed, so one that moves registers under a new name.
+- Distances are along a sphere, to the nearest meter. A station exactly on the radius is a neighbor, and one on the same spot is weighted as if it were a meter away.
+- Weights are whole billionths, so equally distant neighbors can differ by one. An estimate is rounded to a hundredth, with a half going up. A reading exactly `--tolerance` away doesn't stray.
+- A neighbor's reading counts in an estimate whatever its own flag is.
+- Any hour from 1970 to 9999 may be reported, even a future one.
+- First checks and rechecks share one queue, in the order that they became ready. Overdue bundles go before both.
+- Any connection may flag a bundle, even after its lease has run out. The first flag stands.
+- A lease isn't ended by a disconnect or a restart. It's ended early if the clock is set back by more than its length.
+- New `--radius`, `--min-neighbors` and `--tolerance` values apply to bundles that are released from then on, and to which bundles a late report rechecks. They don't queue rechecks by themselves.
+- After the rules get stricter, `STATUS` may count a station-hour as ready until a `NEXT` finds that it's short.
+- A connection that's silent for five minutes is closed, unless it's waiting in `NEXT`. A worker that closes its sending side while it waits is taken to have gone.
