@@ -101,7 +101,7 @@ fn apply(edit state: Dispatcher, command: Command) -> Text {
     :report(name, hour, reading) => state.report(subject_of(state, name, hour), reading)
     :hand_out(now) => {
       id = state.hand_out(now) else fail Refusal.nothing_to_do
-      return replies.bundle(state, id)
+      return replies.bundle(state.archive, state.stations, id)
     }
     :expire_leases(now, length) => state.expire_leases(now, length)
     :set_flag(id, flag) => state.set_flag(id, flag)
@@ -113,7 +113,7 @@ fn apply(edit state: Dispatcher, command: Command) -> Text {
 fn find(state: Dispatcher, query: Query) -> Found {
   match query {
     :status => :status(state.status())
-    :bundle(id) => :reply(replies.bundle(state, id))
+    :bundle(id) => :reply(replies.bundle(state.archive, state.stations, id))
     :history(name, hour) => :reply(replies.history(state, subject_of(state, name, hour)))
     :published(name, hour) => :reply(replies.published(state, subject_of(state, name, hour)))
   }

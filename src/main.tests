@@ -136,6 +136,34 @@ test "stricter rules hold back the readings that were ready" {
   })
 }
 
+test "new options leave a released bundle as it was, and apply to the next one" {
+  with_network(() => {
+    report(["ash 10", "birch 11", "cedar 12", "elm 13"])
+    expect ask("a", "NEXT 0") == first_bundle
+
+    if each(true, false) { power_loss() }
+    start(flags + ["--tolerance", "0.5", "--radius", "12000", "--min-neighbors", "2"])
+    expect ask("b", "STATION oak 50.2 0") == "OK"
+    expect ask("b", "SHOW 1") == first_bundle
+    second_bundle = """
+      BUNDLE 2 ash {hour} check=1 reading=10.00 estimate=11.50 tolerance=0.50 strays=yes neighbors=2
+      birch reading=11.00 meters=11120 weight=0.500000000
+      cedar reading=12.00 meters=11120 weight=0.500000000
+      """
+    expect ask("b", "NEXT 0") == second_bundle
+
+    // The first would stray under the new tolerance, but it's offered and judged under its own.
+    wait(62s)
+    expect ask("b", "NEXT 0") == first_bundle
+    expect ask("b", "FLAG 1 good") == "OK"
+
+    // Nor does a wider tolerance excuse the second.
+    start(flags)
+    expect ask("c", "SHOW 2") == second_bundle
+    expect ask("c", "FLAG 2 good") == "ERR strays"
+  })
+}
+
 test "workers wait for the report that completes a bundle, and are served in order" {
   with_network(() => {
     for i in 1..=5 { expect ask("worker-{i}", "NEXT 30") == "" }

@@ -1,23 +1,25 @@
 // Words the replies that have more to say than OK. README.md describes them.
 import error
-import ./archive { BundleId }
+import ./archive { Archive, BundleId }
 import ./bundles { StationHour }
 import ./dispatcher { Dispatcher, Status }
 import ./refusal { Refusal }
+import ./stations { Stations }
 
 type Billionths = Decimal(9)
 
-pub fn bundle(state: Dispatcher, id: BundleId) -> Text {
-  found = state.archive.bundles.get(id) else fail Refusal.unknown_bundle
+// A released bundle has to read the same for good, so this isn't given today's rules or reports.
+pub fn bundle(released: Archive, network: Stations, id: BundleId) -> Text {
+  found = released.bundles.get(id) else fail Refusal.unknown_bundle
   subject = found.subject
-  earlier_checks = state.archive.history(subject).count(other => other < id)
+  earlier_checks = released.history(subject).count(other => other < id)
 
-  var reply = "BUNDLE {id} {state.stations.name_of(subject.station)} {subject.hour.text()}"
+  var reply = "BUNDLE {id} {network.name_of(subject.station)} {subject.hour.text()}"
   reply.add(" check={earlier_checks + 1} reading={found.reading} estimate={found.estimate}")
   reply.add(" tolerance={found.rules.tolerance} strays={yes_or_no(found.strays())}")
   reply.add(" neighbors={found.neighbors.size}")
   for at, neighbor in found.neighbors {
-    reply.add("\n{state.stations.name_of(neighbor.station)} reading={neighbor.reading}")
+    reply.add("\n{network.name_of(neighbor.station)} reading={neighbor.reading}")
     reply.add(" meters={neighbor.distance} weight={Billionths.units(found.weights[at])}")
   }
 
