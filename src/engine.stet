@@ -73,6 +73,11 @@ pub fn status() -> Status {
 // When memory is short, these are refused. Workers can still flag what they hold, and the operator
 // can still make room.
 fn needs_room(command: Command) -> Bool {
+  // **A full server isn't stuck.** It can start, finish the work that's out, and forget.
+  claim if command is :set_flag(_, _) | :forget_before(_) | :set_rules(_) | :expire_leases(_, _) {
+    not result
+  }
+
   match command {
     :add_station(_) | :report(_, _, _) | :hand_out(_) => true
     :set_rules(_) | :forget_before(_) | :expire_leases(_, _) | :set_flag(_, _) => false

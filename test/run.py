@@ -1,9 +1,10 @@
 #!/usr/bin/env python3
-"""Runs the built server on real sockets and a real disk, at the largest sizes that it allows."""
+"""Runs the built server on real sockets and a real disk, at its largest sizes and out of memory."""
 import math
 import os
 import socket
 import subprocess
+import time
 from concurrent.futures import ThreadPoolExecutor
 from contextlib import contextmanager
 from decimal import Decimal
@@ -15,15 +16,21 @@ CLIENTS = 50
 
 
 @contextmanager
-def server(*flags):
+def server(*flags, megabytes=None):
     command = [os.environ["PROGRAM"], "--listen", f"127.0.0.1:{PORT}", *flags]
-    process = subprocess.Popen(command, stdout=subprocess.PIPE)
+    limit = {"STET_MEMORY": f"{megabytes}M"} if megabytes else {}
+    process = subprocess.Popen(command, stdout=subprocess.PIPE, env={**os.environ, **limit})
     try:
         assert process.stdout.readline().startswith(b"listening"), "the server didn't start"
         yield process
     finally:
         process.kill()
         process.wait()
+
+
+def stop(process):
+    process.terminate()
+    assert process.wait(30) == 0
 
 
 class Client:
@@ -90,8 +97,7 @@ def largest_bundle_survives_a_kill_and_a_shutdown():
     for _ in range(2):
         with server("--data", "dense") as process:
             assert Client().bundle("SHOW 1") == bundle
-            process.terminate()
-            assert process.wait(30) == 0
+            stop(process)
 
 
 def workers_check_every_reading_as_reports_arrive():
@@ -125,5 +131,71 @@ def workers_check_every_reading_as_reports_arrive():
             assert client.ask(f"PUBLISHED {i:032} {HOUR}").endswith(" recheck=no")
 
 
+def fill_memory(client, stations):
+    """Checks an hour of each day until a request is refused. Returns the last bundle, unflagged."""
+    held = None
+    for day in range(1, 29):
+        for i in range(stations):
+            if (reply := client.ask(f"REPORT {i:032} 2020-02-{day:02}T00 5")) != "OK":
+                assert reply == "ERR unavailable", reply
+                return held
+        for _ in range(stations):
+            if (head := client.ask("NEXT 0")) == "ERR unavailable":
+                return held
+            for _ in range(int(field(head.split(), "neighbors"))):
+                client.file.readline()
+            if held:
+                assert client.ask(f"FLAG {held} good") == "OK"
+            held = head.split()[1]
+    raise AssertionError("the memory never filled")
+
+
+def a_full_server_takes_flags_and_can_forget():
+    def is_full():
+        reply = Client().ask(stations[0])  # A repeat, so it adds nothing if it's accepted.
+        assert reply in ("OK", "ERR unavailable"), reply
+        return reply != "OK"
+
+    stations, megabytes = grid(20, 0.002), 32
+    with server("--data", "full", "--lease", "1h", megabytes=megabytes) as process:
+        send_all(stations)
+        client = Client()
+        held = fill_memory(client, len(stations))
+        first = client.bundle("SHOW 1")
+        assert client.ask(f"FLAG {int(held) - 1} good") == "OK"
+        stop(process)
+
+    # What's loaded takes less room than it did, so lower the limit until the server starts full.
+    # The last step is a margin, which keeps the later starts full too.
+    was_full = False
+    while not was_full:
+        with server("--data", "full", "--lease", "1h", megabytes=megabytes) as process:
+            was_full = is_full()
+            stop(process)
+        megabytes -= 1
+
+    # It takes new rules, takes back an overdue bundle and accepts its flag, but adds nothing.
+    new_options = ["--lease", "1s", "--tolerance", "1"]
+    with server("--data", "full", *new_options, megabytes=megabytes) as process:
+        client = Client()
+        deadline = time.monotonic() + 60
+        while not client.ask("STATUS").endswith(" lent=0"):
+            assert time.monotonic() < deadline, "the lease never ran out"
+            time.sleep(0.1)
+        for line in ["STATION extra 0 0", f"REPORT {0:032} {HOUR} 5", "NEXT 0"]:
+            assert (reply := client.ask(line)) == "ERR unavailable", f"{line}: {reply}"
+        assert client.ask(f"FLAG {held} suspect") == "OK"
+        assert client.bundle("SHOW 1") == first
+        assert is_full()
+        stop(process)
+
+    with server("--data", "full", "--forget-before", "2020-02-02", megabytes=megabytes):
+        client = Client()
+        assert client.ask("SHOW 1") == "ERR unknown_bundle"
+        assert client.ask(f"FLAG {held} good") == "ERR already_flagged"
+        assert client.ask(f"REPORT {0:032} {HOUR} 5") == "OK"
+
+
 largest_bundle_survives_a_kill_and_a_shutdown()
 workers_check_every_reading_as_reports_arrive()
+a_full_server_takes_flags_and_can_forget()
