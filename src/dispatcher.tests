@@ -1,33 +1,48 @@
-// Compares the Dispatcher with a plain model, which is written from the spec and shares no code
-// with it. The stations stand in a row, each about 1,112 m north of the one before.
+// Compares the Dispatcher with a plain model, which is written from the spec and NOTES.md and
+// shares no code with it. The stations stand in a row, each 1,112 m north of the one before.
 import ./places { Degrees, Latitude, Place }
 
 type Post = Int where 0 <= it < 5    // A station's position in the row, which is also its id.
 type Reach = Int where 1 <= it <= 3  // How many posts the radius spans.
 type Needed = Int where 1 <= it <= 3
-type Level = Int where 0 <= it <= 2  // A reading.
-type Slot = Int where 0 <= it <= 1   // An hour.
+type Level = Int where 0 <= it <= 2  // A reading or a tolerance.
+
+// Hours count from the first that's open, so that forgetting doesn't end a run's reports.
+type Slot = Int where 0 <= it <= 1
+type Shift = Int where -1 <= it <= 2
+
+const lease_ticks = 2  // A tick is a second.
 
 type Step =
   | report(Post, Slot, Level)
   | report_everywhere(Slot, Level)
+  | report_too_late(Post, Level)
   | hand_out
-  | flag(u8)
+  | hand_out_all
+  | flag(pick: u8, Flag)
+  | flag_all(Flag)
+  | tick
   | let_leases_run_out
-  | configure(Reach, Needed)
+  | configure(Reach, Needed, tolerance: Level)
+  | forget_before(Shift)
   | reload
 
-type Key = (Int, Int)  // A post and a slot.
-data Released { key: Key, reading: Int, neighbors: List<(Int, Int)> }
+type Key = (Int, Int)  // A post and an hour.
+data Released { key: Key, reading: Int, neighbors: List<(Int, Int)>, tolerance: Int }
 
 type Model {
   reach: Int = 2,
   needed: Int = 2,
+  tolerance: Int = 1,
+  first_open_hour: Int = 1,
+  now: Int = 0,
   readings: Map<Key, Int> = Map(),
   has_news: Set<Key> = Set(),
-  released: List<Released> = [],  // Bundle 1 is first.
-  flagged: Set<Int> = Set(),
-  overdue: List<Int> = [],
+  line: List<Key> = [],  // Those with news that are waiting for a worker, oldest first.
+  last_id: Int = 0,
+  released: Map<Int, Released> = Map(),
+  flags: Map<Int, Flag> = Map(),
+  lent_at: Map<Int, Int> = Map(),
 }
 
 // Each neighbor's post and reading.
@@ -42,17 +57,79 @@ fn Model.neighbors(self, key: Key) -> List<(Int, Int)> {
   found
 }
 
-fn Model.is_ready(self, key: Key) -> Bool { @has_news.has(key) and @neighbors(key).size >= @needed }
+fn Model.has_enough(self, key: Key) -> Bool { @neighbors(key).size >= @needed }
 
-fn rules_for(reach: Reach, needed: Needed) -> Rules {
-  Rules { radius: units.Distance(1_200 * reach), min_neighbors: needed, tolerance: 1 }
+fn Model.history(self, key: Key) -> List<Int> {
+  @released.keys().sorted().filter(id => @released[id].key == key)
 }
 
-fn summary(bundle: Bundle) -> Released {
-  Released {
-    key: (Int(bundle.subject.station), Int(bundle.subject.hour)),
-    reading: bundle.reading.to_int(:down),
-    neighbors: bundle.neighbors.map(other => (Int(other.station), other.reading.to_int(:down))),
+fn Model.unflagged(self) -> List<Int> { @released.keys().sorted().filter(id => not @flags.has(id)) }
+
+fn Model.overdue(self) -> List<Int> { @unflagged().filter(id => not @lent_at.has(id)) }
+
+// Neighbors that are one, two and three posts away weigh 6, 3 and 2.
+fn Released.strays(self) -> Bool {
+  total = @neighbors.sum(((post, _)) => 6 / (post - @key.0).abs())
+  weighted = @neighbors.sum(((post, reading)) => 6 / (post - @key.0).abs() * reading)
+  (@reading * total - weighted).abs() > @tolerance * total
+}
+
+fn Model.report(edit self, key: Key, level: Level) {
+  if @readings.get(key) == level { return }
+  @readings[key] = level
+  for affected in [key] + @neighbors(key).map(((post, _)) => (post, key.1)) {
+    @has_news.add(affected)
+    if @has_enough(affected) or not @history(affected).is_empty() { @line.push_unique(affected) }
+  }
+}
+
+fn Model.release(edit self) -> Int? {
+  while @line.first() is some(first) and not @has_enough(first) { @line.remove(0) }
+  if @line.is_empty() { return none }
+  key = @line.remove(0)
+  @has_news.swap_remove(key)
+  @last_id += 1
+  @released[@last_id] = Released {
+    key,
+    reading: @readings[key],
+    neighbors: @neighbors(key),
+    tolerance: @tolerance,
+  }
+
+  @last_id
+}
+
+fn Model.hand_out(edit self) -> Int? {
+  id = try (@overdue().first() else @release())
+  @lent_at[id] = @now
+  id
+}
+
+fn Model.set_flag(edit self, id: Int, flag: Flag) -> Refusal? {
+  bundle = @released.get(id) else return :unknown_bundle
+  if (@flags.get(id) else flag) != flag { return :already_flagged }
+  if flag == :good and bundle.strays() { return :strays }
+  @flags[id] = flag
+  @lent_at.swap_remove(id)
+  none
+}
+
+fn Model.forget_before(edit self, limit: Int) {
+  @first_open_hour = max(@first_open_hour, limit)
+  busy = @line.map(key => key.1) + @unflagged().map(id => @released[id].key.1)
+  @readings.retain((key, _) => key.1 >= limit or busy.has(key.1))
+  @has_news.retain(key => @readings.has(key))
+  @released.retain((_, bundle) => @readings.has(bundle.key))
+  @flags.retain((id, _) => @released.has(id))
+}
+
+// ## Taking a step in both
+
+fn rules_for(reach: Reach, needed: Needed, tolerance: Level) -> Rules {
+  Rules {
+    radius: units.Distance(1_200 * reach),
+    min_neighbors: needed,
+    tolerance: bundles.Tolerance(tolerance),
   }
 }
 
@@ -60,103 +137,162 @@ fn subject_at(key: Key) -> StationHour {
   StationHour { station: StationId(key.0), hour: Hour(key.1) }
 }
 
-fn report_in_both(edit real: Dispatcher, edit model: Model, key: Key, level: Level) {
+fn key_of(subject: StationHour) -> Key { (Int(subject.station), Int(subject.hour)) }
+
+fn report_in_both(edit real: Dispatcher, edit model: Model, post: Post, slot: Slot, level: Level) {
+  key = (Int(post), model.first_open_hour + slot)
   real.report(subject_at(key), Reading(level))
-  if model.readings.get(key) == level { return }
-  model.readings[key] = level
-  model.has_news.add(key)
-  for (post, _) in model.neighbors(key) { model.has_news.add((post, key.1)) }
+  model.report(key, level)
 }
 
-// Returns whether there was a bundle. The model accepts any station-hour that's ready.
+// Returns whether there was a bundle.
 fn hand_out_in_both(edit real: Dispatcher, edit model: Model) -> Bool {
-  id = real.hand_out(Moment.epoch()) else {
-    expect model.overdue.is_empty() and not model.has_news.any(key => model.is_ready(key))
-    return false
-  }
+  id = real.hand_out(Moment.from_seconds(model.now)).map(given => Int(given))
+  expect id == model.hand_out()
+  id is not none
+}
 
-  if not model.overdue.is_empty() {
-    expect Int(id) == model.overdue.remove(0)
-    return true
-  }
+fn refusal_of_flag(edit real: Dispatcher, id: Int, flag: Flag) -> Refusal? {
+  real.set_flag(BundleId(id), flag) catch reason { return reason }
+  none
+}
 
-  key = summary(real.archive.bundles[id]).key
-  expect model.is_ready(key) and Int(id) == model.released.size + 1
-  model.released.push(Released {
-    key,
-    reading: model.readings[key],
-    neighbors: model.neighbors(key),
-  })
+fn flag_in_both(edit real: Dispatcher, edit model: Model, id: Int, flag: Flag) {
+  expect refusal_of_flag(edit real, id, flag) == model.set_flag(id, flag)
+}
 
-  model.has_news.swap_remove(key)
-  true
+fn wait_in_both(edit real: Dispatcher, edit model: Model, ticks: Int) {
+  model.now += ticks
+  model.lent_at.retain((_, start) => model.now < start + lease_ticks)
+  real.expire_leases(Moment.from_seconds(model.now), Duration.from_seconds(lease_ticks))
+}
+
+// All that the new rules free become ready at the same moment, so only among them is any order
+// right.
+fn configure_both(
+  edit real: Dispatcher,
+  edit model: Model,
+  reach: Reach,
+  needed: Needed,
+  tolerance: Level,
+) {
+  real.set_rules(rules_for(reach, needed, tolerance))
+  model.reach = reach
+  model.needed = needed
+  model.tolerance = tolerance
+  freed = model.has_news.keys().filter(key => model.has_enough(key) and not model.line.has(key))
+  real_line = real.backlog.queue.map(subject => key_of(subject))
+  model.line.append(freed.sorted_by(key => real_line.find(key) else real_line.size))
+}
+
+fn forget_in_both(edit real: Dispatcher, edit model: Model, limit: Int) {
+  // The engine skips the command if this is true.
+  expect real.has_forgotten_all_before(Hour(limit))
+    == (limit <= model.first_open_hour and model.readings.all((key, _) => key.1 >= limit))
+  real.forget_before(Hour(limit))
+  model.forget_before(limit)
 }
 
 fn reloaded(saved: Dispatcher) -> Dispatcher {
-  var loaded = Dispatcher(rules_for(1, 1))
+  var loaded = Dispatcher(rules_for(1, 1, 0))
   saved.each_row(row => loaded.restore(bytes.try_decode<Row>(bytes.encode(row)) else panic("lost")))
   loaded
 }
 
 fn step_both(edit real: Dispatcher, edit model: Model, step: Step) {
   match step {
-    :report(post, slot, level) => report_in_both(edit real, edit model, (post, slot), level)
+    :report(post, slot, level) => report_in_both(edit real, edit model, post, slot, level)
     :report_everywhere(slot, level) => for post in 0..5 {
-      report_in_both(edit real, edit model, (post, slot), level)
+      report_in_both(edit real, edit model, post, slot, level)
+    }
+    :report_too_late(post, level) => {
+      subject = subject_at((post, model.first_open_hour - 1))
+      expect real.report(subject, Reading(level)) fails :forgotten
     }
     :hand_out => _ = hand_out_in_both(edit real, edit model)
-    :flag(pick) => if not model.released.is_empty() {
-      id = pick % model.released.size + 1
-      real.set_flag(BundleId(id), :suspect)
-      model.flagged.add(id)
-      model.overdue.retain(other => other != id)
-    }
-    :let_leases_run_out => {
-      real.expire_leases(Moment.epoch() + 1m, 1m)
-      ids = List.filled_by(model.released.size, at => at + 1)
-      model.overdue = ids.filter(id => not model.flagged.has(id))
-    }
-    :configure(reach, needed) => {
-      real.set_rules(rules_for(reach, needed))
-      model.reach = reach
-      model.needed = needed
-    }
+    :hand_out_all => while hand_out_in_both(edit real, edit model) {}
+    :flag(pick, flag) => flag_in_both(edit real, edit model, pick % (model.last_id + 2), flag)
+    :flag_all(flag) => for id in 1..=model.last_id { flag_in_both(edit real, edit model, id, flag) }
+    :tick => wait_in_both(edit real, edit model, 1)
+    :let_leases_run_out => wait_in_both(edit real, edit model, lease_ticks)
+    :configure(reach, needed, tolerance) =>
+      configure_both(edit real, edit model, reach, needed, tolerance)
+    :forget_before(shift) => forget_in_both(edit real, edit model, model.first_open_hour + shift)
     :reload => real = reloaded(real)
   }
 }
 
-fn expect_same_results(real: Dispatcher, model: Model) {
-  expect real.archive.bundles.map((_, bundle) => summary(bundle)) == model.released
-  for key, _ in model.readings {
-    var newest = 0, newest_flagged = 0
-    for at, bundle in model.released {
-      if bundle.key == key { newest = at + 1 }
-      if bundle.key == key and model.flagged.has(at + 1) { newest_flagged = at + 1 }
-    }
+// ## Comparing them
 
-    expect Int(real.archive.published(subject_at(key)) else 0) == newest_flagged
-    expect real.awaits_recheck(subject_at(key))
-      == (model.has_news.has(key) or newest > newest_flagged)
+fn summary(bundle: Bundle) -> Released {
+  Released {
+    key: key_of(bundle.subject),
+    reading: bundle.reading.to_int(:down),
+    neighbors: bundle.neighbors.map(other => (Int(other.station), other.reading.to_int(:down))),
+    tolerance: bundle.rules.tolerance.to_int(:down),
   }
 }
 
-test "the dispatcher agrees with a plain model, and leaves no work behind" (steps: List<Step>) {
-  var real = Dispatcher(rules_for(2, 2)), model = Model {}
+fn expect_same_results(real: Dispatcher, model: Model) {
+  expect Map.of_pairs(real.archive.bundles.map((id, bundle) => (Int(id), summary(bundle))))
+    == model.released
+  expect Map.of_pairs(real.archive.flags.map((id, flag) => (Int(id), flag))) == model.flags
+  expect real.status() == Status {
+    short: Size(model.has_news.size - model.line.size),
+    ready: model.line.size + model.overdue().size,
+    lent: model.lent_at.size,
+  }
+
+  for hour in 0..model.first_open_hour + 2 {
+    expect real.has_forgotten(Hour(hour))
+      == (hour < model.first_open_hour and not model.readings.any((key, _) => key.1 == hour))
+    for post in 0..5 { expect_same_for(real, model, (post, hour)) }
+  }
+}
+
+fn expect_same_for(real: Dispatcher, model: Model, key: Key) {
+  history = model.history(key)
+  newest_flagged = history.filter(id => model.flags.has(id)).max()
+  expect real.archive.history(subject_at(key)).map(id => Int(id)) == history
+  expect real.archive.published(subject_at(key)).map(id => Int(id)) == newest_flagged
+  expect real.awaits_recheck(subject_at(key))
+    == (model.has_news.has(key) or history.max() != newest_flagged)
+}
+
+fn run_both(steps: [Step]) {
+  var real = Dispatcher(rules_for(2, 2, 1)), model = Model {}
+  real.forget_before(1)
   for post in 0..5 {
     place = Place { latitude: Latitude(Degrees.units(10_000 * post)), longitude: 0 }
     real.add_station(Station { name: stations.Name("post-{post}"), place })
   }
 
-  for step in steps {
+  for step in steps + [:hand_out_all] {
     step_both(edit real, edit model, step)
     expect_same_results(real, model)
   }
 
-  while hand_out_in_both(edit real, edit model) {}
-  expect_same_results(real, model)
-  expect real.status() == Status {
-    short: model.has_news.size,
-    ready: 0,
-    lent: Size(model.released.size - model.flagged.size),
-  }
+  // No work is left behind.
+  expect real.status().ready == 0 and not model.has_news.any(key => model.has_enough(key))
+}
+
+test "the dispatcher agrees with a plain model, and leaves no work behind" (steps: List<Step>) {
+  run_both(steps)
+}
+
+// Short runs seldom get as far as a finished hour, so these begin with one, and with a second that
+// workers are partway through.
+test "it still agrees once there are results to recheck and to forget" (steps: List<Step>) {
+  opening: List<Step> = [
+    :report_everywhere(0, 0),
+    :report(2, 0, 2),
+    :hand_out_all,
+    :flag_all(:good),
+    :flag_all(:bad),
+    :report_everywhere(1, 1),
+    :hand_out,
+    :tick,
+    :hand_out,
+  ]
+  run_both(opening + steps)
 }
