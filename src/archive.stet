@@ -16,7 +16,18 @@ pub type Archive {
   by_subject: Map<StationHour, List<BundleId>> = Map(),
 }
   claim every id, _ in @bundles { id <= @last_id }
-  claim every _, bundle in @bundles { @by_subject.has(bundle.subject) }
+
+  // A station-hour's list has all of its own bundles and no others, oldest first.
+  claim every id, bundle in @bundles {
+    @by_subject.get(bundle.subject) is some(ids) and ids.has(id)
+  }
+  claim every subject, ids in @by_subject {
+    every id in ids {
+      @bundles.get(id) is some(bundle) and bundle.subject == subject
+    }
+  }
+
+  claim every _, ids in @by_subject { is_rising(ids) }
 
   // **No stray passes.** A flag belongs to a bundle, and is never `good` if the reading strays.
   claim every id, flag in @flags {
@@ -31,6 +42,12 @@ pub spec fn keeps_results(before: Archive, after: Archive) -> Bool {
     and (every id, flag in before.flags { after.flags.get(id) == flag })
 }
 
+spec fn is_rising(ids: [BundleId]) -> Bool {
+  every j in 0..ids.size {
+    every i in 0..j { ids[i] < ids[j] }
+  }
+}
+
 pub fn Archive.new() -> Archive { Archive {} }
 
 pub fn Archive.add(edit self, take bundle: Bundle) -> BundleId {
@@ -43,6 +60,7 @@ pub fn Archive.add(edit self, take bundle: Bundle) -> BundleId {
 
 pub fn Archive.restore(edit self, id: BundleId, take bundle: Bundle) {
   require not @bundles.has(id)
+  require @by_subject.get(bundle.subject)?.last() is not some(newest) or newest < id
 
   @last_id = max(@last_id, id)
   @by_subject.get_or_insert(bundle.subject, []).push(id)
@@ -82,7 +100,13 @@ pub fn Archive.set_flag(edit self, id: BundleId, flag: Flag) {
 
 // The newest of a station-hour's bundles that has a flag.
 pub fn Archive.published(self, subject: StationHour) -> BundleId? {
-  claim if result is some(id) { @flags.has(id) }
+  // **Only its own result.** A station-hour is never published with another's reading or flag.
+  claim if result is some(id) { @flags.has(id) and @bundles.get(id)?.subject == subject }
+
+  // A flag is never left unpublished, unless a newer bundle has one too.
+  claim every id, bundle in @bundles {
+    if bundle.subject == subject and @flags.has(id) { result is some(newest) and id <= newest }
+  }
 
   ids = @history(subject)
   ids[try ids.find_last_where(id => @flags.has(id))]
@@ -92,5 +116,8 @@ pub fn Archive.has_released(self, subject: StationHour) -> Bool { @by_subject.ha
 
 // A station-hour's first bundle, and then each of its rechecks.
 pub fn Archive.history(self, subject: StationHour) -> List<BundleId> {
+  claim every id: BundleId { result.has(id) == (@bundles.get(id)?.subject == subject) }
+  claim is_rising(result)
+
   @by_subject.get(subject) else []
 }
