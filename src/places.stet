@@ -23,9 +23,12 @@ pub fn distance_within(a: Place, b: Place, radius: Distance) -> Distance? {
   if meters <= radius { meters } else { none }
 }
 
-// The great-circle distance by the haversine formula, to the nearest meter. It has to be exactly
-// the same in both directions, since a report finds the stations that count it by measuring from
-// itself.
+// A report finds the stations that count it by measuring from itself, so this has to be exact.
+pub proof fn is_same_both_ways(a: Place, b: Place, radius: Distance) {
+  claim distance_within(a, b, radius) == distance_within(b, a, radius)
+}
+
+// The great-circle distance by the haversine formula, to the nearest meter.
 fn distance(a: Place, b: Place) -> Distance {
   cosines = radians(a.latitude).cos() * radians(b.latitude).cos()
   arc = haversine(a.latitude - b.latitude) + cosines * haversine(a.longitude - b.longitude)

@@ -21,11 +21,18 @@ pub type Stations {
   ids: Map<Text, StationId> = Map(),
 }
   claim @all.size <= max_stations
+  claim every name, id in @ids { id < @all.size and @all[id].name == name }
+  claim every id, station in @all { @ids.get(station.name) == id }
+
+  // **Stations stay put.** So the names and distances in a released bundle stay true.
+  claim every method { (old @all).is_prefix_of(@all) }
 
 pub fn Stations.new() -> Stations { Stations {} }
 
 // Adding the same station again does nothing, so a client can safely retry.
 pub fn Stations.add(edit self, station: Station) {
+  claim if succeeds { @all.has(station) } else { @all == old @all }
+
   if @ids.get(station.name) is some(id) {
     if @all[id].place != station.place { fail Refusal.name_taken }
     return
@@ -36,6 +43,9 @@ pub fn Stations.add(edit self, station: Station) {
 }
 
 pub fn Stations.id_of(self, name: Str) -> StationId {
+  claim succeeds == any station in @all { station.name == name }
+  claim if succeeds { result < @all.size and @all[result].name == name }
+
   @ids.get(name) else fail Refusal.unknown_station
 }
 
