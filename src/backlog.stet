@@ -12,6 +12,11 @@ pub type Backlog {
     any at in 0..@queue.size { @queue[at] == subject }
   }
 
+  claim every at in 0..@queue.size { @queued.has(@queue[at]) }
+  claim every j in 0..@queue.size {
+    every i in 0..j { @queue[i] != @queue[j] }
+  }
+
 pub fn Backlog.new() -> Backlog { Backlog {} }
 
 pub fn Backlog.is_queued(self, subject: StationHour) -> Bool { @queued.has(subject) }

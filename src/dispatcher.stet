@@ -24,6 +24,44 @@ pub type Dispatcher {
     archive.keeps_results(old @archive, @archive)
   }
 
+  // **No recheck is dropped,** and nor is a first check.
+  claim every method except [restore] { keeps_queued_work(old self, self) }
+  claim every method except [restore] { keeps_short_work(old self, self) }
+
+// What was queued stays queued until its bundle is released. Only if today's rules leave it short
+// of neighbors may it go back to waiting for them.
+spec fn keeps_queued_work(before: Dispatcher, after: Dispatcher) -> Bool {
+  every subject: StationHour {
+    if before.backlog.is_queued(subject) {
+      after.backlog.is_queued(subject)
+        or after.has_released_since(before, subject)
+        or (after.backlog.short.has(subject) and after.lacks_neighbors(subject))
+    }
+  }
+}
+
+// What was short of neighbors goes on waiting, until it's queued or its hour is forgotten.
+spec fn keeps_short_work(before: Dispatcher, after: Dispatcher) -> Bool {
+  every subject in before.backlog.short {
+    after.backlog.short.has(subject)
+      or after.backlog.is_queued(subject)
+      or after.has_forgotten(subject.hour)
+      or after.has_released_since(before, subject)
+  }
+}
+
+spec fn Dispatcher.has_released_since(self, before: Dispatcher, subject: StationHour) -> Bool {
+  any id, bundle in @archive.bundles {
+    bundle.subject == subject and not before.archive.bundles.has(id)
+  }
+}
+
+spec fn Dispatcher.lacks_neighbors(self, subject: StationHour) -> Bool {
+  @hours.get(subject.hour) is some(readings)
+    and neighbors.count(@stations.all, readings, subject.station, @rules.radius)
+      < @rules.min_neighbors
+}
+
 pub fn Dispatcher.new(rules: Rules) -> Dispatcher { Dispatcher { rules } }
 
 // The rules apply to every bundle that's released from now on.
@@ -134,6 +172,9 @@ pub fn Dispatcher.hand_out(edit self, now: Moment) -> BundleId? {
 // has reported by now.
 fn Dispatcher.release(edit self) -> BundleId? {
   loop {
+    invariant identical(self, Dispatcher { ..old self, backlog: @backlog })
+    invariant keeps_queued_work(old self, self) and keeps_short_work(old self, self)
+
     subject = try @backlog.dequeue()
     if @bundle_for(subject) is some(bundle) { return @archive.add(bundle) }
 
@@ -153,7 +194,8 @@ spec fn Dispatcher.matches_reports(self, bundle: Bundle) -> Bool {
 }
 
 fn Dispatcher.bundle_for(self, subject: StationHour) -> Bundle? {
-  claim if result is some(bundle) { @matches_reports(bundle) }
+  claim (result is none) == @lacks_neighbors(subject)
+  claim if result is some(bundle) { bundle.subject == subject and @matches_reports(bundle) }
 
   Bundle.of(subject, @hours[subject.hour][subject.station], @rules, @neighbors_of(subject))
 }

@@ -21,6 +21,7 @@ pub fn find(
   require center < network.size <= stations.max_stations
 
   claim result.size <= network.size and are_all(result, network, readings, center, radius)
+  claim result.size == count(network, readings, center, radius)
 
   var found = List<Neighbor>()
   for id, other in network {
@@ -30,6 +31,7 @@ pub fn find(
     }
 
     // No neighbor has been passed over.
+    invariant found.size == count_below(id, network, readings, center, radius)
     invariant every earlier in 0..id {
       if counts(StationId(earlier), network, readings, center, radius) {
         any neighbor in found { neighbor.station == earlier }
@@ -62,6 +64,28 @@ pub spec fn are_all(
         any neighbor in found { neighbor.station == id }
       }
     }
+}
+
+// How many neighbors have reported.
+pub spec fn count(
+  network: [Station],
+  readings: Readings,
+  center: StationId,
+  radius: Distance,
+) -> Int {
+  count_below(network.size, network, readings, center, radius)
+}
+
+spec fn count_below(
+  limit: Int,
+  network: [Station],
+  readings: Readings,
+  center: StationId,
+  radius: Distance,
+) -> Int {
+  range_list(0, limit).count(
+    id => StationId.of(id) is some(station) and counts(station, network, readings, center, radius)
+  )
 }
 
 spec fn are_distinct(found: [Neighbor]) -> Bool {
