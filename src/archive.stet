@@ -76,6 +76,10 @@ pub fn Archive.forget(edit self, hours: Set<Hour>) {
       or (@bundles.get(id) == bundle and @flags.get(id) == (old @flags).get(id))
   }
 
+  claim every id, _ in @bundles { (old @bundles).has(id) }
+  claim every id, _ in @flags { (old @flags).has(id) }
+  claim every _, bundle in @bundles { not hours.has(bundle.subject.hour) }
+
   @bundles.retain((_, bundle) => not hours.has(bundle.subject.hour))
   @flags.retain((id, _) => @bundles.has(id))
   @by_subject.retain((subject, _) => not hours.has(subject.hour))

@@ -28,6 +28,23 @@ pub type Dispatcher {
   claim every method except [restore] { keeps_queued_work(old self, self) }
   claim every method except [restore] { keeps_short_work(old self, self) }
 
+  // **No bundle is abandoned.** `release` is exempt because `hand_out` lends its bundle next.
+  claim every method except [restore, release] {
+    if (old self).leases_are_right() { @leases_are_right() }
+  }
+
+  // **Only workers give flags.**
+  claim every method except [restore, set_flag] {
+    every id, _ in @archive.flags { (old @archive).flags.has(id) }
+  }
+
+// The bundles that are with a worker, or are on offer again, are just those that have no flag.
+spec fn Dispatcher.leases_are_right(self) -> Bool {
+  every id: BundleId {
+    @leases.has(id) == (@archive.bundles.has(id) and not @archive.flags.has(id))
+  }
+}
+
 // What was queued stays queued until its bundle is released. Only if today's rules leave it short
 // of neighbors may it go back to waiting for them.
 spec fn keeps_queued_work(before: Dispatcher, after: Dispatcher) -> Bool {
@@ -62,7 +79,11 @@ spec fn Dispatcher.lacks_neighbors(self, subject: StationHour) -> Bool {
       < @rules.min_neighbors
 }
 
-pub fn Dispatcher.new(rules: Rules) -> Dispatcher { Dispatcher { rules } }
+pub fn Dispatcher.new(rules: Rules) -> Dispatcher {
+  claim result.leases_are_right()
+
+  Dispatcher { rules }
+}
 
 // The rules apply to every bundle that's released from now on.
 pub fn Dispatcher.set_rules(edit self, rules: Rules) {
@@ -163,7 +184,15 @@ pub fn Dispatcher.hand_out(edit self, now: Moment) -> BundleId? {
     (old @archive).bundles.has(id) or @matches_reports(bundle)
   }
 
-  id = try (@leases.overdue.first() else @release())
+  // A worker is only turned away when nothing is queued or overdue.
+  claim if result is none { @backlog.queue.is_empty() and @leases.overdue.is_empty() }
+
+  // It's never given a bundle that has a flag, or that's still lent to another worker.
+  claim if result is some(id) and (old self).leases_are_right() {
+    @archive.bundles.has(id) and not @archive.flags.has(id) and not (old @leases).lent_at.has(id)
+  }
+
+  id = try (@leases.overdue.first()?.key else @release())
   @leases.lend(id, now)
   id
 }
@@ -171,6 +200,16 @@ pub fn Dispatcher.hand_out(edit self, now: Moment) -> BundleId? {
 // Releases a bundle for the station-hour that has been ready the longest, with every neighbor that
 // has reported by now.
 fn Dispatcher.release(edit self) -> BundleId? {
+  claim identical(self, Dispatcher { ..old self, backlog: @backlog, archive: @archive })
+  claim @archive.flags == old @archive.flags
+  claim every id, _ in @archive.bundles { (old @archive).bundles.has(id) or result == id }
+  claim match result {
+    some(id) => not (old @archive).bundles.has(id)
+      and @archive.bundles.get(id) is some(bundle)
+      and @matches_reports(bundle)
+    none => @backlog.queue.is_empty()
+  }
+
   loop {
     invariant identical(self, Dispatcher { ..old self, backlog: @backlog })
     invariant keeps_queued_work(old self, self) and keeps_short_work(old self, self)
@@ -202,12 +241,28 @@ fn Dispatcher.bundle_for(self, subject: StationHour) -> Bundle? {
 
 // A flag is welcome from any worker, even after its lease has run out.
 pub fn Dispatcher.set_flag(edit self, id: BundleId, flag: Flag) {
+  claim if succeeds { @archive.flags.get(id) == flag }
+  claim every other, _ in @archive.flags {
+    (old @archive).flags.has(other) or (succeeds and other == id)
+  }
+
   @archive.set_flag(id, flag)
   @leases.end(id)
 }
 
 pub fn Dispatcher.expire_leases(edit self, now: Moment, length: Duration) {
-  for id in @leases.expired(now, length) { @leases.mark_overdue(id) }
+  claim every id, start in (old @leases).lent_at {
+    if now - start >= length { @leases.overdue.has(id) }
+  }
+
+  expired = @leases.expired(now, length)
+  for at, id in expired {
+    // The prover finds these by itself, but slowly.
+    invariant every done in expired[..at] { @leases.overdue.has(done) }
+    invariant every other: BundleId { @leases.has(other) == (old @leases).has(other) }
+
+    @leases.mark_overdue(id)
+  }
 }
 
 // ## Forgetting
@@ -221,10 +276,19 @@ pub fn Dispatcher.forget_before(edit self, limit: Hour) {
         and @archive.flags.get(id) == (old @archive).flags.get(id))
   }
 
+  // Nothing is forgotten while a worker still has to flag it.
+  claim every id, bundle in (old @archive).bundles {
+    (old @archive).flags.has(id) or @archive.bundles.get(id) == bundle
+  }
+
   var finished = Set.of(@hours.keys().filter(hour => hour < limit))
   for subject in @backlog.queue { finished.swap_remove(subject.hour) }
   for id, bundle in @archive.bundles {
     if not @archive.flags.has(id) { finished.swap_remove(bundle.subject.hour) }
+  }
+
+  prove every id, bundle in @archive.bundles {
+    @archive.flags.has(id) or not finished.has(bundle.subject.hour)
   }
 
   @first_open_hour = max(@first_open_hour, limit)
@@ -259,7 +323,7 @@ pub data Status {
 pub fn Dispatcher.status(self) -> Status {
   Status {
     short: @backlog.short.size,
-    ready: @backlog.queue.size + @leases.overdue.size(),
+    ready: @backlog.queue.size + @leases.overdue.size,
     lent: @leases.lent_at.size,
   }
 }
