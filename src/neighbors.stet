@@ -106,7 +106,7 @@ pub spec fn counts(
     and readings.has(station)
     and station < network.size
     and center < network.size
-    and places.distance_within(network[center].place, network[station].place, radius) is not none
+    and places.measured_within(network[center].place, network[station].place, radius) is not none
 }
 
 // Whether `neighbor` counts, and has its station's true reading and distance.
@@ -120,6 +120,6 @@ spec fn is_neighbor(
   counts(neighbor.station, network, readings, center, radius)
     and readings.get(neighbor.station) == neighbor.reading
     and neighbor.distance <= radius
-    and places.distance_within(network[center].place, network[neighbor.station].place, radius)
+    and places.measured_within(network[center].place, network[neighbor.station].place, radius)
       == neighbor.distance
 }
