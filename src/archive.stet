@@ -27,7 +27,7 @@ pub type Archive {
     }
   }
 
-  claim every _, ids in @by_subject { is_rising(ids) }
+  claim every _, ids in @by_subject { not ids.is_empty() and is_rising(ids) }
 
   // **No stray passes.** A flag belongs to a bundle, and is never `good` if the reading strays.
   claim every id, flag in @flags {
@@ -76,9 +76,12 @@ pub fn Archive.forget(edit self, hours: Set<Hour>) {
       or (@bundles.get(id) == bundle and @flags.get(id) == (old @flags).get(id))
   }
 
-  claim every id, _ in @bundles { (old @bundles).has(id) }
+  claim every id, bundle in @bundles { (old @bundles).get(id) == bundle }
   claim every id, _ in @flags { (old @flags).has(id) }
   claim every _, bundle in @bundles { not hours.has(bundle.subject.hour) }
+  claim every subject: StationHour {
+    hours.has(subject.hour) or @has_released(subject) == (old self).has_released(subject)
+  }
 
   @bundles.retain((_, bundle) => not hours.has(bundle.subject.hour))
   @flags.retain((id, _) => @bundles.has(id))
@@ -116,7 +119,11 @@ pub fn Archive.published(self, subject: StationHour) -> BundleId? {
   ids[try ids.find_last_where(id => @flags.has(id))]
 }
 
-pub fn Archive.has_released(self, subject: StationHour) -> Bool { @by_subject.has(subject) }
+pub fn Archive.has_released(self, subject: StationHour) -> Bool {
+  claim result == any _, bundle in @bundles { bundle.subject == subject }
+
+  @by_subject.has(subject)
+}
 
 // A station-hour's first bundle, and then each of its rechecks.
 pub fn Archive.history(self, subject: StationHour) -> List<BundleId> {

@@ -17,7 +17,13 @@ pub type Backlog {
     every i in 0..j { @queue[i] != @queue[j] }
   }
 
+  claim every subject in @short { not @queued.has(subject) }
+
 pub fn Backlog.new() -> Backlog { Backlog {} }
+
+pub spec fn Backlog.has(self, subject: StationHour) -> Bool {
+  @short.has(subject) or @is_queued(subject)
+}
 
 pub fn Backlog.is_queued(self, subject: StationHour) -> Bool { @queued.has(subject) }
 
@@ -26,7 +32,11 @@ pub fn Backlog.enqueue(edit self, subject: StationHour) {
   if @queued.add(subject) { @queue.push_back(subject) }
 }
 
-pub fn Backlog.hold(edit self, subject: StationHour) { @short.add(subject) }
+pub fn Backlog.hold(edit self, subject: StationHour) {
+  require not @is_queued(subject)
+
+  @short.add(subject)
+}
 
 pub fn Backlog.dequeue(edit self) -> StationHour? {
   spec before = @queue

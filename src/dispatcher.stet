@@ -1,4 +1,6 @@
 // All that the server knows, and the rules for changing it. Nothing here waits or reads a clock.
+part proofs/dispatcher
+
 import bytes { Bytes }
 import server/state_machine
 import ./archive { Archive, BundleId, Flag }
@@ -28,6 +30,11 @@ pub type Dispatcher {
   claim every method except [restore] { keeps_queued_work(old self, self) }
   claim every method except [restore] { keeps_short_work(old self, self) }
 
+  // **No reading is stranded.** `schedule` is exempt because it runs partway through a report.
+  claim every method except [restore, schedule] {
+    if (old self).strands_nothing() { @strands_nothing() }
+  }
+
   // **No bundle is abandoned.** `release` is exempt because `hand_out` lends its bundle next.
   claim every method except [restore, release] {
     if (old self).leases_are_right() { @leases_are_right() }
@@ -37,6 +44,24 @@ pub type Dispatcher {
   claim every method except [restore, set_flag] {
     every id, _ in @archive.flags { (old @archive).flags.has(id) }
   }
+
+// Every reading is queued, has had a bundle or is waiting for neighbors. Any that's waiting really
+// does have too few.
+spec fn Dispatcher.strands_nothing(self) -> Bool {
+  @tracks_every_reading() and every subject in @backlog.short { @lacks_neighbors(subject) }
+}
+
+// The backlog only has station-hours that have reported, and it has all that have had no bundle.
+spec fn Dispatcher.tracks_every_reading(self) -> Bool {
+  every subject: StationHour {
+    if @reading_of(subject) is none {
+      not @backlog.has(subject)
+    } else {
+      subject.station < @stations.all.size
+        and (@backlog.has(subject) or @archive.has_released(subject))
+    }
+  }
+}
 
 // The bundles that are with a worker, or are on offer again, are just those that have no flag.
 spec fn Dispatcher.leases_are_right(self) -> Bool {
@@ -80,7 +105,7 @@ spec fn Dispatcher.lacks_neighbors(self, subject: StationHour) -> Bool {
 }
 
 pub fn Dispatcher.new(rules: Rules) -> Dispatcher {
-  claim result.leases_are_right()
+  claim result.leases_are_right() and result.strands_nothing()
 
   Dispatcher { rules }
 }
@@ -88,12 +113,27 @@ pub fn Dispatcher.new(rules: Rules) -> Dispatcher {
 // The rules apply to every bundle that's released from now on.
 pub fn Dispatcher.set_rules(edit self, rules: Rules) {
   @rules = rules
-  for subject in @backlog.short.keys() {
+  waiting = @backlog.short.keys()
+  for at, subject in waiting {
+    invariant identical(self, Dispatcher { ..old self, rules, backlog: @backlog })
+    invariant every other: StationHour { @backlog.has(other) == (old @backlog).has(other) }
+    invariant every other in @backlog.short { (old @backlog).short.has(other) }
+    invariant every done in waiting[..at] {
+      if @backlog.short.has(done) { @lacks_neighbors(done) }
+    }
+
     if @has_enough_neighbors(subject) { @backlog.enqueue(subject) }
   }
 }
 
-pub fn Dispatcher.add_station(edit self, station: Station) { @stations.add(station) }
+pub fn Dispatcher.add_station(edit self, station: Station) {
+  @stations.add(station)
+  prove every subject in @backlog.short {
+    if (old self).strands_nothing() { @lacks_neighbors(subject) }
+  } by {
+    new_station_helps_nobody(old self, self, subject)
+  }
+}
 
 // ## Reports
 
@@ -123,6 +163,11 @@ pub fn Dispatcher.report(edit self, subject: StationHour, reading: Reading) {
   edit readings = @hours.get_or_insert(subject.hour, Readings())
   if readings.get(subject.station) == reading { return }
   readings[subject.station] = reading
+  prove every other in @backlog.short {
+    if (old self).strands_nothing() { @lacks_neighbors(other) or @is_affected(other, subject) }
+  } by {
+    report_helps_only_neighbors(old self, self, subject, other)
+  }
 
   @schedule(subject)
   found = @neighbors_of(subject)
@@ -135,7 +180,25 @@ pub fn Dispatcher.report(edit self, subject: StationHour, reading: Reading) {
       if @archive.has_released(other) { @backlog.is_queued(other) }
     }
 
+    invariant if (old self).strands_nothing() { @tracks_every_reading() }
+    invariant every other in @backlog.short {
+      (old @backlog).short.has(other) or @lacks_neighbors(other)
+    }
+
+    invariant every done in found[..at] {
+      spec other = StationHour { ..subject, station: done.station }
+      if @backlog.short.has(other) { @lacks_neighbors(other) }
+    }
+
     @schedule(StationHour { ..subject, station: neighbor.station })
+  }
+
+  prove every other in @backlog.short {
+    if before.is_affected(other, subject) { @lacks_neighbors(other) }
+  } by {
+    prove any neighbor in found {
+      other == StationHour { ..subject, station: neighbor.station }
+    }
   }
 }
 
@@ -146,6 +209,13 @@ fn Dispatcher.schedule(edit self, subject: StationHour) {
   claim every other: StationHour {
     if (old @backlog).is_queued(other) { @backlog.is_queued(other) }
   }
+
+  claim every other: StationHour {
+    @backlog.has(other) == (other == subject or (old @backlog).has(other))
+  }
+
+  claim every other in @backlog.short { other == subject or (old @backlog).short.has(other) }
+  claim if @backlog.short.has(subject) { @lacks_neighbors(subject) }
 
   if @backlog.is_queued(subject) { return }
 
@@ -168,6 +238,8 @@ spec fn Dispatcher.is_near(self, station: StationId, subject: StationHour) -> Bo
 }
 
 fn Dispatcher.has_enough_neighbors(self, subject: StationHour) -> Bool {
+  claim result == not @lacks_neighbors(subject)
+
   @neighbors_of(subject).size >= @rules.min_neighbors
 }
 
@@ -213,6 +285,7 @@ fn Dispatcher.release(edit self) -> BundleId? {
   loop {
     invariant identical(self, Dispatcher { ..old self, backlog: @backlog })
     invariant keeps_queued_work(old self, self) and keeps_short_work(old self, self)
+    invariant if (old self).strands_nothing() { @strands_nothing() }
 
     subject = try @backlog.dequeue()
     if @bundle_for(subject) is some(bundle) { return @archive.add(bundle) }
@@ -282,8 +355,17 @@ pub fn Dispatcher.forget_before(edit self, limit: Hour) {
   }
 
   var finished = Set.of(@hours.keys().filter(hour => hour < limit))
-  for subject in @backlog.queue { finished.swap_remove(subject.hour) }
+  for at, subject in @backlog.queue {
+    invariant every hour in finished { hour < limit }
+    invariant every done in 0..at { not finished.has(@backlog.queue[done].hour) }
+
+    finished.swap_remove(subject.hour)
+  }
+
+  spec unqueued = finished
   for id, bundle in @archive.bundles {
+    invariant every hour in finished { unqueued.has(hour) }
+
     if not @archive.flags.has(id) { finished.swap_remove(bundle.subject.hour) }
   }
 
@@ -291,10 +373,30 @@ pub fn Dispatcher.forget_before(edit self, limit: Hour) {
     @archive.flags.has(id) or not finished.has(bundle.subject.hour)
   }
 
+  prove every subject: StationHour {
+    if @backlog.is_queued(subject) { not finished.has(subject.hour) }
+  }
+
   @first_open_hour = max(@first_open_hour, limit)
   @hours.retain((hour, _) => not finished.has(hour))
   @backlog.forget(finished)
   @archive.forget(finished)
+  prove every subject: StationHour {
+    if finished.has(subject.hour) {
+      @reading_of(subject) is none and not @backlog.has(subject)
+    } else {
+      @reading_of(subject) == (old self).reading_of(subject)
+        and @backlog.has(subject) == (old @backlog).has(subject)
+    }
+  }
+
+  prove every subject in @backlog.short {
+    identical(@hours.get(subject.hour), (old @hours).get(subject.hour))
+  }
+
+  prove if (old self).leases_are_right() { @leases_are_right() } by {
+    prove every id, _ in @archive.bundles { @archive.flags.has(id) == (old @archive).flags.has(id) }
+  }
 }
 
 pub fn Dispatcher.has_forgotten(self, hour: Hour) -> Bool {

@@ -1,4 +1,6 @@
 // Finds the stations that a reading is compared with.
+part proofs/neighbors
+
 import bytes { Bytes }
 import ./places
 import ./stations { Station, StationId }
@@ -83,9 +85,10 @@ spec fn count_below(
   center: StationId,
   radius: Distance,
 ) -> Int {
-  range_list(0, limit).count(
-    id => StationId.of(id) is some(station) and counts(station, network, readings, center, radius)
-  )
+  if limit <= 0 { return 0 }
+  is_last_counted =
+    StationId.of(limit - 1) is some(last) and counts(last, network, readings, center, radius)
+  count_below(limit - 1, network, readings, center, radius) + Int(is_last_counted)
 }
 
 spec fn are_distinct(found: [Neighbor]) -> Bool {

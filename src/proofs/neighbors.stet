@@ -1,0 +1,26 @@
+// A lemma about counting neighbors.
+part of neighbors
+
+// If the same stations count before and after a change, the count is the same.
+pub proof fn same_count(
+  network: [Station],
+  readings: Readings,
+  later_network: [Station],
+  later_readings: Readings,
+  center: StationId,
+  radius: Distance,
+) {
+  require network.size <= later_network.size <= stations.max_stations
+  require every station: StationId {
+    counts(station, network, readings, center, radius)
+      == counts(station, later_network, later_readings, center, radius)
+  }
+
+  claim count(network, readings, center, radius)
+    == count(later_network, later_readings, center, radius)
+
+  prove every limit in 0..=later_network.size {
+    count_below(limit, later_network, later_readings, center, radius)
+      == count_below(min(limit, network.size), network, readings, center, radius)
+  }
+}
