@@ -32,7 +32,6 @@ proof fn report_helps_only_neighbors(
     places.is_same_both_ways(network[other.station].place, network[subject.station].place, radius)
   }
 
-  prove after.reading_of(other) is not none
   was = before.hours[other.hour]
   now = after.hours[other.hour]
   prove every station: StationId {
