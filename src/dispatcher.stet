@@ -26,6 +26,18 @@ pub type Dispatcher {
     archive.keeps_results(old @archive, @archive)
   }
 
+  // Whichever command releases a bundle, it's made from the reports.
+  claim every method except [restore] {
+    every id, bundle in @archive.bundles {
+      (old @archive).bundles.has(id) or @matches_reports(bundle)
+    }
+  }
+
+  // Only the operator changes the rules, only a report changes a reading, and no station moves.
+  claim every method except [restore, set_rules] { @rules == old @rules }
+  claim every method except [restore, report, forget_before] { identical(@hours, old @hours) }
+  claim every method { (old @stations).all.is_prefix_of(@stations.all) }
+
   // **No recheck is dropped,** and nor is a first check.
   claim every method except [restore] { keeps_queued_work(old self, self) }
   claim every method except [restore] { keeps_short_work(old self, self) }
@@ -45,65 +57,6 @@ pub type Dispatcher {
     every id, _ in @archive.flags { (old @archive).flags.has(id) }
   }
 
-// Every reading is queued, has had a bundle or is waiting for neighbors. Any that's waiting really
-// does have too few.
-spec fn Dispatcher.strands_nothing(self) -> Bool {
-  @tracks_every_reading() and every subject in @backlog.short { @lacks_neighbors(subject) }
-}
-
-// The backlog only has station-hours that have reported, and it has all that have had no bundle.
-spec fn Dispatcher.tracks_every_reading(self) -> Bool {
-  every subject: StationHour {
-    if @reading_of(subject) is none {
-      not @backlog.has(subject)
-    } else {
-      subject.station < @stations.all.size
-        and (@backlog.has(subject) or @archive.has_released(subject))
-    }
-  }
-}
-
-// The bundles that are with a worker, or are on offer again, are just those that have no flag.
-spec fn Dispatcher.leases_are_right(self) -> Bool {
-  every id: BundleId {
-    @leases.has(id) == (@archive.bundles.has(id) and not @archive.flags.has(id))
-  }
-}
-
-// What was queued stays queued until its bundle is released. Only if today's rules leave it short
-// of neighbors may it go back to waiting for them.
-spec fn keeps_queued_work(before: Dispatcher, after: Dispatcher) -> Bool {
-  every subject: StationHour {
-    if before.backlog.is_queued(subject) {
-      after.backlog.is_queued(subject)
-        or after.has_released_since(before, subject)
-        or (after.backlog.short.has(subject) and after.lacks_neighbors(subject))
-    }
-  }
-}
-
-// What was short of neighbors goes on waiting, until it's queued or its hour is forgotten.
-spec fn keeps_short_work(before: Dispatcher, after: Dispatcher) -> Bool {
-  every subject in before.backlog.short {
-    after.backlog.short.has(subject)
-      or after.backlog.is_queued(subject)
-      or after.has_forgotten(subject.hour)
-      or after.has_released_since(before, subject)
-  }
-}
-
-spec fn Dispatcher.has_released_since(self, before: Dispatcher, subject: StationHour) -> Bool {
-  any id, bundle in @archive.bundles {
-    bundle.subject == subject and not before.archive.bundles.has(id)
-  }
-}
-
-spec fn Dispatcher.lacks_neighbors(self, subject: StationHour) -> Bool {
-  @hours.get(subject.hour) is some(readings)
-    and neighbors.count(@stations.all, readings, subject.station, @rules.radius)
-      < @rules.min_neighbors
-}
-
 pub fn Dispatcher.new(rules: Rules) -> Dispatcher {
   claim result.leases_are_right() and result.strands_nothing()
 
@@ -112,6 +65,8 @@ pub fn Dispatcher.new(rules: Rules) -> Dispatcher {
 
 // The rules apply to every bundle that's released from now on.
 pub fn Dispatcher.set_rules(edit self, rules: Rules) {
+  claim @rules == rules
+
   @rules = rules
   waiting = @backlog.short.keys()
   for at, subject in waiting {
@@ -252,10 +207,6 @@ fn Dispatcher.neighbors_of(self, subject: StationHour) -> List<Neighbor> {
 // Picks a bundle for a worker. Those that other workers left unflagged come first, just as they
 // were.
 pub fn Dispatcher.hand_out(edit self, now: Moment) -> BundleId? {
-  claim every id, bundle in @archive.bundles {
-    (old @archive).bundles.has(id) or @matches_reports(bundle)
-  }
-
   // A worker is only turned away when nothing is queued or overdue.
   claim if result is none { @backlog.queue.is_empty() and @leases.overdue.is_empty() }
 
@@ -347,6 +298,11 @@ pub fn Dispatcher.forget_before(edit self, limit: Hour) {
     bundle.subject.hour < limit
       or (@archive.bundles.get(id) == bundle
         and @archive.flags.get(id) == (old @archive).flags.get(id))
+  }
+
+  claim every subject: StationHour {
+    @reading_of(subject) == (old self).reading_of(subject)
+      or (subject.hour < limit and @has_forgotten(subject.hour))
   }
 
   // Nothing is forgotten while a worker still has to flag it.
@@ -479,4 +435,65 @@ pub Dispatcher is state_machine.InRows {
       :overdue(id) => @leases.mark_overdue(id)
     }
   }
+}
+
+// ## What the type's claims mean
+
+// Every reading is queued, has had a bundle or is waiting for neighbors. Any that's waiting really
+// does have too few.
+spec fn Dispatcher.strands_nothing(self) -> Bool {
+  @tracks_every_reading() and every subject in @backlog.short { @lacks_neighbors(subject) }
+}
+
+// The backlog only has station-hours that have reported, and it has all that have had no bundle.
+spec fn Dispatcher.tracks_every_reading(self) -> Bool {
+  every subject: StationHour {
+    if @reading_of(subject) is none {
+      not @backlog.has(subject)
+    } else {
+      subject.station < @stations.all.size
+        and (@backlog.has(subject) or @archive.has_released(subject))
+    }
+  }
+}
+
+// The bundles that are with a worker, or are on offer again, are just those that have no flag.
+spec fn Dispatcher.leases_are_right(self) -> Bool {
+  every id: BundleId {
+    @leases.has(id) == (@archive.bundles.has(id) and not @archive.flags.has(id))
+  }
+}
+
+// What was queued stays queued until its bundle is released. Only if today's rules leave it short
+// of neighbors may it go back to waiting for them.
+spec fn keeps_queued_work(before: Dispatcher, after: Dispatcher) -> Bool {
+  every subject: StationHour {
+    if before.backlog.is_queued(subject) {
+      after.backlog.is_queued(subject)
+        or after.has_released_since(before, subject)
+        or (after.backlog.short.has(subject) and after.lacks_neighbors(subject))
+    }
+  }
+}
+
+// What was short of neighbors goes on waiting, until it's queued or its hour is forgotten.
+spec fn keeps_short_work(before: Dispatcher, after: Dispatcher) -> Bool {
+  every subject in before.backlog.short {
+    after.backlog.short.has(subject)
+      or after.backlog.is_queued(subject)
+      or after.has_forgotten(subject.hour)
+      or after.has_released_since(before, subject)
+  }
+}
+
+spec fn Dispatcher.has_released_since(self, before: Dispatcher, subject: StationHour) -> Bool {
+  any id, bundle in @archive.bundles {
+    bundle.subject == subject and not before.archive.bundles.has(id)
+  }
+}
+
+spec fn Dispatcher.lacks_neighbors(self, subject: StationHour) -> Bool {
+  @hours.get(subject.hour) is some(readings)
+    and neighbors.count(@stations.all, readings, subject.station, @rules.radius)
+      < @rules.min_neighbors
 }
