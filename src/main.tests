@@ -73,6 +73,23 @@ test "a line that isn't a command closes the connection, and a bad argument does
   })
 }
 
+test "a line may have 256 bytes" {
+  with_server(() => {
+    expect ask("a", "STATUS".pad_end(256)) == "OK short=0 ready=0 lent=0"
+    expect ask("a", "STATUS".pad_end(257)) == "ERR line_too_long"
+  })
+}
+
+test "a silent connection is closed after five minutes" {
+  with_server(() => {
+    expect ask("a", "STATION ash 50 0") == "OK"
+    wait(290s)
+    expect not write_bytes("a", "", 1s).is_closed()
+    wait(20s)
+    expect write_bytes("a", "", 1s).is_closed()
+  })
+}
+
 test "a shutdown doesn't wait for an idle client" {
   with_server(() => {
     expect ask("a", "STATION ash 50 0") == "OK"
@@ -93,6 +110,20 @@ test "a reading is ready once three neighbors have reported for its hour" {
     restart(is_clean: each(true, false))
     report(["elm 13"])
     expect ask("b", "STATUS") == "OK short=2 ready=4 lent=0"
+  })
+}
+
+test "the radius is 50 km unless it's set" {
+  with_server(() => {
+    start(flags + ["--min-neighbors", "1"])
+
+    // These are 50,000 m north of ash, and 50,001 m south.
+    for station in ["ash 0", "birch 0.44966", "cedar -0.44967"] {
+      expect ask("a", "STATION {station} 0") == "OK"
+    }
+
+    report(["ash 10", "birch 11", "cedar 12"])
+    expect ask("a", "STATUS") == "OK short=1 ready=2 lent=0"
   })
 }
 
@@ -164,6 +195,14 @@ test "new options leave a released bundle as it was, and apply to the next one" 
   })
 }
 
+test "a new tolerance applies even if it's the only option that changed" {
+  with_network(() => {
+    report(["ash 10", "birch 11", "cedar 12", "elm 13"])
+    start(flags + ["--tolerance", "2"])
+    expect ask("a", "NEXT 0").contains(" estimate=10.91 tolerance=2.00 strays=yes ")
+  })
+}
+
 test "workers wait for the report that completes a bundle, and are served in order" {
   with_network(() => {
     for i in 1..=5 { expect ask("worker-{i}", "NEXT 30") == "" }
@@ -189,6 +228,28 @@ test "a waiting worker is woken at once, however long it has waited" {
     expect receive("worker") == first_bundle
     expect checkpoint().at - since.at < 300
   })
+}
+
+test "a worker that arrives with the report doesn't get ahead of one that's waiting" {
+  with_network(() => {
+    // Under these rules, ash's report makes just one bundle ready.
+    start(flags + ["--radius", "12000", "--min-neighbors", "2"])
+    report(["birch 11", "cedar 12"])
+    expect ask("early", "NEXT 30") == ""
+    replies = simulate(
+      only: [],
+      () => tasks.all(
+        () => ask("station", "REPORT ash {hour} 10\nNEXT 0"),
+        () => ask("late", "NEXT 0"),
+      ),
+    )
+    expect replies == ("OK\nNONE", "NONE")
+    expect receive("early").starts_with("BUNDLE 1 ash ")
+  })
+}
+
+test "a reply isn't held back while the next request waits" {
+  with_server(() => { expect ask("a", "STATION ash 50 0\nNEXT 30") == "OK" })
 }
 
 test "a worker that hangs up while it waits takes nothing" {
@@ -363,6 +424,17 @@ test "setting the clock back doesn't strand a bundle" {
   })
 }
 
+test "a lease lasts a minute, and a small step back of the clock doesn't end it" {
+  with_network(() => {
+    abandon_first_bundle()
+    move_clock(-30s)
+    wait(86s)
+    expect ask("a", "NEXT 0") == "NONE"
+    wait(5s)
+    expect ask("a", "NEXT 0") == first_bundle
+  })
+}
+
 test "a forgotten hour stays closed, and its ids aren't used again" {
   with_network(() => {
     check_four_stations()
@@ -398,12 +470,31 @@ test "an hour isn't forgotten until the workers have finished it" {
   })
 }
 
+test "a reading that new rules free isn't forgotten by the same start" {
+  with_network(() => {
+    report(["ash 10", "birch 11"])
+    start(flags + ["--min-neighbors", "1", "--forget-before", "2027-02-01"])
+    expect ask("a", "STATUS") == "OK short=0 ready=2 lent=0"
+  })
+}
+
+// In a scene, today is 2027-03-01.
+test "the server can forget up to last midnight" {
+  with_network(() => {
+    for time in ["02-28T23", "03-01T00"] { expect ask("a", "REPORT ash 2027-{time} 10") == "OK" }
+    start(flags + ["--forget-before", "2027-03-01"])
+    expect ask("b", "HISTORY ash 2027-02-28T23") == "ERR forgotten"
+    expect ask("b", "STATUS") == "OK short=1 ready=0 lent=0"
+    expect ask("b", "REPORT birch 2027-03-01T00 10") == "OK"
+  })
+}
+
 test "the server won't forget the future" {
   with_network(() => {
     check_four_stations()
     send_sigterm()
     since = checkpoint()
-    start(flags + ["--forget-before", "2072-01-01"])
+    start(flags + ["--forget-before", each("2027-03-02", "2072-01-01")])
     expect since.exit_codes() == [2]
     start(flags)
     expect ask("a", "SHOW 1") == first_bundle
@@ -420,5 +511,34 @@ test "on a full disk a report is refused, and results can still be read" {
     set_disk_fault(:ok)
     wait(10s)
     report(["fir 14"])
+  })
+}
+
+test "a server can start on a full disk, and a NEXT that's refused there takes nothing" {
+  with_network(() => {
+    report(["ash 10", "birch 11", "cedar 12", "elm 13"])
+    expect ask("a", "NEXT 0") == first_bundle
+    send_sigterm()
+    set_disk_fault(:full)
+    start([])
+    expect ask("b", "SHOW 1") == first_bundle
+    expect ask("b", "NEXT 30") == "ERR unavailable"
+    expect ask("b", "STATUS") == "OK short=0 ready=3 lent=1"
+
+    set_disk_fault(:ok)
+    wait(10s)
+    expect ask("b", "NEXT 0").starts_with("BUNDLE 2 ash ")
+  })
+}
+
+test "a report whose sync fails is unconfirmed, and can be sent again" {
+  with_network(() => {
+    set_disk_fault(:error)
+    expect write_bytes("a", "REPORT ash {hour} 10\n", 60s).bytes() == "ERR unconfirmed\n"
+
+    set_disk_fault(:ok)
+    start([])
+    report(["ash 10"])
+    expect ask("b", "STATUS") == "OK short=1 ready=0 lent=0"
   })
 }

@@ -99,6 +99,10 @@ def largest_bundle_survives_a_kill_and_a_shutdown():
             assert Client().bundle("SHOW 1") == bundle
             stop(process)
 
+    # No other user of this machine can read what's saved.
+    saved = [os.path.join(folder, name) for folder, _, names in os.walk("dense") for name in names]
+    assert saved and all(os.stat(path).st_mode & 0o077 == 0 for path in saved), saved
+
 
 def workers_check_every_reading_as_reports_arrive():
     is_reporting = True
