@@ -17,7 +17,7 @@ Weather stations send hourly readings to this server over TCP. Once enough of a 
 
 There's no sign-in, so listen only where you trust every caller. Stop the server with SIGTERM before you start a new build on its data.
 
-Everything is kept in memory as well as on disk, at about 1 KB for a bundle with 20 neighbors. When memory runs short (`STET_MEMORY` sets the limit), `STATION`, `REPORT` and `NEXT` get `ERR unavailable` until you restart with more, or with `--forget-before`.
+Everything is kept in memory as well as on disk, at about 1 KB for a bundle with 20 neighbors. When memory runs short (`STET_MEMORY` sets the limit), `STATION`, `REPORT` and `NEXT` get `ERR unavailable` until you restart with more, or with `--forget-before`. That only frees the hours that workers have finished.
 
 ## The protocol
 Each request is a line of words. Here the client's lines are marked with `>`.
@@ -63,14 +63,22 @@ Each request is a line of words. Here the client's lines are marked with `>`.
 A change is on disk before its reply is sent, and it's safe to repeat a `STATION`, `REPORT` or `FLAG`. A refusal is `ERR` and one of the words in [src/refusal.stet](src/refusal.stet). If the disk or the memory is at fault, the word is `unavailable` when nothing was done, and `unconfirmed` when it may have been. The connection is closed after `ERR unknown_command`, and after `ERR line_too_long` for a line of over 256 bytes.
 
 ## What's proved
-- A bundle is released only with at least the configured number of neighbors. Each is another station within the radius, with its latest reading for that hour. None is counted twice or left out. Measuring the distances is only tested.
+- A bundle is released only with at least the configured number of neighbors. Each is another station within the radius, with its latest reading for that hour. None is counted twice or left out. A distance is the same in both directions, but that it's the true one is only tested.
 - A bundle's weights are positive and sum to exactly one, and its estimate lies between the lowest and highest of its neighbors' readings. That the estimate matches the textbook formula is only tested.
-- No report, flag or hand-out changes a released bundle or a flag that was given. `--forget-before` leaves the bundles and flags of later hours alone.
+- No report, flag, hand-out or new rule changes a released bundle or a flag that was given. No station is moved or renamed. `--forget-before` leaves the readings, bundles and flags of later hours alone, and keeps any bundle that has no flag yet.
 - A new or corrected report that's accepted queues a recheck of that hour's released bundles, for its own station and for each of its neighbors.
-- A reading that strays never has the flag `good`.
+- A check or a recheck stays queued until its bundle is released. The one exception is that stricter rules may leave it short of neighbors. It then waits until it has enough again, or until its hour is forgotten.
+- Every reading is queued, has had a bundle, or is waiting because it really has too few neighbors.
+- Every bundle that has no flag is lent to a worker or is on offer again. A check of the leases takes back all that have run out. A hand-out never gives a bundle that's flagged or still lent, and only comes up empty if nothing is queued or on offer.
+- Only a worker's `FLAG` gives a bundle a flag, and a reading that strays never has the flag `good`.
+- The bundle that's published for a station-hour is its own, and is the newest of its own that has a flag. If any has one, it's published.
+
+These proofs are about the state in memory, and each command that changes it, if it doesn't panic. They stop at the code that parses a request, passes it on and words the reply, and at saving and loading the state. A bundle that's loaded is checked at run time for its number of neighbors, its weights and the range of its estimate.
 
 ## What's only tested
-- That every reading with enough neighbors reaches a worker, that abandoned bundles come back, and which bundle is published. These are compared with a plain model.
+- The order of the queue, that a lease doesn't end early, which old hours are forgotten, `recheck=`, `STATUS`, and that a snapshot loads as it was saved. These are compared with a plain model, which also covers releasing, flagging and publishing.
 - That confirmed changes survive kills, power cuts and a failing disk. That simulation also checks at every step that no worker holds a bundle that's short of neighbors.
-- Parsing, the wording of replies, the order of waiting workers, and which old hours are forgotten.
+- That a released bundle reads the same, and is judged by its own tolerance, after a restart with new options.
+- Parsing, the options, the wording of replies, that waiting workers are woken in order, and that the leases are checked as time passes.
 - The built server, with 10,000 stations in one bundle, and with 50 workers at once.
+- The built server when memory is short. It still starts with new rules, takes back overdue bundles, accepts flags and forgets old hours.
