@@ -365,6 +365,30 @@ test "corrections share one recheck, and aren't published until it's flagged" {
   })
 }
 
+test "a correction rechecks a result that used it, even once the radius no longer reaches it" {
+  with_network(() => {
+    // Elm's typo makes ash's sound reading stray.
+    report(["ash 10", "birch 11", "cedar 12", "elm 130"])
+    for id in 1..=4 {
+      expect ask("a", "NEXT 0").contains(" strays=yes ")
+      expect ask("a", "FLAG {id} bad") == "OK"
+    }
+
+    start(flags + ["--radius", "12000", "--min-neighbors", "2"])
+    report(["elm 13"])
+    expect ask("b", "PUBLISHED ash {hour}") == "OK reading=10.00 flag=bad bundle=2 recheck=yes"
+
+    expect ask("b", "NEXT 0").starts_with("BUNDLE 5 birch ")
+    expect ask("b", "NEXT 0").starts_with("BUNDLE 6 ash {hour} check=2 ")
+    expect ask("b", "FLAG 6 good") == "OK"
+    expect ask("b", "PUBLISHED ash {hour}") == "OK reading=10.00 flag=good bundle=6 recheck=no"
+
+    // Cedar now has too few neighbors for its recheck, and says that one is still pending.
+    expect ask("b", "NEXT 0") == "NONE"
+    expect ask("b", "PUBLISHED cedar {hour}") == "OK reading=12.00 flag=bad bundle=4 recheck=yes"
+  })
+}
+
 test "a slow worker's flag doesn't displace the recheck's" {
   with_network(() => {
     report(["ash 10", "birch 11", "cedar 12", "elm 13"])
