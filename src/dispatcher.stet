@@ -114,6 +114,15 @@ pub fn Dispatcher.report(edit self, subject: StationHour, reading: Reading) {
     }
   }
 
+  // **No result is left resting on a withdrawn reading,** whatever the rules have become.
+  claim if succeeds and (old self).reading_of(subject) is some(earlier) and earlier != reading {
+    every id, bundle in @archive.bundles {
+      if @is_standing(id, bundle) and rests_on(bundle, subject) {
+        @backlog.is_queued(bundle.subject)
+      }
+    }
+  }
+
   if subject.hour < @first_open_hour { fail Refusal.forgotten }
   edit readings = @hours.get_or_insert(subject.hour, Readings())
   if readings.get(subject.station) == reading { return }
@@ -184,6 +193,22 @@ fn Dispatcher.schedule(edit self, subject: StationHour) {
 
 spec fn Dispatcher.reading_of(self, subject: StationHour) -> Reading? {
   @hours.get(subject.hour)?.get(subject.station)
+}
+
+// Whether a bundle is the newest for one of the readings that are kept.
+spec fn Dispatcher.is_standing(self, id: BundleId, bundle: Bundle) -> Bool {
+  bundle.subject.station < @stations.all.size
+    and @reading_of(bundle.subject) is not none
+    and every other_id, other in @archive.bundles {
+      other.subject != bundle.subject or other_id <= id
+    }
+}
+
+// Whether a bundle was made with that station-hour's reading, as its own or as a neighbor's.
+spec fn rests_on(bundle: Bundle, source: StationHour) -> Bool {
+  bundle.subject.hour == source.hour
+    and (bundle.subject.station == source.station
+      or any neighbor in bundle.neighbors { neighbor.station == source.station })
 }
 
 // Whether `station` is one of the neighbors that have reported.

@@ -257,6 +257,13 @@ fn expect_same_for(real: Dispatcher, model: Model, key: Key) {
   expect real.archive.published(subject_at(key)).map(id => Int(id)) == newest_flagged
   expect real.awaits_recheck(subject_at(key))
     == (model.has_news.has(key) or history.max() != newest_flagged)
+
+  // Whatever the rule for rechecks is, a result that's called settled has only the latest readings.
+  if newest_flagged is some(id) and not real.awaits_recheck(subject_at(key)) {
+    settled = model.released[id]
+    expect settled.reading == model.readings[key]
+    for (post, reading) in settled.neighbors { expect reading == model.readings[(post, key.1)] }
+  }
 }
 
 fn run_both(steps: [Step]) {
