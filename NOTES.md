@@ -12,7 +12,7 @@
 1. No reading is judged on too few neighbors. A bundle is released only when at least the configured number of other stations within the radius have reported for that hour.
 2. A station never vouches for itself, and no neighbor counts twice.
 3. The weights of an estimate are positive and sum to one, so the estimate lies between the lowest and highest neighboring readings.
-4. A late report never changes a bundle that was released, or its flag. It queues a recheck, which stays pending until its bundle is released. New options don't change a released bundle either.
+4. A late report never changes a bundle that was released, or its flag. It queues a recheck, which stays pending until its bundle is released, so no result is called settled while it rests on a reading that was corrected. New options don't change a released bundle either.
 5. Nothing is published before a worker has checked it, a station-hour is only published with its own result, and a reading that strays too far is never published as good.
 6. Nothing is lost. What the server confirmed survives a crash, and every reading with enough neighbors reaches a worker, even if another worker took it and vanished.
 7. When memory is short, workers can still flag what they hold, and the operator can still have old hours forgotten.
@@ -28,7 +28,7 @@ Rules 4 and 6 end for an hour when the operator has the server forget it.
 - First checks and rechecks share one queue, in the order that they became ready. A report queues its own station first, and then its neighbors in the order that they registered. Those that new options free join in no set order. Overdue bundles go before both, oldest first.
 - Any connection may flag a bundle, even after its lease has run out. The first flag stands.
 - A lease isn't ended by a disconnect or a restart. It's ended early if the clock is set back to a whole lease or more before it began.
-- New `--radius`, `--min-neighbors` and `--tolerance` values apply to bundles that are released from then on, and to which bundles a late report rechecks. They don't queue rechecks by themselves.
+- New `--radius`, `--min-neighbors` and `--tolerance` values apply to bundles that are released from then on, and to which bundles a late report rechecks. They don't queue rechecks by themselves. A correction also rechecks each station-hour whose newest bundle used the old reading, even if it's now out of range. Those join the queue after the neighbors.
 - A start applies its new options before `--forget-before`, so it doesn't forget a reading that they make ready. A reading or a recheck that's still short of neighbors doesn't keep its hour from being forgotten.
 - After the rules get stricter, `STATUS` may count a station-hour as ready until a `NEXT` finds that it's short.
 - A connection that's silent for five minutes is closed, unless it's waiting in `NEXT`. A worker that closes its sending side while it waits is taken to have gone.

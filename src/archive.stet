@@ -2,6 +2,7 @@
 import bytes { Bytes }
 import ./bundles { Bundle, StationHour }
 import ./refusal { Refusal }
+import ./stations { StationId }
 import ./units { Hour }
 
 pub type BundleId = distinct Int  // They count from 1, in the order of release.
@@ -123,6 +124,12 @@ pub fn Archive.has_released(self, subject: StationHour) -> Bool {
   claim result == any _, bundle in @bundles { bundle.subject == subject }
 
   @by_subject.has(subject)
+}
+
+// Whether `station` is one of the neighbors in a station-hour's newest bundle.
+pub fn Archive.has_used(self, subject: StationHour, station: StationId) -> Bool {
+  newest = @by_subject.get(subject)?.last() else return false
+  @bundles[newest].neighbors.any(neighbor => neighbor.station == station)
 }
 
 // A station-hour's first bundle, and then each of its rechecks.

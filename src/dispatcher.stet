@@ -94,7 +94,8 @@ pub fn Dispatcher.add_station(edit self, station: Station) {
 
 // A second report for a station-hour corrects the first. Repeating one does nothing, so a client
 // can safely retry. Any other report needs a new bundle for its own station and for each neighbor,
-// which is a recheck for those that have had one.
+// which is a recheck for those that have had one. A correction also rechecks whatever used the
+// reading that it replaces.
 pub fn Dispatcher.report(edit self, subject: StationHour, reading: Reading) {
   claim succeeds == (subject.hour >= @first_open_hour)
   claim if succeeds { @reading_of(subject) == reading }
@@ -125,7 +126,8 @@ pub fn Dispatcher.report(edit self, subject: StationHour, reading: Reading) {
 
   if subject.hour < @first_open_hour { fail Refusal.forgotten }
   edit readings = @hours.get_or_insert(subject.hour, Readings())
-  if readings.get(subject.station) == reading { return }
+  replaced = readings.get(subject.station)
+  if replaced == reading { return }
   readings[subject.station] = reading
   prove every other in @backlog.short {
     if (old self).strands_nothing() { @lacks_neighbors(other) or @is_affected(other, subject) }
@@ -163,6 +165,32 @@ pub fn Dispatcher.report(edit self, subject: StationHour, reading: Reading) {
     prove any neighbor in found {
       other == StationHour { ..subject, station: neighbor.station }
     }
+  }
+
+  if replaced is not none { @recheck_users_of(subject) }
+}
+
+// Queues each station-hour whose newest bundle has `source` as a neighbor. One that was released
+// under a wider radius may not be among today's neighbors.
+fn Dispatcher.recheck_users_of(edit self, source: StationHour) {
+  claim identical(self, Dispatcher { ..old self, backlog: @backlog })
+  claim every other: StationHour {
+    if (old @backlog).is_queued(other) { @backlog.is_queued(other) }
+  }
+
+  claim every id in 0..@stations.all.size {
+    spec other = StationHour { ..source, station: StationId(id) }
+    if @reading_of(other) is not none and @archive.has_used(other, source.station) {
+      @backlog.is_queued(other)
+    }
+  }
+
+  for id in 0..@stations.all.size {
+    invariant identical(self, Dispatcher { ..old self, backlog: @backlog })
+
+    other = StationHour { ..source, station: StationId(id) }
+    if @backlog.is_queued(other) or not @hours[other.hour].has(other.station) { continue }
+    if @archive.has_used(other, source.station) { @backlog.enqueue(other) }
   }
 }
 

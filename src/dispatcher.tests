@@ -74,10 +74,17 @@ fn Released.strays(self) -> Bool {
   (@reading * total - weighted).abs() > @tolerance * total
 }
 
+// Those whose newest bundle has this one as a neighbor.
+fn Model.users_of(self, key: Key) -> List<Key> {
+  [0, 1, 2, 3, 4].map(post => (post, key.1)).filter(user => {
+    @history(user).last() is some(id) and @released[id].neighbors.any(((post, _)) => post == key.0)
+  })
+}
+
 fn Model.report(edit self, key: Key, level: Level) {
   if @readings.get(key) == level { return }
   @readings[key] = level
-  for affected in [key] + @neighbors(key).map(((post, _)) => (post, key.1)) {
+  for affected in [key] + @neighbors(key).map(((post, _)) => (post, key.1)) + @users_of(key) {
     @has_news.add(affected)
     if @has_enough(affected) or not @history(affected).is_empty() { @line.push_unique(affected) }
   }
