@@ -135,6 +135,22 @@ def workers_check_every_reading_as_reports_arrive():
             assert client.ask(f"PUBLISHED {i:032} {HOUR}").endswith(" recheck=no")
 
 
+def a_backlog_is_freed_faster_than_it_came_in():
+    # The radius was given in kilometers, so an hour's readings are all short of neighbors.
+    with server("--data", "backlog", "--radius", "50") as process:
+        send_all(grid(100, 0.002))
+        began = time.monotonic()
+        send_all(reports(MAX_STATIONS))
+        intake = time.monotonic() - began
+        stop(process)
+
+    began = time.monotonic()
+    with server("--data", "backlog"):
+        assert Client().ask("STATUS") == f"OK short=0 ready={MAX_STATIONS} lent=0"
+        delay = time.monotonic() - began
+        assert delay < intake + 1, f"{delay:.1f} s to start, and {intake:.1f} s to take in"
+
+
 def fill_memory(client, stations):
     """Checks an hour of each day until a request is refused. Returns the last bundle, unflagged."""
     held = None
@@ -202,4 +218,5 @@ def a_full_server_takes_flags_and_can_forget():
 
 largest_bundle_survives_a_kill_and_a_shutdown()
 workers_check_every_reading_as_reports_arrive()
+a_backlog_is_freed_faster_than_it_came_in()
 a_full_server_takes_flags_and_can_forget()
