@@ -2,6 +2,7 @@
 """Runs the built server on real sockets and a real disk, at its largest sizes and out of memory."""
 import math
 import os
+import resource
 import socket
 import subprocess
 import time
@@ -135,20 +136,37 @@ def workers_check_every_reading_as_reports_arrive():
             assert client.ask(f"PUBLISHED {i:032} {HOUR}").endswith(" recheck=no")
 
 
-def a_backlog_is_freed_faster_than_it_came_in():
+def processor_time():
+    """The seconds that all servers have used, of those that have stopped."""
+    return resource.getrusage(resource.RUSAGE_CHILDREN).ru_utime
+
+
+def new_rules_get_through_a_backlog_about_as_fast_as_it_came_in():
     # The radius was given in kilometers, so an hour's readings are all short of neighbors.
+    before = processor_time()
     with server("--data", "backlog", "--radius", "50") as process:
         send_all(grid(100, 0.002))
-        began = time.monotonic()
         send_all(reports(MAX_STATIONS))
-        intake = time.monotonic() - began
         stop(process)
+    intake = processor_time() - before
 
-    began = time.monotonic()
-    with server("--data", "backlog"):
-        assert Client().ask("STATUS") == f"OK short=0 ready={MAX_STATIONS} lent=0"
-        delay = time.monotonic() - began
-        assert delay < intake + 1, f"{delay:.1f} s to start, and {intake:.1f} s to take in"
+    # Looser rules go through the backlog at the start, and stricter ones at the next NEXT.
+    all_short = f"OK short={MAX_STATIONS} ready=0 lent=0"
+    for options, status in [
+        (["--radius", "50", "--tolerance", "1"], all_short),
+        (["--radius", "50", "--min-neighbors", "1"], all_short),
+        (["--radius", "20100000"], f"OK short=0 ready={MAX_STATIONS - 1} lent=1"),
+        (["--radius", "50"], f"OK short={MAX_STATIONS - 1} ready=0 lent=1"),
+        (["--radius", "50000"], f"OK short=0 ready={MAX_STATIONS - 2} lent=2"),
+    ]:
+        before = processor_time()
+        with server("--data", "backlog", "--lease", "1h", *options) as process:
+            client = Client()
+            client.bundle("NEXT 0")
+            assert client.ask("STATUS") == status, options
+            stop(process)
+        used = processor_time() - before
+        assert used < 3 * intake, f"{options} took {used:.1f} s, and the reports {intake:.1f} s"
 
 
 def fill_memory(client, stations):
@@ -218,5 +236,5 @@ def a_full_server_takes_flags_and_can_forget():
 
 largest_bundle_survives_a_kill_and_a_shutdown()
 workers_check_every_reading_as_reports_arrive()
-a_backlog_is_freed_faster_than_it_came_in()
+new_rules_get_through_a_backlog_about_as_fast_as_it_came_in()
 a_full_server_takes_flags_and_can_forget()
