@@ -80,5 +80,5 @@ These proofs are about the state in memory, and each command that changes it, if
 - That confirmed changes survive kills, power cuts and a failing disk. That simulation also checks at every step that no worker holds a bundle that's short of neighbors.
 - That a released bundle reads the same, and is judged by its own tolerance, after a restart with new options.
 - Parsing, the options, the wording of replies, that waiting workers are woken in order, and that the leases are checked as time passes.
-- The built server, with 10,000 stations in one bundle, and with 50 workers at once.
+- The built server, with 10,000 stations in one bundle, with 50 workers at once, and with new rules for a backlog of 10,000 readings.
 - The built server when memory is short. It still starts with new rules, takes back overdue bundles, accepts flags and forgets old hours.

@@ -248,7 +248,10 @@ spec fn Dispatcher.is_near(self, station: StationId, subject: StationHour) -> Bo
 fn Dispatcher.has_enough_neighbors(self, subject: StationHour) -> Bool {
   claim result == not @lacks_neighbors(subject)
 
-  @neighbors_of(subject).size >= @rules.min_neighbors
+  readings = @hours[subject.hour]
+  neighbors.has_at_least(
+    @rules.min_neighbors, @stations.all, readings, subject.station, @rules.radius,
+  )
 }
 
 fn Dispatcher.neighbors_of(self, subject: StationHour) -> List<Neighbor> {

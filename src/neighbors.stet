@@ -50,6 +50,35 @@ pub fn find(
   found
 }
 
+// Stops at the last neighbor that's needed, since new rules may ask this of days of readings.
+pub fn has_at_least(
+  needed: Int,
+  network: [Station],
+  readings: Readings,
+  center: StationId,
+  radius: Distance,
+) -> Bool {
+  require needed >= 1 and center < network.size <= stations.max_stations
+
+  claim result == (count(network, readings, center, radius) >= needed)
+
+  var found = 0
+  for id, other in network {
+    invariant found < needed and found == count_below(id, network, readings, center, radius)
+
+    station = StationId(id)
+    if station == center { continue }
+    if places.distance_within(network[center].place, other.place, radius) is none { continue }
+    if readings.has(station) { found += 1 }
+    if found == needed {
+      proof count_never_falls(id + 1, network.size, network, readings, center, radius)
+      return true
+    }
+  }
+
+  false
+}
+
 // Whether `found` has every neighbor once, and nothing else.
 pub spec fn are_all(
   found: [Neighbor],
