@@ -136,6 +136,21 @@ def workers_check_every_reading_as_reports_arrive():
             assert client.ask(f"PUBLISHED {i:032} {HOUR}").endswith(" recheck=no")
 
 
+def a_worker_gets_a_spare_bundle_while_another_waits():
+    with server("--data", "spare"), ThreadPoolExecutor(1) as pool:
+        *earlier, last = reports(4)
+        send_all(grid(2, 0.1))
+        send_all(earlier)
+        waiting = pool.submit(Client().bundle, "NEXT 60")
+        time.sleep(0.2)  # It joins the line.
+
+        # The last report makes four bundles ready, and NEXT arrives right behind it.
+        client = Client()
+        assert client.ask(f"{last}\nNEXT 0") == "OK"
+        assert (reply := client.file.readline()).startswith("BUNDLE "), reply
+        assert waiting.result()
+
+
 def processor_time():
     """The seconds that all servers have used, of those that have stopped."""
     return resource.getrusage(resource.RUSAGE_CHILDREN).ru_utime
@@ -236,5 +251,6 @@ def a_full_server_takes_flags_and_can_forget():
 
 largest_bundle_survives_a_kill_and_a_shutdown()
 workers_check_every_reading_as_reports_arrive()
+a_worker_gets_a_spare_bundle_while_another_waits()
 new_rules_get_through_a_backlog_about_as_fast_as_it_came_in()
 a_full_server_takes_flags_and_can_forget()
