@@ -248,6 +248,21 @@ test "a worker that arrives with the report doesn't get ahead of one that's wait
   })
 }
 
+test "a worker is only turned away if those ahead of it need every bundle" {
+  with_network(() => {
+    ahead = each(0, 1, 3, 4)
+    report(["ash 10", "birch 11", "cedar 12"])
+    for i in 0..ahead { expect ask("early-{i}", "NEXT 30") == "" }
+    set_disk_fault(each(:ok, :slow(10ms)))
+
+    // The report makes four bundles ready.
+    lines = "{each("", "STATUS\n")}REPORT elm {hour} 13\nNEXT 0"
+    reply = simulate(only: [], () => ask("late", lines))
+    expect reply.contains(if ahead < 4 { "OK\nBUNDLE " } else { "OK\nNONE" })
+    for i in 0..ahead { expect receive("early-{i}").starts_with("BUNDLE ") }
+  })
+}
+
 test "a reply isn't held back while the next request waits" {
   with_server(() => { expect ask("a", "STATION ash 50 0\nNEXT 30") == "OK" })
 }
