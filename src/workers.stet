@@ -31,9 +31,10 @@ fn Line.answer_waiter(edit self, query: waiters.Query) -> waiters.Reply {
 
 // Returns the reply to NEXT.
 pub fn wait_for_bundle(edit connection: listener.Connection, timeout: Duration) -> Text {
-  // With nobody ahead, ask the engine itself, which may have a bundle that `ready` doesn't show
-  // yet.
+  // The engine may have bundles that `ready` doesn't show yet. With nobody ahead, ask it for one.
+  // Otherwise ask how many it has, since there may be more than those ahead can take.
   if Workers.is_empty() and take_bundle() is some(reply) { return reply }
+  if not Workers.is_empty() { count_ready() }
 
   waiters.wait_in_queue(
     edit connection,
@@ -55,6 +56,8 @@ fn take_bundle() -> Text? {
   }
 }
 
+fn count_ready() { Workers.set_ready(engine.status().ready) }
+
 // Runs until the server stops. `lease` is how long a worker has to flag its bundle.
 pub fn keep_supplied(lease: Duration) {
   _ = tasks.all(() => follow_engine(), () => expire_leases(lease))
@@ -72,7 +75,7 @@ fn expire_leases(lease: Duration) {
 fn follow_engine() {
   while not tasks.is_canceled() {
     state_machine.on_change().watch(watch => {
-      Workers.set_ready(engine.status().ready) catch failure {
+      count_ready() catch failure {
         if not tasks.is_canceled() {
           Log.line("can't count the bundles that are ready: {failure}")
         }
