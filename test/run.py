@@ -76,13 +76,17 @@ def check_estimate(bundle):
     assert abs(float(field(head, "estimate")) - exact) < 0.006, head
 
 
+def files_in(top):
+    return [os.path.join(folder, name) for folder, _, names in os.walk(top) for name in names]
+
+
 def grid(side, degrees):
     return [f"STATION {i:032} {40 + i // side * degrees:.6f} {i % side * degrees:.6f}"
             for i in range(side * side)]
 
 
-def reports(count):
-    return [f"REPORT {i:032} {HOUR} {i * 7 % 300 / 10}" for i in range(count)]
+def reports(count, hour=HOUR):
+    return [f"REPORT {i:032} {hour} {i * 7 % 300 / 10}" for i in range(count)]
 
 
 def largest_bundle_survives_a_kill_and_a_shutdown():
@@ -101,7 +105,7 @@ def largest_bundle_survives_a_kill_and_a_shutdown():
             stop(process)
 
     # No other user of this machine can read what's saved.
-    saved = [os.path.join(folder, name) for folder, _, names in os.walk("dense") for name in names]
+    saved = files_in("dense")
     assert saved and all(os.stat(path).st_mode & 0o077 == 0 for path in saved), saved
 
 
@@ -184,6 +188,23 @@ def new_rules_get_through_a_backlog_about_as_fast_as_it_came_in():
         assert used < 3 * intake, f"{options} took {used:.1f} s, and the reports {intake:.1f} s"
 
 
+def forgotten_hours_leave_the_disk():
+    def size():
+        return sum(os.path.getsize(path) for path in files_in("old"))
+
+    with server("--data", "old") as process:
+        send_all(grid(15, 0.002))
+        send_all(reports(225, "2020-02-01T00"))
+        client = Client()
+        while bundle := client.bundle("NEXT 0"):
+            assert client.ask(f"FLAG {bundle[0][1]} bad") == "OK"
+        stop(process)
+
+    before = size()
+    with server("--data", "old", "--forget-before", "2020-02-02"):
+        assert size() < before / 2, f"{before} bytes became {size()}"
+
+
 def fill_memory(client, stations):
     """Checks an hour of each day until a request is refused. Returns the last bundle, unflagged."""
     held = None
@@ -253,4 +274,5 @@ largest_bundle_survives_a_kill_and_a_shutdown()
 workers_check_every_reading_as_reports_arrive()
 a_worker_gets_a_spare_bundle_while_another_waits()
 new_rules_get_through_a_backlog_about_as_fast_as_it_came_in()
+forgotten_hours_leave_the_disk()
 a_full_server_takes_flags_and_can_forget()
