@@ -41,11 +41,20 @@ pub fn run(folder: Path, rules: Rules, forget_before: Hour?, serve: concurrent f
     look_up: (state, query) => find(state, query) catch reason { Found.refused(reason) },
     serve: () => {
       maintain(:set_rules(rules))
-      if forget_before is some(limit) { maintain(:forget_before(limit)) }
+      if forget_before is some(limit) { forget(limit) }
       serve()
     },
     precheck: (state, command) => refuse_idle(state, command),
   )
+}
+
+// The hours stay on the disk until a snapshot replaces them. One is taken even if there's nothing
+// new to forget, since an earlier start may have crashed before its own.
+fn forget(limit: Hour) {
+  maintain(:forget_before(limit))
+  if not state_machine.snapshot_now(Engine) {
+    Log.line("can't save a snapshot, so forgotten hours may still be on the disk")
+  }
 }
 
 // Returns the reply, once the command is on disk.

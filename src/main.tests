@@ -570,6 +570,21 @@ test "a server can start on a full disk, and a NEXT that's refused there takes n
   })
 }
 
+test "on a full disk, a start may repeat --forget-before, but can't forget more" {
+  with_network(() => {
+    check_four_stations()
+    start(flags + ["--forget-before", "2027-01-01"])
+    send_sigterm()
+    set_disk_fault(:full)
+    since = checkpoint()
+    start(flags + ["--forget-before", "2027-02-01"])
+    expect since.exit_codes() == [1]
+
+    start(flags + ["--forget-before", "2027-01-01"])
+    expect ask("a", "SHOW 1") == first_bundle
+  })
+}
+
 test "a report whose sync fails is unconfirmed, and can be sent again" {
   with_network(() => {
     set_disk_fault(:error)
