@@ -267,6 +267,13 @@ test "a reply isn't held back while the next request waits" {
   with_server(() => { expect ask("a", "STATION ash 50 0\nNEXT 30") == "OK" })
 }
 
+test "a reply isn't held back while the next request is saved" {
+  with_network(() => {
+    set_disk_fault(:slow(2s))
+    expect ask("a", "STATUS\nREPORT ash {hour} 10") == "OK short=0 ready=0 lent=0"
+  })
+}
+
 test "a worker that hangs up while it waits takes nothing" {
   with_network(() => {
     expect ask("gone", "NEXT 60") == ""
@@ -567,6 +574,14 @@ test "a server can start on a full disk, and a NEXT that's refused there takes n
     set_disk_fault(:ok)
     wait(10s)
     expect ask("b", "NEXT 0").starts_with("BUNDLE 2 ash ")
+  })
+}
+
+test "a NEXT that finds nothing needs no room on the disk" {
+  with_network(() => {
+    set_disk_fault(:full)
+    expect ask("a", "REPORT ash {hour} 10") == "ERR unavailable"
+    expect ask("a", "NEXT 0") == "NONE"
   })
 }
 
