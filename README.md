@@ -66,10 +66,11 @@ A change is on disk before its reply is sent, and it's safe to repeat a `STATION
 - A bundle is released only with at least the configured number of neighbors. Each is another station within the radius, with its latest reading for that hour. None is counted twice or left out. A distance is the same in both directions, but that it's the true one is only tested.
 - A bundle's weights are positive and sum to exactly one, and its estimate lies between the lowest and highest of its neighbors' readings. That the estimate matches the textbook formula is only tested.
 - No report, flag, hand-out or new rule changes a released bundle or a flag that was given. No station is moved or renamed. `--forget-before` leaves the readings, bundles and flags of later hours alone, and keeps any bundle that has no flag yet.
+- Only `--forget-before` closes hours to reports, and only those before its date.
 - A new or corrected report that's accepted queues a recheck of that hour's released bundles, for its own station and for each of its neighbors. A correction also queues one wherever the newest bundle used the old reading, even if the radius has shrunk since.
 - A check or a recheck stays queued until its bundle is released. The one exception is that stricter rules may leave it short of neighbors. It then waits until it has enough again, or until its hour is forgotten.
 - Every reading is queued, has had a bundle, or is waiting because it really has too few neighbors.
-- Every bundle that has no flag is lent to a worker or is on offer again. A check of the leases takes back all that have run out. A hand-out never gives a bundle that's flagged or still lent, and only comes up empty if nothing is queued or on offer.
+- Every bundle that has no flag is lent to a worker or is on offer again. A check of the leases takes back all that have run out. A hand-out starts a lease, never gives a bundle that's flagged or still lent, and only comes up empty if nothing is queued or on offer.
 - Only a worker's `FLAG` gives a bundle a flag, and a reading that strays never has the flag `good`.
 - The bundle that's published for a station-hour is its own, and is the newest of its own that has a flag. If any has one, it's published.
 

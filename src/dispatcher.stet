@@ -38,6 +38,9 @@ pub type Dispatcher {
   claim every method except [restore, report, forget_before] { identical(@hours, old @hours) }
   claim every method { (old @stations).all.is_prefix_of(@stations.all) }
 
+  // Only the operator closes an hour to reports.
+  claim every method except [restore, forget_before] { @first_open_hour == old @first_open_hour }
+
   // **No recheck is dropped,** and nor is a first check.
   claim every method except [restore] { keeps_queued_work(old self, self) }
   claim every method except [restore] { keeps_short_work(old self, self) }
@@ -271,6 +274,9 @@ pub fn Dispatcher.hand_out(edit self, now: Moment) -> BundleId? {
     @archive.bundles.has(id) and not @archive.flags.has(id) and not (old @leases).lent_at.has(id)
   }
 
+  // The bundle that it gets is lent from now on, so the next worker won't get it too.
+  claim if result is some(id) { @leases.lent_at.get(id) == now }
+
   id = try (@leases.overdue.first()?.key else @release())
   @leases.lend(id, now)
   id
@@ -350,6 +356,7 @@ pub fn Dispatcher.expire_leases(edit self, now: Moment, length: Duration) {
 // Closes the hours before `limit` to reports for good, and drops all that's known of them. An hour
 // that still has work for a worker is kept, until a later call.
 pub fn Dispatcher.forget_before(edit self, limit: Hour) {
+  claim @first_open_hour == max(old @first_open_hour, limit)
   claim every id, bundle in (old @archive).bundles {
     bundle.subject.hour < limit
       or (@archive.bundles.get(id) == bundle
