@@ -1,12 +1,16 @@
 # Notes
 
 ## Open questions
-- **Who may connect?** The spec has no sign-in, so there is none. Anyone who can reach the port can register a station, report for any station and flag any bundle.
+- **Who may connect?** The spec has no sign-in, so there is none. Anyone who can reach the port can register a station, report for any station and flag any bundle. They can also use up the 10,000 names, for good.
+- **Should reports for future hours be refused?** Today any hour from 1970 to 9999 is accepted, and `--forget-before` can't reach a future one. About 130,000 such reports fill 32 MB, and then only more memory gets the server working again. The alternative is to refuse an hour that's more than a day or so ahead.
+- **Should a reading that's flagged `bad` count in its neighbors' estimates?** Today it does, whatever its flag. One station that reports 9999 makes all of its neighbors stray, so none can be `good` until it's corrected. The alternative is to leave it out and recheck them.
 - **Who decides a flag?** The spec says both that a straying reading is flagged and that workers return the flags. Here the worker chooses, but `good` is refused for a reading that strays, so a true local extreme can be no better than `suspect`.
 - **How far is too far?** It's one fixed `--tolerance` for the whole network, with no allowance for elevation or for how much the neighbors disagree.
 - **What about a station that never gets enough neighbors?** Its readings wait, and are never published.
 - **How long is data kept?** Until the operator passes `--forget-before`.
-- **Should the operator be able to drop unfinished hours?** Today they can't. If memory fills while every old hour still has queued work, `NEXT` is refused and `--forget-before` frees nothing, so the only way out is more memory.
+- **Should the operator be able to drop unfinished hours?** Today they can't. If memory fills while every old hour still has queued work, `NEXT` is refused and `--forget-before` frees nothing, so the only way out is more memory. That takes about 240,000 unchecked readings in 32 MB. The alternatives are an option that drops them, or refusing reports sooner to keep room for the workers.
+- **Should rechecks wait for reports to settle?** Today one is ready at once. If reports trickle in and workers keep up, a reading with 20 neighbors gets up to 18 bundles, and all are kept.
+- **Should two stations on one spot vouch for each other?** Today they do, with nearly all of the weight. So a sensor that reports under two names passes its own check.
 
 ## Rules that must always hold
 1. No reading is judged on too few neighbors. A bundle is released only when at least the configured number of other stations within the radius have reported for that hour.
@@ -23,12 +27,11 @@ Rules 4 and 6 end for an hour when the operator has the server forget it.
 - Names are case-sensitive. A station can't be moved, renamed or removed, so one that moves registers under a new name.
 - Distances are along a sphere, to the nearest meter. A station exactly on the radius is a neighbor, and one on the same spot is weighted as if it were a meter away.
 - Weights are whole billionths, so equally distant neighbors can differ by one. An estimate is rounded to a hundredth, with a half going up. A reading exactly `--tolerance` away doesn't stray.
-- A neighbor's reading counts in an estimate whatever its own flag is.
-- Any hour from 1970 to 9999 may be reported, even a future one.
 - First checks and rechecks share one queue, in the order that they became ready. A report queues its own station first, and then its neighbors in the order that they registered. Those that new options free join in no set order. Overdue bundles go before both, oldest first.
 - Any connection may flag a bundle, even after its lease has run out. The first flag stands.
 - A lease isn't ended by a disconnect or a restart. It's ended early if the clock is set back to a whole lease or more before it began.
 - New `--radius`, `--min-neighbors` and `--tolerance` values apply to bundles that are released from then on, and to which bundles a late report rechecks. They don't queue rechecks by themselves. A correction also rechecks each station-hour whose newest bundle used the old reading, even if it's now out of range. Those join the queue after the neighbors.
 - A start applies its new options before `--forget-before`, so it doesn't forget a reading that they make ready. A reading or a recheck that's still short of neighbors doesn't keep its hour from being forgotten.
+- A start that has new rules to save, or hours to forget, fails on a full disk. So `--forget-before` can't make room on a disk that's already full.
 - After the rules get stricter, `STATUS` may count a station-hour as ready until a `NEXT` finds that it's short.
 - A connection that's silent for five minutes is closed, unless it's waiting in `NEXT`. A worker that closes its sending side while it waits is taken to have gone.

@@ -17,7 +17,7 @@ Weather stations send hourly readings to this server over TCP. Once enough of a 
 
 There's no sign-in, so listen only where you trust every caller. Stop the server with SIGTERM before you start a new build on its data.
 
-Everything is kept in memory as well as on disk, at about 1 KB for a bundle with 20 neighbors. When memory runs short (`STET_MEMORY` sets the limit), `STATION`, `REPORT` and `NEXT` get `ERR unavailable` until you restart with more, or with `--forget-before`. That only frees the hours that workers have finished.
+Everything is kept in memory as well as on disk, at about 1 KB for a bundle with 20 neighbors. Each recheck is another bundle, so allow for ten or more to a reading if reports trickle in. When memory runs short (`STET_MEMORY` sets the limit), `STATION`, `REPORT` and `NEXT` get `ERR unavailable` until you restart with more, or with `--forget-before`. That only frees the hours that workers have finished. Don't lower the limit to near what the data takes, or the server will listen but not answer.
 
 ## The protocol
 Each request is a line of words. Here the client's lines are marked with `>`.
@@ -80,6 +80,7 @@ These proofs are about the state in memory, and each command that changes it, if
 - The order of the queue, that a lease doesn't end early, which old hours are forgotten, `recheck=`, `STATUS`, and that a snapshot loads as it was saved. These are compared with a plain model, which also covers releasing, flagging and publishing.
 - That confirmed changes survive kills, power cuts and a failing disk. That simulation also checks at every step that no worker holds a bundle that's short of neighbors.
 - That a released bundle reads the same, and is judged by its own tolerance, after a restart with new options.
-- Parsing, the options, the wording of replies, that waiting workers are woken in order, and that the leases are checked as time passes.
+- Parsing, the options, the wording of replies, that waiting workers are woken in order, that `NEXT` gets a bundle if there's one to spare, and that the leases are checked as time passes.
 - The built server, with 10,000 stations in one bundle, with 50 workers at once, and with new rules for a backlog of 10,000 readings.
 - The built server when memory is short. It still starts with new rules, takes back overdue bundles, accepts flags and forgets old hours.
+- That forgotten hours leave the disk.
