@@ -70,10 +70,7 @@ pub fn has_at_least(
     if station == center { continue }
     if places.distance_within(network[center].place, other.place, radius) is none { continue }
     if readings.has(station) { found += 1 }
-    if found == needed {
-      proof count_never_falls(id + 1, network.size, network, readings, center, radius)
-      return true
-    }
+    if found == needed { return true }
   }
 
   false

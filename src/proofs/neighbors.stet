@@ -1,4 +1,4 @@
-// Lemmas about counting neighbors.
+// A lemma about counting neighbors.
 part of neighbors
 
 // If the same stations count before and after a change, the count is the same.
@@ -22,23 +22,5 @@ pub proof fn same_count(
   prove every limit in 0..=later_network.size {
     count_below(limit, later_network, later_readings, center, radius)
       == count_below(min(limit, network.size), network, readings, center, radius)
-  }
-}
-
-proof fn count_never_falls(
-  low: Int,
-  high: Int,
-  network: [Station],
-  readings: Readings,
-  center: StationId,
-  radius: Distance,
-) {
-  require 0 <= low <= high
-
-  claim count_below(low, network, readings, center, radius)
-    <= count_below(high, network, readings, center, radius)
-
-  if low < high {
-    count_never_falls(low, high - 1, network, readings, center, radius)
   }
 }
