@@ -1,7 +1,9 @@
 // These tests run the real main on a simulated network, disk and clock.
 import tasks
+import time
 import server/scenarios {
-  checkpoint, close, move_clock, power_loss, send_sigterm, set_disk_fault, start, wait, write_bytes,
+  checkpoint, close, kill, move_clock, power_loss, send_sigterm, set_disk_fault, start, wait,
+  write_bytes,
 }
 
 with scenarios
@@ -110,6 +112,41 @@ test "a reading is ready once three neighbors have reported for its hour" {
     restart(is_clean: each(true, false))
     report(["elm 13"])
     expect ask("b", "STATUS") == "OK short=2 ready=4 lent=0"
+  })
+}
+
+fn set_clock(to: Str) {
+  move_clock((time.parse(to) else panic("{to} isn't a time")) - Clock.now())
+}
+
+test "a report may be for the next hour, and no later" {
+  with_network(() => {
+    set_clock("2027-01-07T09:59:59Z")
+    expect ask("a", "REPORT ash 2027-01-07T10 10") == "OK"
+    expect ask("a", "REPORT ash 2027-01-07T11 10") == "ERR future_hour"
+    expect ask("a", "REPORT ash 2072-01-07T09 10") == "ERR future_hour"
+    expect ask("a", "STATUS") == "OK short=1 ready=0 lent=0"
+
+    set_clock("2027-01-07T10:00:00Z")
+    expect ask("a", "REPORT ash 2027-01-07T11 10") == "OK"
+  })
+}
+
+test "a confirmed report is kept when the clock is set back" {
+  with_network(() => {
+    start(flags + ["--min-neighbors", "1"])
+    set_clock("2027-01-07T08:30:00Z")
+    report(["ash 10", "birch 11"])
+
+    if each(true, false) { kill() } else { send_sigterm() }
+    move_clock(-24h)
+    start([])
+    expect ask("a", "STATUS") == "OK short=0 ready=2 lent=0"
+    expect ask("a", "REPORT ash {hour} 12") == "ERR future_hour"
+    expect ask("a", "NEXT 0").starts_with("BUNDLE 1 birch {hour} check=1 reading=11.00 ")
+    expect ask("a", "NEXT 0").starts_with("BUNDLE 2 ash {hour} check=1 reading=10.00 ")
+    expect ask("a", "FLAG 2 good") == "OK"
+    expect ask("a", "PUBLISHED ash {hour}") == "OK reading=10.00 flag=good bundle=2 recheck=no"
   })
 }
 
