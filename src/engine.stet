@@ -58,7 +58,16 @@ fn forget(limit: Hour) {
 }
 
 // Returns the reply, once the command is on disk.
-pub fn execute(command: Command) -> Text { state_machine.execute(Engine, command) }
+pub fn execute(command: Command) -> Text {
+  // **No report is from the future.** Its hour begins within an hour of what the clock says.
+  claim before state_machine.execute<Dispatcher, Command, Query, Text>(_, sent) {
+    if sent is :report(_, hour, _) {
+      last Clock.now() returned now and Int(hour) * 3600 <= now.seconds() + 3600
+    }
+  }
+
+  state_machine.execute(Engine, command)
+}
 
 // Runs one of the server's own commands, which are only refused when there's nothing to do.
 pub fn maintain(command: Command) {

@@ -12,6 +12,10 @@ import ./talk
 import ./units { Distance, Hour }
 import ./workers { Workers }
 
+// Every command goes through the one function whose claim keeps out reports from the future.
+claim never uses state_machine.execute except [engine.execute]
+claim never uses state_machine.call_all except [engine.execute, state_machine.look_up]
+
 type Lease = Duration where it >= 1s
 
 // Hands weather readings to quality-control workers, once enough neighbors have reported.

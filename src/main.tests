@@ -132,6 +132,24 @@ test "a report may be for the next hour, and no later" {
   })
 }
 
+test "whatever the clock says, a report is accepted just if its hour begins within an hour" {
+  with_network(() => {
+    (now, next, too_late) = each(
+      ("1970-01-01T00:00:00Z", "1970-01-01T01", "1970-01-01T02"),
+      ("2027-01-07T09:00:00Z", "2027-01-07T10", "2027-01-07T11"),
+      ("2027-01-07T09:30:00Z", "2027-01-07T10", "2027-01-08T00"),
+      ("2027-12-31T22:59:59Z", "2027-12-31T23", "2028-01-01T00"),
+      ("2028-02-28T23:00:00Z", "2028-02-29T00", "2028-02-29T01"),
+      ("2072-01-07T09:00:00Z", "2072-01-07T10", "9999-12-31T23"),
+    )
+    set_clock(now)
+    expect ask("a", "REPORT ash {too_late} 10") == "ERR future_hour"
+    expect ask("a", "REPORT ash {next} 10") == "OK"
+    expect ask("a", "REPORT birch 1970-01-01T00 10") == "OK"
+    expect ask("a", "STATUS") == "OK short=2 ready=0 lent=0"
+  })
+}
+
 test "a confirmed report is kept when the clock is set back" {
   with_network(() => {
     start(flags + ["--min-neighbors", "1"])
