@@ -2,7 +2,6 @@
 
 ## Open questions
 - **Who may connect?** The spec has no sign-in, so there is none. Anyone who can reach the port can register a station, report for any station and flag any bundle. They can also use up the 10,000 names, for good.
-- **Should reports for future hours be refused?** Today any hour from 1970 to 9999 is accepted, and `--forget-before` can't reach a future one. About 130,000 such reports fill 32 MB, and then only more memory gets the server working again. The alternative is to refuse an hour that's more than a day or so ahead.
 - **Should a reading that's flagged `bad` count in its neighbors' estimates?** Today it does, whatever its flag. One station that reports 9999 makes all of its neighbors stray, so none can be `good` until it's corrected. The alternative is to leave it out and recheck them.
 - **Who decides a flag?** The spec says both that a straying reading is flagged and that workers return the flags. Here the worker chooses, but `good` is refused for a reading that strays, so a true local extreme can be no better than `suspect`.
 - **How far is too far?** It's one fixed `--tolerance` for the whole network, with no allowance for elevation or for how much the neighbors disagree.
@@ -20,11 +19,13 @@
 5. Nothing is published before a worker has checked it, a station-hour is only published with its own result, and a reading that strays too far is never published as good.
 6. Nothing is lost. What the server confirmed survives a crash, and every reading with enough neighbors reaches a worker, even if another worker took it and vanished.
 7. When memory is short, workers can still flag what they hold, and the operator can still have old hours forgotten.
+8. No report is accepted for an hour later than the next one, by the server's clock in UTC.
 
 Rules 4 and 6 end for an hour when the operator has the server forget it.
 
 ## Other rules
 - Names are case-sensitive. A station can't be moved, renamed or removed, so one that moves registers under a new name.
+- A report's hour is judged once, when the server reads its line. What was confirmed stays and is checked, even if the clock is then set back, but a repeat or a correction is judged afresh. `future_hour` goes before every refusal but `bad_arguments`. Questions about a future hour aren't refused.
 - Distances are along a sphere, to the nearest meter. A station exactly on the radius is a neighbor, and one on the same spot is weighted as if it were a meter away.
 - Weights are whole billionths, so equally distant neighbors can differ by one. An estimate is rounded to a hundredth, with a half going up. A reading exactly `--tolerance` away doesn't stray.
 - First checks and rechecks share one queue, in the order that they became ready. A report queues its own station first, and then its neighbors in the order that they registered. Those that new options free join in no set order. Overdue bundles go before both, oldest first.

@@ -52,7 +52,7 @@ Each request is a line of words. Here the client's lines are marked with `>`.
 | Request | What it does |
 |-|-|
 | `STATION name latitude longitude` | Registers a station, up to 10,000 in all. A name has up to 32 letters, digits, `-` or `_`. Degrees have up to six decimals |
-| `REPORT name hour reading` | Records a reading, or corrects an earlier one. The hour is in UTC. A reading has up to two decimals, and is within ±1,000,000. A server checks one quantity, in any unit |
+| `REPORT name hour reading` | Records a reading, or corrects an earlier one. The hour is in UTC, and one that's later than the next by the server's clock gets `ERR future_hour`. A reading has up to two decimals, and is within ±1,000,000. A server checks one quantity, in any unit |
 | `NEXT seconds` | Waits that long in line for a bundle, or replies `NONE`. The bundle has every neighbor that has reported by then, one on each line. `check` is 2 or more for a recheck |
 | `FLAG id good`, `suspect` or `bad` | Returns a bundle's flag, which is final |
 | `PUBLISHED name hour` | Gives the reading and flag of the newest bundle that has been flagged, and whether a recheck is pending |

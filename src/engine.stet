@@ -66,6 +66,8 @@ pub fn execute(command: Command) -> Text {
     }
   }
 
+  // This isn't left to `apply`, since a restart runs that again, perhaps with the clock set back.
+  if command is :report(_, hour, _) and hour.start() > Clock.now() + 1h { fail Refusal.future_hour }
   state_machine.execute(Engine, command)
 }
 

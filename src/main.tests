@@ -132,6 +132,17 @@ test "a report may be for the next hour, and no later" {
   })
 }
 
+test "a report from the future is refused after its form is checked, and before all else" {
+  with_network(() => {
+    expect ask("a", "REPORT ash 2072-01-07T09 ten") == "ERR bad_arguments"
+    expect ask("a", "REPORT oak 2072-01-07T09 10") == "ERR future_hour"
+    set_disk_fault(:full)
+    expect ask("a", "REPORT ash {hour} 10") == "ERR unavailable"
+    expect ask("a", "REPORT ash 2072-01-07T09 10") == "ERR future_hour"
+    expect ask("a", "HISTORY ash 2072-01-07T09") == "OK"
+  })
+}
+
 test "whatever the clock says, a report is accepted just if its hour begins within an hour" {
   with_network(() => {
     (now, next, too_late) = each(

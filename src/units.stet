@@ -24,5 +24,7 @@ pub fn Hour.text(self) -> Text {
   "{time.Date.from_day_number(Int(self) / 24)}T{(Int(self) % 24).zero_pad(2)}"
 }
 
+pub fn Hour.start(self) -> Moment { Moment.from_seconds(Int(self) * 3600) }
+
 // Returns none for a date before 1970.
 pub fn Hour.starting(date: time.Date) -> Hour? { Hour.of(date.day_number() * 24) }

@@ -11,7 +11,7 @@ from contextlib import contextmanager
 from decimal import Decimal
 
 PORT = int(os.environ["PORT"])
-HOUR = "2027-01-07T09"
+HOUR = "2021-01-07T09"
 MAX_STATIONS = 10_000
 CLIENTS = 50
 
