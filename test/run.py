@@ -3,68 +3,14 @@
 import math
 import os
 import resource
-import socket
-import subprocess
 import time
 from concurrent.futures import ThreadPoolExecutor
-from contextlib import contextmanager
 from decimal import Decimal
 
-PORT = int(os.environ["PORT"])
+from harness import CLIENTS, Client, field, send_all, server, stop
+
 HOUR = "2021-01-07T09"
 MAX_STATIONS = 10_000
-CLIENTS = 50
-
-
-@contextmanager
-def server(*flags, megabytes=None):
-    command = [os.environ["PROGRAM"], "--listen", f"127.0.0.1:{PORT}", *flags]
-    limit = {"STET_MEMORY": f"{megabytes}M"} if megabytes else {}
-    process = subprocess.Popen(command, stdout=subprocess.PIPE, env={**os.environ, **limit})
-    try:
-        assert process.stdout.readline().startswith(b"listening"), "the server didn't start"
-        yield process
-    finally:
-        process.kill()
-        process.wait()
-
-
-def stop(process):
-    process.terminate()
-    assert process.wait(30) == 0
-
-
-class Client:
-    def __init__(self):
-        self.file = socket.create_connection(("127.0.0.1", PORT), timeout=120).makefile("rw")
-
-    def ask(self, line):
-        self.file.write(line + "\n")
-        self.file.flush()
-        return self.file.readline().strip()
-
-    def bundle(self, line):
-        """Returns a bundle's lines, each split into words, or None."""
-        head = self.ask(line)
-        if head == "NONE":
-            return None
-        assert head.startswith("BUNDLE "), head
-        count = int(field(head.split(), "neighbors"))
-        return [head.split()] + [self.file.readline().split() for _ in range(count)]
-
-
-def field(words, name):
-    return next(word for word in words if word.startswith(name + "=")).split("=")[1]
-
-
-def send_all(lines):
-    def send(share):
-        client = Client()
-        for line in share:
-            assert (reply := client.ask(line)) == "OK", f"{line}: {reply}"
-
-    with ThreadPoolExecutor(CLIENTS) as pool:
-        list(pool.map(send, [lines[i::CLIENTS] for i in range(CLIENTS)]))
 
 
 def check_estimate(bundle):
