@@ -590,6 +590,80 @@ test "a reading that new rules free isn't forgotten by the same start" {
   })
 }
 
+const pair_flags: List<Text> = flags + ["--min-neighbors", "1", "--lease", "1h"]
+const drop_flags: List<Text> = pair_flags + ["--forget-before", "2026-01-02", "--drop-unfinished"]
+
+// Leaves two hours of 2026-01-01 unfinished, and the first of the next day. Bundle 1 is flagged,
+// and bundle 2 is lent.
+fn with_backlog(scene: fn()) {
+  with_server(() => {
+    start(pair_flags)
+    for line in [
+      "STATION ash 50 0",
+      "STATION birch 50.1 0",
+      "REPORT ash 2026-01-01T09 10",
+      "REPORT birch 2026-01-01T09 11",
+    ] {
+      expect ask("setup", line) == "OK"
+    }
+
+    expect ask("setup", "NEXT 0").starts_with("BUNDLE 1 birch ")
+    expect ask("setup", "FLAG 1 good") == "OK"
+    expect ask("setup", "NEXT 0").starts_with("BUNDLE 2 ash ")
+    for line in [
+      "REPORT ash 2026-01-01T23 10",
+      "REPORT birch 2026-01-01T23 11",
+      "REPORT ash 2026-01-02T00 12",
+      "REPORT birch 2026-01-02T00 13",
+    ] {
+      expect ask("setup", line) == "OK"
+    }
+
+    scene()
+  })
+}
+
+// Starts the server, and returns what it logs about dropping.
+fn start_and_log(options: [Text]) -> List<Text> {
+  since = checkpoint()
+  start(options)
+  since.log_lines().filter(line => line.contains("dropped"))
+}
+
+test "unfinished hours are dropped when the operator asks, and only by that start" {
+  with_backlog(() => {
+    send_sigterm()
+    since = checkpoint()
+    start(pair_flags + ["--drop-unfinished"])
+    expect since.exit_codes() == [2]
+    expect start_and_log(pair_flags + ["--forget-before", "2026-01-02"]).is_empty()
+    expect ask("a", "STATUS") == "OK short=0 ready=4 lent=1"
+    expect ask("a", "PUBLISHED birch 2026-01-01T09")
+      == "OK reading=11.00 flag=good bundle=1 recheck=no"
+
+    expect start_and_log(drop_flags) == ["unfinished hours dropped: 2"]
+    expect ask("b", "STATUS") == "OK short=0 ready=2 lent=0"
+    expect ask("b", "PUBLISHED birch 2026-01-01T09") == "ERR forgotten"
+    expect ask("b", "HISTORY ash 2026-01-01T23") == "ERR forgotten"
+    expect ask("b", "FLAG 2 good") == "ERR unknown_bundle"
+    expect ask("b", "SHOW 1") == "ERR unknown_bundle"
+    expect ask("b", "NEXT 0")
+      .starts_with("BUNDLE 3 birch 2026-01-02T00 check=1 reading=13.00 estimate=12.00")
+
+    kill()
+    start(pair_flags + ["--forget-before", "2026-01-03"])
+    expect ask("c", "STATUS") == "OK short=0 ready=1 lent=1"
+    expect ask("c", "FLAG 3 good") == "OK"
+    expect ask("c", "PUBLISHED birch 2026-01-01T23") == "ERR forgotten"
+
+    expect ask("c", "REPORT ash 2072-01-07T09 10") == "ERR future_hour"
+    expect ask("c", "REPORT oak 2072-01-07T09 10") == "ERR future_hour"
+    expect ask("c", "REPORT ash 2072-01-07T09 ten") == "ERR bad_arguments"
+    expect ask("c", "PUBLISHED ash 2072-01-07T09") == "ERR unchecked"
+    expect ask("c", "STATUS") == "OK short=0 ready=1 lent=0"
+  })
+}
+
 // In a scene, today is 2027-03-01.
 test "the server can forget up to last midnight" {
   with_network(() => {

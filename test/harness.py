@@ -31,9 +31,12 @@ class Client:
     def __init__(self):
         self.file = socket.create_connection(("127.0.0.1", PORT), timeout=120).makefile("rw")
 
-    def ask(self, line):
+    def send(self, line):
         self.file.write(line + "\n")
         self.file.flush()
+
+    def ask(self, line):
+        self.send(line)
         return self.file.readline().strip()
 
     def bundle(self, line):
