@@ -1,5 +1,6 @@
 #!/usr/bin/env python3
 """Fills the built server's memory with old hours, and gets it going again on the same memory."""
+import shutil
 from datetime import datetime, timedelta
 
 from harness import CLIENTS, Client, send_all, server, stop
@@ -35,13 +36,14 @@ def report(clients, number):
     return replies.count("OK")
 
 
-def fill(first_hour):
+def fill(first_hour, each_hour=lambda: None):
     """Reports until one is refused. Returns how many were accepted, and the days that they span."""
     clients, total = connect(), 0
     for number in range(first_hour, first_hour + 1000):
         total += (accepted := report(clients, number))
         if accepted < STATIONS:
             return total, number // 24 + 1
+        each_hour()
     raise AssertionError("the memory never filled")
 
 
@@ -68,4 +70,52 @@ def a_server_that_filled_with_no_worker_on_goes_again():
         assert second_time >= first_time / 2, (first_time, second_time)
 
 
+def take_without_flagging():
+    worker = Client()
+    worker.send("\n".join(["NEXT 0"] * STATIONS + ["STATUS"]))
+    while not (line := worker.file.readline()).startswith("OK short="):
+        assert line, "the server hung up"
+
+
+def peak_kilobytes(process):
+    with open(f"/proc/{process.pid}/status") as lines:
+        return next(int(line.split()[1]) for line in lines if line.startswith("VmHWM:"))
+
+
+def it_goes_again_after_a_kill_whatever_filled_it():
+    # The start that drops has the default options, so it also frees the readings that were short.
+    for folder, options, each_hour in [
+        ("short", ["--radius", "50"], lambda: None),
+        ("lent", ["--lease", "1h"], take_without_flagging),
+    ]:
+        with server("--data", folder, *options, megabytes=MEGABYTES) as process:
+            register()
+            _, days = fill(0, each_hour)
+            when_full = peak_kilobytes(process)
+
+        with server("--data", folder, *dropping(days), megabytes=MEGABYTES) as process:
+            assert Client().ask("STATUS") == EMPTY, folder
+            assert (peak := peak_kilobytes(process)) < 1.1 * when_full, (folder, peak, when_full)
+            check_an_hour(24 * days)
+
+
+def dropping_a_few_days_leaves_the_room_that_a_restart_would():
+    # Each restart finds a little more room, as it did for the operator who kept trying.
+    days = 0
+    for _ in range(3):
+        with server("--data", "some", megabytes=MEGABYTES) as process:
+            register()
+            _, days = fill(24 * days)
+            stop(process)
+
+    with server("--data", "some", *dropping(2), megabytes=MEGABYTES):
+        shutil.copytree("some", "restarted")
+        at_once, _ = fill(24 * days)
+    with server("--data", "restarted", megabytes=MEGABYTES):
+        after_a_restart, _ = fill(24 * days)
+    assert at_once >= after_a_restart / 2 >= STATIONS, (at_once, after_a_restart)
+
+
 a_server_that_filled_with_no_worker_on_goes_again()
+it_goes_again_after_a_kill_whatever_filled_it()
+dropping_a_few_days_leaves_the_room_that_a_restart_would()
