@@ -50,3 +50,10 @@ pub fn Backlog.dequeue(edit self) -> StationHour? {
 pub fn Backlog.forget(edit self, hours: Set<Hour>) {
   @short.retain(subject => not hours.has(subject.hour))
 }
+
+// Gives up on all that's before `limit`, even if it's queued.
+pub fn Backlog.drop_before(edit self, limit: Hour) {
+  @short.retain(subject => subject.hour >= limit)
+  @queue.retain(subject => subject.hour >= limit)
+  @queued.retain(subject => subject.hour >= limit)
+}

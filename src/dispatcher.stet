@@ -22,7 +22,7 @@ pub type Dispatcher {
   pub readonly leases: Leases = Leases(),
 }
   // **Results are final.** No client's command changes or removes a bundle or its flag.
-  claim every method except [restore, forget_before] {
+  claim every method except [restore, forget_before, drop_before] {
     archive.keeps_results(old @archive, @archive)
   }
 
@@ -35,14 +35,18 @@ pub type Dispatcher {
 
   // Only the operator changes the rules, only a report changes a reading, and no station moves.
   claim every method except [restore, set_rules] { @rules == old @rules }
-  claim every method except [restore, report, forget_before] { identical(@hours, old @hours) }
+  claim every method except [restore, report, forget_before, drop_before] {
+    identical(@hours, old @hours)
+  }
   claim every method { (old @stations).all.is_prefix_of(@stations.all) }
 
   // Only the operator closes an hour to reports.
-  claim every method except [restore, forget_before] { @first_open_hour == old @first_open_hour }
+  claim every method except [restore, forget_before, drop_before] {
+    @first_open_hour == old @first_open_hour
+  }
 
-  // **No recheck is dropped,** and nor is a first check.
-  claim every method except [restore] { keeps_queued_work(old self, self) }
+  // **No recheck is dropped,** and nor is a first check, unless the operator asks for that.
+  claim every method except [restore, drop_before] { keeps_queued_work(old self, self) }
   claim every method except [restore] { keeps_short_work(old self, self) }
 
   // **No reading is stranded.** `schedule` is exempt because it runs partway through a report.
@@ -80,7 +84,7 @@ pub fn Dispatcher.set_rules(edit self, rules: Rules) {
       if @backlog.short.has(done) { @lacks_neighbors(done) }
     }
 
-    if @has_enough_neighbors(subject) { @backlog.enqueue(subject) }
+    if @has_enough_neighbors(subject, @rules) { @backlog.enqueue(subject) }
   }
 }
 
@@ -215,7 +219,7 @@ fn Dispatcher.schedule(edit self, subject: StationHour) {
   if @backlog.is_queued(subject) { return }
 
   // One that was released had enough neighbors then, so they needn't be counted for its recheck.
-  if @archive.has_released(subject) or @has_enough_neighbors(subject) {
+  if @archive.has_released(subject) or @has_enough_neighbors(subject, @rules) {
     @backlog.enqueue(subject)
   } else {
     @backlog.hold(subject)
@@ -248,12 +252,12 @@ spec fn Dispatcher.is_near(self, station: StationId, subject: StationHour) -> Bo
     and neighbors.counts(station, @stations.all, readings, subject.station, @rules.radius)
 }
 
-fn Dispatcher.has_enough_neighbors(self, subject: StationHour) -> Bool {
-  claim result == not @lacks_neighbors(subject)
+fn Dispatcher.has_enough_neighbors(self, subject: StationHour, rules: Rules) -> Bool {
+  claim if rules == @rules { result == not @lacks_neighbors(subject) }
 
   readings = @hours[subject.hour]
   neighbors.has_at_least(
-    @rules.min_neighbors, @stations.all, readings, subject.station, @rules.radius,
+    rules.min_neighbors, @stations.all, readings, subject.station, rules.radius,
   )
 }
 
@@ -373,29 +377,7 @@ pub fn Dispatcher.forget_before(edit self, limit: Hour) {
     (old @archive).flags.has(id) or @archive.bundles.get(id) == bundle
   }
 
-  var finished = Set.of(@hours.keys().filter(hour => hour < limit))
-  for at, subject in @backlog.queue {
-    invariant every hour in finished { hour < limit }
-    invariant every done in 0..at { not finished.has(@backlog.queue[done].hour) }
-
-    finished.swap_remove(subject.hour)
-  }
-
-  spec unqueued = finished
-  for id, bundle in @archive.bundles {
-    invariant every hour in finished { unqueued.has(hour) }
-
-    if not @archive.flags.has(id) { finished.swap_remove(bundle.subject.hour) }
-  }
-
-  prove every id, bundle in @archive.bundles {
-    @archive.flags.has(id) or not finished.has(bundle.subject.hour)
-  }
-
-  prove every subject: StationHour {
-    if @backlog.is_queued(subject) { not finished.has(subject.hour) }
-  }
-
+  finished = @finished_before(limit)
   @first_open_hour = max(@first_open_hour, limit)
   @hours.retain((hour, _) => not finished.has(hour))
   @backlog.forget(finished)
@@ -416,6 +398,91 @@ pub fn Dispatcher.forget_before(edit self, limit: Hour) {
   prove if (old self).leases_are_right() { @leases_are_right() } by {
     prove every id, _ in @archive.bundles { @archive.flags.has(id) == (old @archive).flags.has(id) }
   }
+}
+
+// The hours before `limit` that have no work for a worker.
+fn Dispatcher.finished_before(self, limit: Hour) -> Set<Hour> {
+  claim every hour in result { hour < limit }
+  claim every id, bundle in @archive.bundles {
+    @archive.flags.has(id) or not result.has(bundle.subject.hour)
+  }
+
+  claim every subject: StationHour {
+    if @backlog.is_queued(subject) { not result.has(subject.hour) }
+  }
+
+  var finished = Set.of(@hours.keys().filter(hour => hour < limit))
+  for at, subject in @backlog.queue {
+    invariant every hour in finished { hour < limit }
+    invariant every done in 0..at { not finished.has(@backlog.queue[done].hour) }
+
+    finished.swap_remove(subject.hour)
+  }
+
+  spec unqueued = finished
+  for id, bundle in @archive.bundles {
+    invariant every hour in finished { unqueued.has(hour) }
+
+    if not @archive.flags.has(id) { finished.swap_remove(bundle.subject.hour) }
+  }
+
+  finished
+}
+
+// Closes the hours before `limit` to reports for good, and drops all that's known of them, finished
+// or not.
+pub fn Dispatcher.drop_before(edit self, limit: Hour) {
+  claim @first_open_hour == max(old @first_open_hour, limit)
+  claim @archive.last_id == old @archive.last_id
+
+  // **Nothing is left** of the earlier hours.
+  claim every hour: Hour { hour >= limit or @has_forgotten(hour) }
+  claim every subject: StationHour { subject.hour >= limit or not @backlog.has(subject) }
+  claim every _, bundle in @archive.bundles { bundle.subject.hour >= limit }
+
+  // **Later hours lose nothing,** not even their order in the queue.
+  claim every subject: StationHour {
+    subject.hour < limit
+      or (@reading_of(subject) == (old self).reading_of(subject)
+        and @backlog.is_queued(subject) == (old @backlog).is_queued(subject)
+        and @backlog.short.has(subject) == (old @backlog).short.has(subject))
+  }
+
+  claim @backlog.queue == (old @backlog).queue.filter(subject => subject.hour >= limit)
+  claim every id, bundle in (old @archive).bundles {
+    bundle.subject.hour < limit
+      or (@archive.bundles.get(id) == bundle
+        and @archive.flags.get(id) == (old @archive).flags.get(id)
+        and @leases.lent_at.get(id) == (old @leases).lent_at.get(id)
+        and @leases.overdue.has(id) == (old @leases).overdue.has(id))
+  }
+
+  var with_bundles = Set<Hour>()
+  for id, bundle in @archive.bundles {
+    if bundle.subject.hour >= limit { continue }
+    with_bundles.add(bundle.subject.hour)
+    @leases.end(id)
+  }
+
+  @first_open_hour = max(@first_open_hour, limit)
+  @hours.retain((hour, _) => hour >= limit)
+  @backlog.drop_before(limit)
+  @archive.forget(with_bundles)
+}
+
+// How many of the hours before `limit` would be kept by `forget_before`, once `rules` were set.
+// Really setting them could queue more than a full server has room for.
+pub fn Dispatcher.count_unfinished(self, limit: Hour, rules: Rules) -> Int {
+  var finished = @finished_before(limit)
+  if rules != @rules {
+    for subject in @backlog.short {
+      if finished.has(subject.hour) and @has_enough_neighbors(subject, rules) {
+        finished.swap_remove(subject.hour)
+      }
+    }
+  }
+
+  @hours.count((hour, _) => hour < limit and not finished.has(hour))
 }
 
 pub fn Dispatcher.has_forgotten(self, hour: Hour) -> Bool {

@@ -25,6 +25,7 @@ type Step =
   | let_leases_run_out
   | configure(Reach, Needed, tolerance: Level)
   | forget_before(Shift)
+  | drop_before(Shift, Reach, Needed)  // A start that drops, and has these rules.
   | reload
 
 type Key = (Int, Int)  // A post and an hour.
@@ -130,6 +131,13 @@ fn Model.forget_before(edit self, limit: Int) {
   @flags.retain((id, _) => @released.has(id))
 }
 
+fn Model.drop_before(edit self, limit: Int) {
+  @line.retain(key => key.1 >= limit)
+  @released.retain((_, bundle) => bundle.key.1 >= limit)
+  @lent_at.retain((id, _) => @released.has(id))
+  @forget_before(limit)
+}
+
 // ## Taking a step in both
 
 fn rules_for(reach: Reach, needed: Needed, tolerance: Level) -> Rules {
@@ -200,6 +208,26 @@ fn forget_in_both(edit real: Dispatcher, edit model: Model, limit: Int) {
   model.forget_before(limit)
 }
 
+// The count is of what the same start would have kept, if it had only forgotten.
+fn drop_in_both(
+  edit real: Dispatcher,
+  edit model: Model,
+  limit: Int,
+  reach: Reach,
+  needed: Needed,
+) {
+  var unused = copy real, without_dropping = copy model
+  configure_both(edit unused, edit without_dropping, reach, needed, 1)
+  without_dropping.forget_before(limit)
+  kept = Set.of(without_dropping.readings.keys().map(key => key.1))
+  expect real.count_unfinished(Hour(limit), rules_for(reach, needed, 1))
+    == kept.count(hour => hour < limit)
+
+  real.drop_before(Hour(limit))
+  model.drop_before(limit)
+  expect real.has_forgotten_all_before(Hour(limit))
+}
+
 fn reloaded(saved: Dispatcher) -> Dispatcher {
   var loaded = Dispatcher(rules_for(1, 1, 0))
   saved.each_row(row => loaded.restore(bytes.try_decode<Row>(bytes.encode(row)) else panic("lost")))
@@ -225,6 +253,8 @@ fn step_both(edit real: Dispatcher, edit model: Model, step: Step) {
     :configure(reach, needed, tolerance) =>
       configure_both(edit real, edit model, reach, needed, tolerance)
     :forget_before(shift) => forget_in_both(edit real, edit model, model.first_open_hour + shift)
+    :drop_before(shift, reach, needed) =>
+      drop_in_both(edit real, edit model, model.first_open_hour + shift, reach, needed)
     :reload => real = reloaded(real)
   }
 }
