@@ -7,7 +7,6 @@
 - **How far is too far?** It's one fixed `--tolerance` for the whole network, with no allowance for elevation or for how much the neighbors disagree.
 - **What about a station that never gets enough neighbors?** Its readings wait, and are never published.
 - **How long is data kept?** Until the operator passes `--forget-before`.
-- **Should the operator be able to drop unfinished hours?** Today they can't. If memory fills while every old hour still has queued work, `NEXT` is refused and `--forget-before` frees nothing, so the only way out is more memory. That takes about 240,000 unchecked readings in 32 MB. The alternatives are an option that drops them, or refusing reports sooner to keep room for the workers.
 - **Should rechecks wait for reports to settle?** Today one is ready at once. If reports trickle in and workers keep up, a reading with 20 neighbors gets up to 18 bundles, and all are kept.
 - **Should two stations on one spot vouch for each other?** Today they do, with nearly all of the weight. So a sensor that reports under two names passes its own check.
 
@@ -18,8 +17,9 @@
 4. A late report never changes a bundle that was released, or its flag. It queues a recheck, which stays pending until its bundle is released, so no result is called settled while it rests on a reading that was corrected. New options don't change a released bundle either.
 5. Nothing is published before a worker has checked it, a station-hour is only published with its own result, and a reading that strays too far is never published as good.
 6. Nothing is lost. What the server confirmed survives a crash, and every reading with enough neighbors reaches a worker, even if another worker took it and vanished.
-7. When memory is short, workers can still flag what they hold, and the operator can still have old hours forgotten.
+7. When memory is short, workers can still flag what they hold, and the operator can still have old hours forgotten. A server that has filled with old hours can always be got going again on the same memory.
 8. No report is accepted for an hour later than the next one, by the server's clock in UTC.
+9. Unfinished work is dropped only by a start with `--drop-unfinished`, and then only for hours before its date. A bundle's number is never used again.
 
 Rules 4 and 6 end for an hour when the operator has the server forget it.
 
@@ -33,6 +33,7 @@ Rules 4 and 6 end for an hour when the operator has the server forget it.
 - A lease isn't ended by a disconnect or a restart. It's ended early if the clock is set back to a whole lease or more before it began.
 - New `--radius`, `--min-neighbors` and `--tolerance` values apply to bundles that are released from then on, and to which bundles a late report rechecks. They don't queue rechecks by themselves. A correction also rechecks each station-hour whose newest bundle used the old reading, even if it's now out of range. Those join the queue after the neighbors.
 - A start applies its new options before `--forget-before`, so it doesn't forget a reading that they make ready. A reading or a recheck that's still short of neighbors doesn't keep its hour from being forgotten.
+- The count that `--drop-unfinished` logs is of the hours that the same start would have kept without it. So an hour whose only work is short of neighbors counts just if that start's options would make some of it ready.
 - A start that has new rules to save, or hours to forget, fails on a full disk. So `--forget-before` can't make room on a disk that's already full.
 - After the rules get stricter, `STATUS` may count a station-hour as ready until a `NEXT` finds that it's short.
 - A connection that's silent for five minutes is closed, unless it's waiting in `NEXT`. A worker that closes its sending side while it waits is taken to have gone.

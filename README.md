@@ -14,10 +14,19 @@ Weather stations send hourly readings to this server over TCP. Once enough of a 
 | `--tolerance` | 5 | How far a reading may be from its estimate before it *strays* |
 | `--lease` | 60s | How long a worker has to flag a bundle before it's offered again |
 | `--forget-before` | | A date, such as 2026-12-01. Earlier hours are deleted and closed to reports, for good. One that workers haven't finished is kept until a later start with this option |
+| `--drop-unfinished` | | Takes no value, and needs `--forget-before`. That start deletes every hour before the date, even one that workers haven't finished |
 
 There's no sign-in, so listen only where you trust every caller. Stop the server with SIGTERM before you start a new build on its data.
 
-Everything is kept in memory as well as on disk, at about 1 KB for a bundle with 20 neighbors. Each recheck is another bundle, so allow for ten or more to a reading if reports trickle in. When memory runs short (`STET_MEMORY` sets the limit), `STATION`, `REPORT` and `NEXT` get `ERR unavailable` until you restart with more, or with `--forget-before`. That only frees the hours that workers have finished. Don't lower the limit to near what the data takes, or the server will listen but not answer.
+Everything is kept in memory as well as on disk, at about 1 KB for a bundle with 20 neighbors. Each recheck is another bundle, so allow for ten or more to a reading if reports trickle in. When memory runs short (`STET_MEMORY` sets the limit), `STATION`, `REPORT` and `NEXT` get `ERR unavailable`. Don't lower the limit to near what the data takes, or the server will listen but not answer.
+
+### Getting a full server going again
+Stop it, and start it in one of these ways:
+- With more memory, which loses nothing.
+- With `--forget-before DATE`, which frees the earlier hours that workers have finished. If the workers were away, there may be none.
+- With `--forget-before DATE --drop-unfinished`, which gives up the backlog before that date too. Its readings are never checked, and the results that those hours already had go with them.
+
+The last logs `unfinished hours dropped: N` on standard error, where N counts the hours that `--forget-before` alone would have kept. The room can be used at once. If the server is still full, or soon fills again, use a later date, up to today's. Leave `--drop-unfinished` out of later starts, since each that has it drops whatever is before its date.
 
 ## The protocol
 Each request is a line of words. Here the client's lines are marked with `>`.

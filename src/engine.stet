@@ -1,5 +1,6 @@
 // Runs commands on the Dispatcher, one at a time, and saves each before its caller gets the reply.
 import bytes { Bytes }
+import error
 import server/state_machine
 import ./archive { BundleId, Flag }
 import ./bundles { Rules, StationHour }
@@ -17,6 +18,7 @@ pub type Command =
   | hand_out(now: Moment)
   | expire_leases(now: Moment, length: Duration)
   | set_flag(id: BundleId, flag: Flag)
+  | drop_before(Hour)
 
 pub Command is Bytes
 
@@ -25,13 +27,37 @@ pub type Query =
   | bundle(BundleId)
   | published(name: Name, hour: Hour)
   | history(name: Name, hour: Hour)
+  | count_unfinished(limit: Hour, rules: Rules)
 
-pub type Found = status(Status) | reply(Text) | refused(Refusal)
+pub type Found = status(Status) | count(Int) | reply(Text) | refused(Refusal)
 
 pub shared port Engine = state_machine.Machine<Dispatcher, Command, Query, Text, Refusal, Found>
 
 // Loads what's saved in `folder`, and answers commands under `rules` for as long as `serve` runs.
 pub fn run(folder: Path, rules: Rules, forget_before: Hour?, serve: concurrent fn()) {
+  with_saved_state(folder, rules, () => {
+    maintain(:set_rules(rules))
+    if forget_before is some(limit) { forget(:forget_before(limit)) }
+    serve()
+  })
+}
+
+// Drops the hours before `limit` from what's saved in `folder`, ahead of `run`. That then loads
+// just what's left, which frees the most room: a collection keeps its size as it empties, and one
+// that's shrunk to fit doubles at the next report.
+pub fn drop_unfinished(folder: Path, rules: Rules, limit: Hour) {
+  with Engine = state_machine.new() {
+    with_saved_state(folder, rules, () => {
+      found = state_machine.look_up(Engine, :count_unfinished(limit, rules))
+      :count(unfinished) = found else panic("that's how it's answered")
+      forget(:drop_before(limit))
+      Log.line("unfinished hours dropped: {unfinished}")
+    })
+  }
+}
+
+// `rules` are only for a new folder.
+fn with_saved_state(folder: Path, rules: Rules, work: concurrent fn() fails error.Error) {
   state_machine.run(
     Engine,
     folder,
@@ -39,19 +65,15 @@ pub fn run(folder: Path, rules: Rules, forget_before: Hour?, serve: concurrent f
     state_machine.Config<Command> { may_grow: needs_room },
     execute: (state, command) => apply(edit state, command),
     look_up: (state, query) => find(state, query) catch reason { Found.refused(reason) },
-    serve: () => {
-      maintain(:set_rules(rules))
-      if forget_before is some(limit) { forget(limit) }
-      serve()
-    },
+    serve: work,
     precheck: (state, command) => refuse_idle(state, command),
   )
 }
 
 // The hours stay on the disk until a snapshot replaces them. One is taken even if there's nothing
 // new to forget, since an earlier start may have crashed before its own.
-fn forget(limit: Hour) {
-  maintain(:forget_before(limit))
+fn forget(command: Command) {
+  maintain(command)
   if not state_machine.snapshot_now(Engine) {
     Log.line("can't save a snapshot, so forgotten hours may still be on the disk")
   }
@@ -80,6 +102,7 @@ pub fn maintain(command: Command) {
 pub fn look_up(query: Query) -> Text {
   match state_machine.look_up(Engine, query) {
     :status(counts) => replies.status(counts)
+    :count(_) => panic("no client can ask for that")
     :reply(text) => text
     :refused(reason) => fail reason
   }
@@ -94,13 +117,13 @@ pub fn status() -> Status {
 // can still make room.
 fn needs_room(command: Command) -> Bool {
   // **A full server isn't stuck.** It can start, finish the work that's out, and forget.
-  claim if command is :set_flag(_, _) | :forget_before(_) | :set_rules(_) | :expire_leases(_, _) {
-    not result
-  }
+  claim if command is :set_flag(_, _) | :set_rules(_) | :expire_leases(_, _) { not result }
+  claim if command is :forget_before(_) | :drop_before(_) { not result }
 
   match command {
     :add_station(_) | :report(_, _, _) | :hand_out(_) => true
-    :set_rules(_) | :forget_before(_) | :expire_leases(_, _) | :set_flag(_, _) => false
+    :set_rules(_) | :expire_leases(_, _) | :set_flag(_, _) => false
+    :forget_before(_) | :drop_before(_) => false
   }
 }
 
@@ -109,7 +132,7 @@ fn needs_room(command: Command) -> Bool {
 fn refuse_idle(state: Dispatcher, command: Command) {
   is_idle = match command {
     :set_rules(rules) => rules == state.rules
-    :forget_before(limit) => state.has_forgotten_all_before(limit)
+    :forget_before(limit) | :drop_before(limit) => state.has_forgotten_all_before(limit)
     :hand_out(_) => state.status().ready == 0
     :expire_leases(now, length) => state.leases.expired(now, length).is_empty()
     :add_station(_) | :report(_, _, _) | :set_flag(_, _) => false
@@ -122,6 +145,7 @@ fn apply(edit state: Dispatcher, command: Command) -> Text {
   match command {
     :set_rules(rules) => state.set_rules(rules)
     :forget_before(limit) => state.forget_before(limit)
+    :drop_before(limit) => state.drop_before(limit)
     :add_station(station) => state.add_station(station)
     :report(name, hour, reading) => state.report(subject_of(state, name, hour), reading)
     :hand_out(now) => {
@@ -138,6 +162,7 @@ fn apply(edit state: Dispatcher, command: Command) -> Text {
 fn find(state: Dispatcher, query: Query) -> Found {
   match query {
     :status => :status(state.status())
+    :count_unfinished(limit, rules) => :count(state.count_unfinished(limit, rules))
     :bundle(id) => :reply(replies.bundle(state.archive, state.stations, id))
     :history(name, hour) => :reply(replies.history(state, subject_of(state, name, hour)))
     :published(name, hour) => :reply(replies.published(state, subject_of(state, name, hour)))

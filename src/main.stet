@@ -27,6 +27,7 @@ data Options is cli.Cli {
   tolerance: Tolerance = 5,          // how far a reading may be from its estimate
   lease: Lease = 1m,                 // how long a worker has to flag a bundle
   forget_before: time.Date?,         // delete the hours before this date, for good
+  drop_unfinished: Bool,             // with that, delete them even if they're unchecked
 }
 
 fn serve(address: net.Address, lease: Duration) {
@@ -62,6 +63,15 @@ fn main() {
   }
 
   forget_before = first_hour_to_keep(options.forget_before)
+  if options.drop_unfinished {
+    if options.forget_before is none {
+      fail cli.invalid("buddy-check", "--drop-unfinished needs --forget-before")
+    }
+
+    // A date before 1970 has no hours before it.
+    engine.drop_unfinished(options.data.path(), rules, forget_before else 0)
+  }
+
   with Engine = state_machine.new(), Workers = workers.Line() {
     engine.run(
       options.data.path(),

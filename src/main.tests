@@ -664,6 +664,98 @@ test "unfinished hours are dropped when the operator asks, and only by that star
   })
 }
 
+test "a drop that's refused leaves the data alone" {
+  with_backlog(() => {
+    kill()
+    since = checkpoint()
+    start(
+      pair_flags + each<List<Text>>(
+        ["--drop-unfinished"],
+        ["--drop-unfinished", "--forget-before", "2027-03-02"],
+        ["--drop-unfinished", "yes", "--forget-before", "2026-01-02"],
+        ["--drop-unfinished=yes", "--forget-before", "2026-01-02"],
+        ["--drop-unfinished=true", "--forget-before", "2026-01-02"],
+      )
+    )
+    expect since.exit_codes() == [2]
+    start(pair_flags)
+    expect ask("a", "STATUS") == "OK short=0 ready=4 lent=1"
+  })
+}
+
+test "a drop with nothing to drop says so" {
+  with_backlog(() => {
+    options: List<Text> = ["--drop-unfinished", "--forget-before", each("2026-01-01", "1969-12-31")]
+    for _ in 0..2 {
+      expect start_and_log(pair_flags + options) == ["unfinished hours dropped: 0"]
+    }
+
+    expect ask("a", "STATUS") == "OK short=0 ready=4 lent=1"
+  })
+}
+
+test "a drop counts an hour that's short of neighbors only if its new rules would free it" {
+  with_network(() => {
+    check_four_stations()
+    for name in ["ash", "birch"] { expect ask("a", "REPORT {name} 2027-01-08T00 10") == "OK" }
+    (needed, count) = each((3, 0), (2, 0), (1, 1))
+    options: List<Text> = [
+      "--min-neighbors={needed}",
+      "--forget-before=2027-02-01",
+      "--drop-unfinished",
+    ]
+    expect start_and_log(flags + options) == ["unfinished hours dropped: {count}"]
+    expect ask("b", "STATUS") == "OK short=0 ready=0 lent=0"
+    expect ask("b", "SHOW 1") == "ERR unknown_bundle"
+  })
+}
+
+test "a drop leaves a later hour's lease to run out, and a dropped one never comes back" {
+  with_backlog(() => {
+    for id in 3..=5 { expect ask("a", "NEXT 0").starts_with("BUNDLE {id} ") }
+    start(drop_flags)
+    expect ask("b", "STATUS") == "OK short=0 ready=1 lent=1"
+    move_clock(1h)
+    wait(3s)
+    expect ask("b", "NEXT 0").starts_with("BUNDLE 5 birch 2026-01-02T00 ")
+    expect ask("b", "NEXT 0").starts_with("BUNDLE 6 ash 2026-01-02T00 ")
+    expect ask("b", "NEXT 0") == "NONE"
+  })
+}
+
+test "whatever fails in a start that drops, it drops all of the old hours or none" {
+  with_backlog(() => {
+    simulate(() => start(drop_flags))
+    power_loss()
+    start(pair_flags)
+    expect (ask("a", "STATUS"), ask("a", "HISTORY birch 2026-01-01T09")) is (
+      "OK short=0 ready=4 lent=1",
+      "OK 1=good",
+    ) | ("OK short=0 ready=2 lent=0", "ERR forgotten")
+
+    start(drop_flags)
+    expect ask("b", "STATUS") == "OK short=0 ready=2 lent=0"
+    expect ask("b", "NEXT 0").starts_with("BUNDLE 3 birch 2026-01-02T00 ")
+  })
+}
+
+test "a shutdown during a drop is obeyed" {
+  with_backlog(() => {
+    send_sigterm()
+    set_disk_fault(:slow(300ms))
+    since = checkpoint()
+    delay = each(100ms, 500ms, 1s, 2s, 3s)
+    _ = tasks.all(
+      () => start(drop_flags),
+      () => {
+        wait(delay)
+        send_sigterm()
+      },
+    )
+    expect since.exit_codes() == [0]
+  })
+}
+
 // In a scene, today is 2027-03-01.
 test "the server can forget up to last midnight" {
   with_network(() => {
