@@ -53,7 +53,27 @@ pub fn Backlog.forget(edit self, hours: Set<Hour>) {
 
 // Gives up on all that's before `limit`, even if it's queued.
 pub fn Backlog.drop_before(edit self, limit: Hour) {
+  claim @queue == (old @queue).filter(subject => subject.hour >= limit)
+  claim every subject: StationHour {
+    @is_queued(subject) == (subject.hour >= limit and (old self).is_queued(subject))
+      and @short.has(subject) == (subject.hour >= limit and (old @short).has(subject))
+  }
+
   @short.retain(subject => subject.hour >= limit)
   @queue.retain(subject => subject.hour >= limit)
   @queued.retain(subject => subject.hour >= limit)
+  prove every subject in @queued { @queue.has(subject) } by {
+    prove (old @queued).has(subject) and subject.hour >= limit
+    prove (old @queue).has(subject)
+  }
+
+  prove every at in 0..@queue.size { @queued.has(@queue[at]) } by {
+    prove (old @queue).has(@queue[at]) and @queue[at].hour >= limit
+    prove (old @queued).has(@queue[at])
+  }
+
+  spec before = (old @queue).into_list()
+  prove before.all_distinct(subject => subject)
+  prove before.filter(subject => subject.hour >= limit).all_distinct(subject => subject)
+  prove @queue.into_list().all_distinct(subject => subject)
 }

@@ -459,6 +459,20 @@ pub fn Dispatcher.drop_before(edit self, limit: Hour) {
 
   var with_bundles = Set<Hour>()
   for id, bundle in @archive.bundles {
+    invariant identical(self, Dispatcher { ..old self, leases: @leases })
+    invariant every hour in with_bundles { hour < limit }
+    invariant every other, done in @archive.bundles {
+      if done.subject.hour < limit and not _rest.has(other) {
+        with_bundles.has(done.subject.hour) and not @leases.has(other)
+      }
+    }
+
+    invariant every other: BundleId {
+      (@archive.bundles.get(other) is some(found) and found.subject.hour < limit)
+        or (@leases.lent_at.get(other) == (old @leases).lent_at.get(other)
+          and @leases.overdue.has(other) == (old @leases).overdue.has(other))
+    }
+
     if bundle.subject.hour >= limit { continue }
     with_bundles.add(bundle.subject.hour)
     @leases.end(id)
@@ -468,6 +482,13 @@ pub fn Dispatcher.drop_before(edit self, limit: Hour) {
   @hours.retain((hour, _) => hour >= limit)
   @backlog.drop_before(limit)
   @archive.forget(with_bundles)
+  prove every subject in @backlog.short {
+    identical(@hours.get(subject.hour), (old @hours).get(subject.hour))
+  }
+
+  prove if (old self).leases_are_right() { @leases_are_right() } by {
+    prove every id, _ in @archive.bundles { @archive.flags.has(id) == (old @archive).flags.has(id) }
+  }
 }
 
 // How many of the hours before `limit` would be kept by `forget_before`, once `rules` were set.

@@ -142,6 +142,9 @@ fn refuse_idle(state: Dispatcher, command: Command) {
 }
 
 fn apply(edit state: Dispatcher, command: Command) -> Text {
+  // No other command drops unfinished work, and this one drops no more than it says.
+  claim before Dispatcher.drop_before(_, limit) { command == :drop_before(limit) }
+
   match command {
     :set_rules(rules) => state.set_rules(rules)
     :forget_before(limit) => state.forget_before(limit)

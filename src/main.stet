@@ -16,6 +16,17 @@ import ./workers { Workers }
 claim never uses state_machine.execute except [engine.execute]
 claim never uses state_machine.call_all except [engine.execute, state_machine.look_up]
 
+// **Unfinished work is only dropped when the operator asks,** and only before the date they gave.
+claim before engine.execute(command) {
+  if command is :drop_before(limit) {
+    any cli.read<Options>(_, _, _, _, _) returned options {
+      options.drop_unfinished
+        and options.forget_before is some(date)
+        and (limit == 0 or Int(limit) == date.day_number() * 24)
+    }
+  }
+}
+
 type Lease = Duration where it >= 1s
 
 // Hands weather readings to quality-control workers, once enough neighbors have reported.
