@@ -62,10 +62,7 @@ pub fn Backlog.drop_before(edit self, limit: Hour) {
   @short.retain(subject => subject.hour >= limit)
   @queue.retain(subject => subject.hour >= limit)
   @queued.retain(subject => subject.hour >= limit)
-  prove every subject in @queued { @queue.has(subject) } by {
-    prove (old @queued).has(subject) and subject.hour >= limit
-    prove (old @queue).has(subject)
-  }
+  prove every subject in @queued { @queue.has(subject) } by { prove (old @queue).has(subject) }
 
   prove every at in 0..@queue.size { @queued.has(@queue[at]) } by {
     prove (old @queue).has(@queue[at]) and @queue[at].hour >= limit
@@ -74,6 +71,5 @@ pub fn Backlog.drop_before(edit self, limit: Hour) {
 
   spec before = (old @queue).into_list()
   prove before.all_distinct(subject => subject)
-  prove before.filter(subject => subject.hour >= limit).all_distinct(subject => subject)
   prove @queue.into_list().all_distinct(subject => subject)
 }
