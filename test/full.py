@@ -2,6 +2,7 @@
 """Fills the built server's memory with old hours, and gets it going again on the same memory."""
 import shutil
 from datetime import datetime, timedelta
+from pathlib import Path
 
 from harness import CLIENTS, Client, send_all, server, stop
 
@@ -57,13 +58,19 @@ def check_an_hour(number):
     assert worker.ask("STATUS") == EMPTY
 
 
+def size_of(folder):
+    return sum(path.stat().st_size for path in Path(folder).rglob("*") if path.is_file())
+
+
 def a_server_that_filled_with_no_worker_on_goes_again():
     with server("--data", "queued", megabytes=MEGABYTES) as process:
         register()
         first_time, days = fill(0)
         stop(process)
 
+    before = size_of("queued")
     with server("--data", "queued", *dropping(days), megabytes=MEGABYTES):
+        assert (after := size_of("queued")) < before / 2, f"{before} bytes became {after}"
         assert Client().ask("STATUS") == EMPTY
         check_an_hour(24 * days)
         second_time, _ = fill(24 * days + 1)
