@@ -1,14 +1,7 @@
 # Notes
 
 ## Open questions
-- **Who may connect?** The spec has no sign-in, so there is none. Anyone who can reach the port can register a station, report for any station and flag any bundle. They can also use up the 10,000 names, for good.
-- **Should a reading that's flagged `bad` count in its neighbors' estimates?** Today it does, whatever its flag. One station that reports 9999 makes all of its neighbors stray, so none can be `good` until it's corrected. The alternative is to leave it out and recheck them.
-- **Who decides a flag?** The spec says both that a straying reading is flagged and that workers return the flags. Here the worker chooses, but `good` is refused for a reading that strays, so a true local extreme can be no better than `suspect`.
-- **How far is too far?** It's one fixed `--tolerance` for the whole network, with no allowance for elevation or for how much the neighbors disagree.
-- **What about a station that never gets enough neighbors?** Its readings wait, and are never published.
-- **How long is data kept?** Until the operator passes `--forget-before`.
-- **Should rechecks wait for reports to settle?** Today one is ready at once. If reports trickle in and workers keep up, a reading with 20 neighbors gets up to 18 bundles, and all are kept.
-- **Should two stations on one spot vouch for each other?** Today they do, with nearly all of the weight. So a sensor that reports under two names passes its own check.
+- **Should the operator be able to drop future readings that are already saved?** Today they stay, as the owner asked, and `--forget-before` can't be after today. So a server that an earlier build let fill with them still needs more memory.
 
 ## Rules that must always hold
 1. No reading is judged on too few neighbors. A bundle is released only when at least the configured number of other stations within the radius have reported for that hour.
@@ -21,9 +14,13 @@
 8. No report is accepted for an hour later than the next one, by the server's clock in UTC.
 9. Unfinished work is dropped only by a start with `--drop-unfinished`, and then only for hours before its date. A bundle's number is never used again.
 
-Rules 4 and 6 end for an hour when the operator has the server forget it.
+Rules 4 and 6 end for an hour when the operator has the server forget or drop it.
 
 ## Other rules
+- Anyone who can reach the port can register a station, report for any station and flag any bundle.
+- The worker chooses the flag, but `good` is refused for a reading that strays. One `--tolerance` serves the whole network.
+- A reading that never gets enough neighbors is never published. One that's flagged `bad` still counts in its neighbors' estimates, for now.
+- A recheck is ready at once. Data is kept until the operator has it forgotten.
 - Names are case-sensitive. A station can't be moved, renamed or removed, so one that moves registers under a new name.
 - A report's hour is judged once, when the server reads its line. What was confirmed stays and is checked, even if the clock is then set back, but a repeat or a correction is judged afresh. `future_hour` goes before every refusal but `bad_arguments`. Questions about a future hour aren't refused.
 - Distances are along a sphere, to the nearest meter. A station exactly on the radius is a neighbor, and one on the same spot is weighted as if it were a meter away.
@@ -34,6 +31,6 @@ Rules 4 and 6 end for an hour when the operator has the server forget it.
 - New `--radius`, `--min-neighbors` and `--tolerance` values apply to bundles that are released from then on, and to which bundles a late report rechecks. They don't queue rechecks by themselves. A correction also rechecks each station-hour whose newest bundle used the old reading, even if it's now out of range. Those join the queue after the neighbors.
 - A start applies its new options before `--forget-before`, so it doesn't forget a reading that they make ready. A reading or a recheck that's still short of neighbors doesn't keep its hour from being forgotten.
 - The count that `--drop-unfinished` logs is of the hours that the same start would have kept without it. So an hour whose only work is short of neighbors counts just if that start's options would make some of it ready.
-- A start that has new rules to save, or hours to forget, fails on a full disk. So `--forget-before` can't make room on a disk that's already full.
+- A start that has new rules to save, or hours to forget, fails on a full disk. So neither `--forget-before` nor `--drop-unfinished` can make room on a disk that's already full.
 - After the rules get stricter, `STATUS` may count a station-hour as ready until a `NEXT` finds that it's short.
 - A connection that's silent for five minutes is closed, unless it's waiting in `NEXT`. A worker that closes its sending side while it waits is taken to have gone.

@@ -18,7 +18,9 @@ Weather stations send hourly readings to this server over TCP. Once enough of a 
 
 There's no sign-in, so listen only where you trust every caller. Stop the server with SIGTERM before you start a new build on its data.
 
-Everything is kept in memory as well as on disk, at about 1 KB for a bundle with 20 neighbors. Each recheck is another bundle, so allow for ten or more to a reading if reports trickle in. When memory runs short (`STET_MEMORY` sets the limit), `STATION`, `REPORT` and `NEXT` get `ERR unavailable`. Don't lower the limit to near what the data takes, or the server will listen but not answer.
+Don't register one sensor twice. Two names on one spot are two stations, and each is the other's nearest neighbor, so the sensor would pass its own check.
+
+Everything is kept in memory as well as on disk, at about 1 KB for a bundle with 20 neighbors. Each recheck is another bundle, so allow for ten or more to a reading if reports trickle in. When memory runs short (`STET_MEMORY` sets the limit), `STATION`, `REPORT` and `NEXT` get `ERR unavailable`. Don't lower the limit to near what the data takes, or the server will listen but not answer. That can also happen if looser rules make a nearly full server's backlog ready all at once.
 
 ### Getting a full server going again
 Stop it, and start it in one of these ways:
@@ -74,22 +76,26 @@ A change is on disk before its reply is sent, and it's safe to repeat a `STATION
 ## What's proved
 - A bundle is released only with at least the configured number of neighbors. Each is another station within the radius, with its latest reading for that hour. None is counted twice or left out. A distance is the same in both directions, but that it's the true one is only tested.
 - A bundle's weights are positive and sum to exactly one, and its estimate lies between the lowest and highest of its neighbors' readings. That the estimate matches the textbook formula is only tested.
-- No report, flag, hand-out or new rule changes a released bundle or a flag that was given. No station is moved or renamed. `--forget-before` leaves the readings, bundles and flags of later hours alone, and keeps any bundle that has no flag yet.
+- No report, flag, hand-out or new rule changes a released bundle or a flag that was given. No station is moved or renamed. `--forget-before` leaves the readings, bundles and flags of later hours alone, and without `--drop-unfinished` it keeps any bundle that has no flag yet.
+- A drop is only ordered when `--drop-unfinished` is given, and for the date of `--forget-before`. It leaves no reading, check or bundle of an earlier hour. Later hours keep their readings, bundles, flags, leases and order in the queue, and the numbering of bundles carries on.
+- No report is passed on to be saved if its hour begins more than an hour after the time that the clock has just given. That all others get through is only tested.
 - Only `--forget-before` closes hours to reports, and only those before its date.
 - A new or corrected report that's accepted queues a recheck of that hour's released bundles, for its own station and for each of its neighbors. A correction also queues one wherever the newest bundle used the old reading, even if the radius has shrunk since.
-- A check or a recheck stays queued until its bundle is released. The one exception is that stricter rules may leave it short of neighbors. It then waits until it has enough again, or until its hour is forgotten.
+- A check or a recheck stays queued until its bundle is released. Apart from a drop, the one exception is that stricter rules may leave it short of neighbors. It then waits until it has enough again, or until its hour is forgotten.
 - Every reading is queued, has had a bundle, or is waiting because it really has too few neighbors.
 - Every bundle that has no flag is lent to a worker or is on offer again. A check of the leases takes back all that have run out. A hand-out starts a lease, never gives a bundle that's flagged or still lent, and only comes up empty if nothing is queued or on offer.
 - Only a worker's `FLAG` gives a bundle a flag, and a reading that strays never has the flag `good`.
 - The bundle that's published for a station-hour is its own, and is the newest of its own that has a flag. If any has one, it's published.
 
-These proofs are about the state in memory, and each command that changes it, if it doesn't panic. They stop at the code that parses a request, passes it on and words the reply, and at saving and loading the state. A bundle that's loaded is checked at run time for its number of neighbors, its weights and the range of its estimate.
+These proofs are about the state in memory, and each command that changes it, if it doesn't panic. But for the two on when a drop or a report is passed on, they stop at the code that parses a request, passes it on and words the reply. They also stop at saving and loading the state. A bundle that's loaded is checked at run time for its number of neighbors, its weights and the range of its estimate.
 
 ## What's only tested
-- The order of the queue, that a lease doesn't end early, which old hours are forgotten, `recheck=`, `STATUS`, and that a snapshot loads as it was saved. These are compared with a plain model, which also covers releasing, flagging and publishing.
+- The order of the queue, that a lease doesn't end early, which old hours are forgotten, the count that a drop logs, `recheck=`, `STATUS`, and that a snapshot loads as it was saved. These are compared with a plain model, which also covers releasing, flagging and publishing.
 - That confirmed changes survive kills, power cuts and a failing disk. That simulation also checks at every step that no worker holds a bundle that's short of neighbors.
 - That a released bundle reads the same, and is judged by its own tolerance, after a restart with new options.
 - Parsing, the options, the wording of replies, that waiting workers are woken in order, that `NEXT` gets a bundle if there's one to spare, and that the leases are checked as time passes.
 - The built server, with 10,000 stations in one bundle, with 50 workers at once, and with new rules for a backlog of 10,000 readings.
 - The built server when memory is short. It still starts with new rules, takes back overdue bundles, accepts flags and forgets old hours.
-- That forgotten hours leave the disk.
+- That a full server goes again on the same memory with `--drop-unfinished`, whether it filled with queued checks, readings that are short of neighbors or unflagged bundles. A crash during a drop leaves all of it done or none.
+- That a confirmed report outlasts a restart with the clock set back.
+- That forgotten and dropped hours leave the disk.
