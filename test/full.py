@@ -111,7 +111,8 @@ def dropping_a_few_days_leaves_the_room_that_a_restart_would():
     days = 0
     for _ in range(3):
         with server("--data", "some", megabytes=MEGABYTES) as process:
-            register()
+            if days == 0:
+                register()
             _, days = fill(24 * days)
             stop(process)
 
