@@ -4,7 +4,7 @@
 - **Should the operator be able to drop future readings that are already saved?** Today they stay, as the owner asked, and `--forget-before` can't be after today. So a server that an earlier build let fill with them still needs more memory.
 
 ## Rules that must always hold
-1. No reading is judged on too few neighbors. A bundle is released only when at least the configured number of other stations within the radius have reported for that hour.
+1. No reading is judged on too few neighbors. A bundle is released only when at least the configured number of other stations within the radius have reported for that hour, and aren't excluded.
 2. A station never vouches for itself, and no neighbor counts twice.
 3. The weights of an estimate are positive and sum to one, so the estimate lies between the lowest and highest neighboring readings.
 4. A late report never changes a bundle that was released, or its flag. It queues a recheck, which stays pending until its bundle is released, so no result is called settled while it rests on a reading that was corrected. New options don't change a released bundle either.
@@ -13,24 +13,31 @@
 7. When memory is short, workers can still flag what they hold, and the operator can still have old hours forgotten. A server that has filled with old hours can always be got going again on the same memory.
 8. No report is accepted for an hour later than the next one, by the server's clock in UTC.
 9. Unfinished work is dropped only by a start with `--drop-unfinished`, and then only for hours before its date. A bundle's number is never used again.
+10. No bundle is released with an excluded reading among its neighbors, and no result that has one among its neighbors is published with `recheck=no`.
+11. Excluding and including never change a reading, a released bundle or a flag. An excluded reading is still checked and published.
+12. Where nothing was ever excluded, the reject list makes no difference to any other request's answer.
 
 Rules 4 and 6 end for an hour when the operator has the server forget or drop it.
 
 ## Other rules
-- Anyone who can reach the port can register a station, report for any station and flag any bundle.
+- Anyone who can reach the port can register a station, report for any station, exclude or include any reading and flag any bundle.
 - The worker chooses the flag, but `good` is refused for a reading that strays. One `--tolerance` serves the whole network.
-- A reading that never gets enough neighbors is never published. One that's flagged `bad` still counts in its neighbors' estimates, for now.
-- A recheck is ready at once. Data is kept until the operator has it forgotten.
+- A reading that never gets enough neighbors is never published. One that's flagged `bad` still counts in its neighbors' estimates until it's excluded, since sound readings beside a broken one are flagged `bad` too.
+- A recheck is ready at once, if it has enough neighbors. Data is kept until the operator has it forgotten.
 - Names are case-sensitive. A station can't be moved, renamed or removed, so one that moves registers under a new name.
-- A report's hour is judged once, when the server reads its line. What was confirmed stays and is checked, even if the clock is then set back, but a repeat or a correction is judged afresh. `future_hour` goes before every refusal but `bad_arguments`. Questions about a future hour aren't refused.
+- A report's hour is judged once, when the server reads its line. What was confirmed stays and is checked, even if the clock is then set back, but a repeat or a correction is judged afresh. `future_hour` goes before every refusal but `bad_arguments`. Questions about a future hour aren't refused. The hours of `EXCLUDE` and `INCLUDE` are judged in the same way.
 - Distances are along a sphere, to the nearest meter. A station exactly on the radius is a neighbor, and one on the same spot is weighted as if it were a meter away.
 - Weights are whole billionths, so equally distant neighbors can differ by one. An estimate is rounded to a hundredth, with a half going up. A reading exactly `--tolerance` away doesn't stray.
-- First checks and rechecks share one queue, in the order that they became ready. A report queues its own station first, and then its neighbors in the order that they registered. Those that new options free join in no set order. Overdue bundles go before both, oldest first.
+- First checks and rechecks share one queue, in the order that they became ready. A report queues its own station first, and then its neighbors in the order that they registered. What one `EXCLUDE` or `INCLUDE` makes ready joins earliest hour first, and then in the order that the stations registered. What's queued and still ready keeps its place, and what an exclusion leaves short loses it. Those that new options free join in no set order. Overdue bundles go before both, oldest first.
 - Any connection may flag a bundle, even after its lease has run out. The first flag stands.
 - A lease isn't ended by a disconnect or a restart. It's ended early if the clock is set back to a whole lease or more before it began.
 - New `--radius`, `--min-neighbors` and `--tolerance` values apply to bundles that are released from then on, and to which bundles a late report rechecks. They don't queue rechecks by themselves. A correction also rechecks each station-hour whose newest bundle used the old reading, even if it's now out of range. Those join the queue after the neighbors.
+- Excluding a reading rechecks each other station-hour whose newest bundle used it, even if it's now out of range. Including it again rechecks those within today's radius, as a late report does. Neither rechecks its own station, and neither does anything in an hour that the station hasn't reported for.
+- Reporting or correcting an excluded reading queues only its own check. It's rechecked like any other when its neighbors change.
+- A bundle that was released before one of its neighbors was excluded is still offered again, unchanged, if its lease runs out.
+- An exclusion holds in an unfinished hour that `--forget-before` keeps, where it can't be listed or lifted. It goes when its hour is forgotten or dropped.
 - A start applies its new options before `--forget-before`, so it doesn't forget a reading that they make ready. A reading or a recheck that's still short of neighbors doesn't keep its hour from being forgotten.
 - The count that `--drop-unfinished` logs is of the hours that the same start would have kept without it. So an hour whose only work is short of neighbors counts just if that start's options would make some of it ready.
 - A start that has new rules to save, or hours to forget, fails on a full disk. So neither `--forget-before` nor `--drop-unfinished` can make room on a disk that's already full.
-- After the rules get stricter, `STATUS` may count a station-hour as ready until a `NEXT` finds that it's short.
+- After the rules get stricter, `STATUS` may count a station-hour as ready until a `NEXT` finds that it's short. But once an hour has had an excluded reading, nothing in it joins the queue without enough neighbors, and an exclusion at once takes out the checks that it bears on and leaves short.
 - A connection that's silent for five minutes is closed, unless it's waiting in `NEXT`. A worker that closes its sending side while it waits is taken to have gone.
