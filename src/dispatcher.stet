@@ -9,6 +9,8 @@ import ./bundles { Bundle, Rules, StationHour }
 import ./leases { Leases }
 import ./neighbors { Neighbor, Readings }
 import ./refusal { Refusal }
+import ./reject_list { RejectList }
+import ./spans { Span }
 import ./stations { Station, StationId, Stations }
 import ./units { Hour, Reading }
 
@@ -18,6 +20,7 @@ pub type Dispatcher {
   pub readonly archive: Archive = Archive(),
   pub readonly first_open_hour: Hour = 0,  // Earlier hours take no more reports.
   hours: Map<Hour, Readings> = Map(),
+  pub readonly reject_list: RejectList = RejectList(),  // It has just the hours that are open.
   backlog: Backlog = Backlog(),
   pub readonly leases: Leases = Leases(),
 }
@@ -265,6 +268,18 @@ fn Dispatcher.neighbors_of(self, subject: StationHour) -> List<Neighbor> {
   neighbors.find(@stations.all, @hours[subject.hour], subject.station, @rules.radius)
 }
 
+// ## Exclusions
+
+pub fn Dispatcher.exclude(edit self, station: StationId, span: Span) {
+  if span.first < @first_open_hour { fail Refusal.forgotten }
+  @reject_list.add(station, span)
+}
+
+pub fn Dispatcher.include(edit self, station: StationId, span: Span) {
+  if span.first < @first_open_hour { fail Refusal.forgotten }
+  @reject_list.remove(station, span)
+}
+
 // ## Work
 
 // Picks a bundle for a worker. Those that other workers left unflagged come first, just as they
@@ -379,6 +394,7 @@ pub fn Dispatcher.forget_before(edit self, limit: Hour) {
 
   finished = @finished_before(limit)
   @first_open_hour = max(@first_open_hour, limit)
+  @reject_list.forget_before(limit)
   @hours.retain((hour, _) => not finished.has(hour))
   @backlog.forget(finished)
   @archive.forget(finished)
@@ -479,6 +495,7 @@ pub fn Dispatcher.drop_before(edit self, limit: Hour) {
   }
 
   @first_open_hour = max(@first_open_hour, limit)
+  @reject_list.forget_before(limit)
   @hours.retain((hour, _) => hour >= limit)
   @backlog.drop_before(limit)
   @archive.forget(with_bundles)
@@ -551,6 +568,7 @@ pub type Row =
   | queued(StationHour)
   | lent(id: BundleId, at: Moment)
   | overdue(BundleId)
+  | span(station: StationId, span: Span)
 
 pub Row is Bytes
 
@@ -569,6 +587,9 @@ pub Dispatcher is state_machine.InRows {
     for subject in @backlog.queue { save(:queued(subject)) }
     for id, at in @leases.lent_at { save(:lent(id, at)) }
     for id in @leases.overdue.keys() { save(:overdue(id)) }
+    for station, listed in @reject_list.by_station {
+      for span in listed.all { save(:span(station, span)) }
+    }
   }
 
   fn restore(edit self, row: Row) {
@@ -584,6 +605,7 @@ pub Dispatcher is state_machine.InRows {
       :queued(subject) => @backlog.enqueue(subject)
       :lent(id, at) => @leases.lend(id, at)
       :overdue(id) => @leases.mark_overdue(id)
+      :span(station, span) => @reject_list.add(station, span)
     }
   }
 }

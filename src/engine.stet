@@ -7,6 +7,7 @@ import ./bundles { Rules, StationHour }
 import ./dispatcher { Dispatcher, Status }
 import ./refusal { Refusal }
 import ./replies
+import ./spans { Span }
 import ./stations { Name, Station }
 import ./units { Hour, Reading }
 
@@ -19,6 +20,8 @@ pub type Command =
   | expire_leases(now: Moment, length: Duration)
   | set_flag(id: BundleId, flag: Flag)
   | drop_before(Hour)
+  | exclude(name: Name, first: Hour, last: Hour?)
+  | include(name: Name, first: Hour, last: Hour?)
 
 pub Command is Bytes
 
@@ -27,6 +30,8 @@ pub type Query =
   | bundle(BundleId)
   | published(name: Name, hour: Hour)
   | history(name: Name, hour: Hour)
+  | excluded_spans(Name)
+  | excluded_stations
   | count_unfinished(limit: Hour, rules: Rules)
 
 pub type Found = status(Status) | count(Int) | reply(Text) | refused(Refusal)
@@ -89,8 +94,21 @@ pub fn execute(command: Command) -> Text {
   }
 
   // This isn't left to `apply`, since a restart runs that again, perhaps with the clock set back.
-  if command is :report(_, hour, _) and hour.start() > Clock.now() + 1h { fail Refusal.future_hour }
+  if latest_hour_in(command) is some(hour) and hour.start() > Clock.now() + 1h {
+    fail Refusal.future_hour
+  }
+
   state_machine.execute(Engine, command)
+}
+
+// The latest hour that a client's command names.
+fn latest_hour_in(command: Command) -> Hour? {
+  match command {
+    :report(_, hour, _) => hour
+    :exclude(_, first, last) | :include(_, first, last) => max(first, last else first)
+    :add_station(_) | :hand_out(_) | :set_flag(_, _) => none
+    :set_rules(_) | :expire_leases(_, _) | :forget_before(_) | :drop_before(_) => none
+  }
 }
 
 // Runs one of the server's own commands, which are only refused when there's nothing to do.
@@ -122,6 +140,7 @@ fn needs_room(command: Command) -> Bool {
 
   match command {
     :add_station(_) | :report(_, _, _) | :hand_out(_) => true
+    :exclude(_, _, _) | :include(_, _, _) => true
     :set_rules(_) | :expire_leases(_, _) | :set_flag(_, _) => false
     :forget_before(_) | :drop_before(_) => false
   }
@@ -136,6 +155,7 @@ fn refuse_idle(state: Dispatcher, command: Command) {
     :hand_out(_) => state.status().ready == 0
     :expire_leases(now, length) => state.leases.expired(now, length).is_empty()
     :add_station(_) | :report(_, _, _) | :set_flag(_, _) => false
+    :exclude(_, _, _) | :include(_, _, _) => false
   }
 
   if is_idle { fail Refusal.nothing_to_do }
@@ -157,6 +177,8 @@ fn apply(edit state: Dispatcher, command: Command) -> Text {
     }
     :expire_leases(now, length) => state.expire_leases(now, length)
     :set_flag(id, flag) => state.set_flag(id, flag)
+    :exclude(name, first, last) => state.exclude(state.stations.id_of(name), span_of(first, last))
+    :include(name, first, last) => state.include(state.stations.id_of(name), span_of(first, last))
   }
 
   "OK"
@@ -169,6 +191,8 @@ fn find(state: Dispatcher, query: Query) -> Found {
     :bundle(id) => :reply(replies.bundle(state.archive, state.stations, id))
     :history(name, hour) => :reply(replies.history(state, subject_of(state, name, hour)))
     :published(name, hour) => :reply(replies.published(state, subject_of(state, name, hour)))
+    :excluded_spans(name) => :reply(replies.excluded_spans(state, state.stations.id_of(name)))
+    :excluded_stations => :reply(replies.excluded_stations(state))
   }
 }
 
@@ -176,3 +200,5 @@ fn subject_of(state: Dispatcher, name: Name, hour: Hour) -> StationHour {
   if state.has_forgotten(hour) { fail Refusal.forgotten }
   StationHour { station: state.stations.id_of(name), hour }
 }
+
+fn span_of(first: Hour, last: Hour?) -> Span { Span { first, last: last else spans.no_end } }

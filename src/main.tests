@@ -843,3 +843,70 @@ test "a report whose sync fails is unconfirmed, and can be sent again" {
     expect ask("b", "STATUS") == "OK short=1 ready=0 lent=0"
   })
 }
+
+// ## The reject list
+
+// Here T09 stands for 2026-01-01T09, in the line and in its reply. Each line has its own
+// connection, so that this still works after a restart.
+fn reply_to(line: Str) -> Text {
+  reply = ask("operator", line.replace(" T", " 2026-01-01T"))
+  close("operator")
+  reply.replace("2026-01-01T", "T")
+}
+
+fn send(lines: [Str]) {
+  for line in lines { expect reply_to(line) == "OK" }
+}
+
+test "spans are joined and split, are listed in order, and outlast a restart" {
+  with_network(() => {
+    expect reply_to("EXCLUDED") == "OK"
+    send(["EXCLUDE far T09 T09", "EXCLUDE elm T05 T06", "INCLUDE elm T00", "INCLUDE fir T00"])
+    send(["EXCLUDE birch T20", "INCLUDE birch T22 2026-01-02T02", "EXCLUDE birch T18 T19"])
+    send(["EXCLUDE birch T15 T16", "EXCLUDE birch T15 T16"])
+
+    restart(is_clean: each(true, false))
+    expect reply_to("EXCLUDED birch") == "OK T15..T16 T18..T21 2026-01-02T03.."
+    expect reply_to("EXCLUDED far") == "OK T09..T09"
+    expect reply_to("EXCLUDED elm") == "OK"
+    expect reply_to("EXCLUDED") == "OK birch far"
+  })
+}
+
+test "an exclusion or an inclusion gets the first refusal that applies, and changes nothing" {
+  with_network(() => {
+    verb = each("EXCLUDE", "INCLUDE")
+    send(["EXCLUDE ash 2026-01-02T05 2026-01-02T06"])
+    start(flags + ["--forget-before", "2026-01-02"])
+    set_clock("2027-01-07T09:30:00Z")
+    for (arguments, refusal) in [
+      ("oak 2072-01-07T09 T09", "bad_arguments"),
+      ("oak T09 2027-01-07T11", "future_hour"),
+      ("oak 2027-01-07T11", "future_hour"),
+      ("ash 2026-01-02T00 9999-12-31T23", "future_hour"),
+      ("oak T09", "unknown_station"),
+      ("ash T23", "forgotten"),
+    ] {
+      expect reply_to("{verb} {arguments}") == "ERR {refusal}"
+    }
+
+    expect reply_to("EXCLUDED oak") == "ERR unknown_station"
+    send(["{verb} birch 2026-01-02T00 2027-01-07T10", "{verb} birch 2027-01-07T10"])
+
+    set_disk_fault(:full)
+    expect reply_to("{verb} ash 2026-01-02T00") == "ERR unavailable"
+    expect reply_to("EXCLUDED ash") == "OK 2026-01-02T05..2026-01-02T06"
+  })
+}
+
+test "the list leaves out the hours that are closed" {
+  with_network(() => {
+    send(["EXCLUDE ash T09 T23", "EXCLUDE birch T09 2026-01-02T00", "EXCLUDE elm T09"])
+    start(flags + ["--forget-before", "2026-01-02"] + each<List<Text>>([], ["--drop-unfinished"]))
+    start(flags)
+    expect reply_to("EXCLUDED") == "OK birch elm"
+    expect reply_to("EXCLUDED ash") == "OK"
+    expect reply_to("EXCLUDED birch") == "OK 2026-01-02T00..2026-01-02T00"
+    expect reply_to("EXCLUDED elm") == "OK 2026-01-02T00.."
+  })
+}

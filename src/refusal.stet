@@ -10,5 +10,5 @@ pub type Refusal =
   | strays           // The reading is too far from its estimate to be flagged as good.
   | unchecked        // No worker has flagged a bundle for that station-hour.
   | forgotten        // The operator has had the server forget that hour.
-  | future_hour      // A report is for an hour later than the next one, by the server's clock.
+  | future_hour      // The hour is later than the next one, by the server's clock.
   | nothing_to_do    // The server handles this itself, and no client sees it.

@@ -4,7 +4,8 @@ import ./archive { Archive, BundleId }
 import ./bundles { StationHour }
 import ./dispatcher { Dispatcher, Status }
 import ./refusal { Refusal }
-import ./stations { Stations }
+import ./spans
+import ./stations { StationId, Stations }
 
 type Billionths = Decimal(9)
 
@@ -39,6 +40,23 @@ pub fn history(state: Dispatcher, subject: StationHour) -> Text {
   for id in state.archive.history(subject) {
     reply.add(" {id}={state.archive.flags.get(id)?.name else "none"}")
   }
+
+  reply
+}
+
+pub fn excluded_spans(state: Dispatcher, station: StationId) -> Text {
+  var reply = "OK"
+  for span in state.reject_list.spans_of(station) {
+    reply.add(" {span.first.text()}..")
+    if span.last != spans.no_end { reply.add(span.last.text()) }
+  }
+
+  reply
+}
+
+pub fn excluded_stations(state: Dispatcher) -> Text {
+  var reply = "OK"
+  for station in state.reject_list.stations() { reply.add(" {state.stations.name_of(station)}") }
 
   reply
 }

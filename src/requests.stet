@@ -20,6 +20,9 @@ pub fn parse(line: [u8]) -> Request {
     "PUBLISHED" => parse_published(arguments)
     "HISTORY" => parse_history(arguments)
     "SHOW" => parse_show(arguments)
+    "EXCLUDE" => parse_exclude(arguments)
+    "INCLUDE" => parse_include(arguments)
+    "EXCLUDED" => parse_excluded(arguments)
     "STATUS" => if arguments.is_empty() { Request.query(:status) } else { none }
     else => fail Refusal.unknown_command
   }
@@ -66,4 +69,33 @@ fn parse_history(arguments: [Text]) -> Request? {
 fn parse_show(arguments: [Text]) -> Request? {
   [id] = arguments else return none
   :query(:bundle(BundleId(try id.parse_digits(10))))
+}
+
+fn parse_exclude(arguments: [Text]) -> Request? {
+  (name, first, last) = try parse_station_span(arguments)
+  :command(:exclude(name, first, last))
+}
+
+fn parse_include(arguments: [Text]) -> Request? {
+  (name, first, last) = try parse_station_span(arguments)
+  :command(:include(name, first, last))
+}
+
+// Reads `name first [last]`.
+fn parse_station_span(arguments: [Text]) -> (Name, Hour, Hour?)? {
+  if not (2 <= arguments.size <= 3) { return none }
+  name = try Name.of(arguments[0])
+  first = try Hour.read(arguments[1])
+  if arguments.size == 2 { return (name, first, none) }
+  last = try Hour.read(arguments[2])
+  if last < first { return none }
+  (name, first, last)
+}
+
+fn parse_excluded(arguments: [Text]) -> Request? {
+  match arguments {
+    [] => :query(:excluded_stations)
+    [name] => :query(:excluded_spans(try Name.of(name)))
+    else => none
+  }
 }

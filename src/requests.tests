@@ -21,6 +21,17 @@ test "a malformed or out-of-range argument is refused" {
     "HISTORY ash today",
     "SHOW -1",
     "STATUS now",
+    "EXCLUDE",
+    "EXCLUDE ash",
+    "EXCLUDE a/b 2027-01-07T09",
+    "EXCLUDE ash 2027-01-07",
+    "EXCLUDE ash 2027-01-07T09 later",
+    "EXCLUDE ash 2027-01-07T09 2027-01-07T08",
+    "EXCLUDE ash 2027-01-07T09 2027-01-07T09 2027-01-07T09",
+    "INCLUDE ash",
+    "INCLUDE ash 2027-01-07T09 2027-01-07T08",
+    "EXCLUDED a/b",
+    "EXCLUDED ash birch",
   )
   expect parse(line) fails :bad_arguments
 }
