@@ -38,6 +38,14 @@ pub fn Backlog.hold(edit self, subject: StationHour) {
   @short.add(subject)
 }
 
+// Sends some that are queued back to wait for neighbors. It goes through the whole queue.
+pub fn Backlog.withdraw(edit self, subjects: Set<StationHour>) {
+  if subjects.is_empty() { return }
+  @queue.retain(subject => not subjects.has(subject))
+  @queued.retain(subject => not subjects.has(subject))
+  @short.add_all(subjects)
+}
+
 pub fn Backlog.dequeue(edit self) -> StationHour? {
   spec before = @queue
   subject = try @queue.pop_front()

@@ -7,7 +7,8 @@ import ./archive { Archive, BundleId, Flag }
 import ./backlog { Backlog }
 import ./bundles { Bundle, Rules, StationHour }
 import ./leases { Leases }
-import ./neighbors { Neighbor, Readings }
+import ./neighbors { Excluded, Neighbor, Readings }
+import ./places
 import ./refusal { Refusal }
 import ./reject_list { RejectList }
 import ./spans { Span }
@@ -21,6 +22,9 @@ pub type Dispatcher {
   pub readonly first_open_hour: Hour = 0,  // Earlier hours take no more reports.
   hours: Map<Hour, Readings> = Map(),
   pub readonly reject_list: RejectList = RejectList(),  // It has just the hours that are open.
+  // The readings that are excluded, even in hours that are closed. An hour that has had one keeps
+  // its entry until it's forgotten.
+  excluded: Map<Hour, Excluded> = Map(),
   backlog: Backlog = Backlog(),
   pub readonly leases: Leases = Leases(),
 }
@@ -105,7 +109,7 @@ pub fn Dispatcher.add_station(edit self, station: Station) {
 // A second report for a station-hour corrects the first. Repeating one does nothing, so a client
 // can safely retry. Any other report needs a new bundle for its own station and for each neighbor,
 // which is a recheck for those that have had one. A correction also rechecks whatever used the
-// reading that it replaces.
+// reading that it replaces. An excluded reading only needs its own bundle.
 pub fn Dispatcher.report(edit self, subject: StationHour, reading: Reading) {
   claim succeeds == (subject.hour >= @first_open_hour)
   claim if succeeds { @reading_of(subject) == reading }
@@ -139,6 +143,12 @@ pub fn Dispatcher.report(edit self, subject: StationHour, reading: Reading) {
   replaced = readings.get(subject.station)
   if replaced == reading { return }
   readings[subject.station] = reading
+  if @reject_list.has(subject) {
+    @excluded.get_or_insert(subject.hour, Excluded()).add(subject.station)
+    @schedule(subject)
+    return
+  }
+
   prove every other in @backlog.short {
     if (old self).strands_nothing() { @lacks_neighbors(other) or @is_affected(other, subject) }
   } by {
@@ -146,41 +156,18 @@ pub fn Dispatcher.report(edit self, subject: StationHour, reading: Reading) {
   }
 
   @schedule(subject)
-  found = @neighbors_of(subject)
-  spec before = self
-  for at, neighbor in found {
-    invariant identical(self, Dispatcher { ..before, backlog: @backlog })
-    invariant if @archive.has_released(subject) { @backlog.is_queued(subject) }
-    invariant every done in found[..at] {
-      spec other = StationHour { ..subject, station: done.station }
-      if @archive.has_released(other) { @backlog.is_queued(other) }
-    }
-
-    invariant if (old self).strands_nothing() { @tracks_every_reading() }
-    invariant every other in @backlog.short {
-      (old @backlog).short.has(other) or @lacks_neighbors(other)
-    }
-
-    invariant every done in found[..at] {
-      spec other = StationHour { ..subject, station: done.station }
-      if @backlog.short.has(other) { @lacks_neighbors(other) }
-    }
-
-    @schedule(StationHour { ..subject, station: neighbor.station })
-  }
-
-  prove every other in @backlog.short {
-    if before.is_affected(other, subject) { @lacks_neighbors(other) }
-  } by {
-    prove any neighbor in found {
-      other == StationHour { ..subject, station: neighbor.station }
-    }
-  }
-
+  @schedule_near(subject)
   if replaced is not none { @recheck_users_of(subject) }
 }
 
-// Queues each station-hour whose newest bundle has `source` as a neighbor. One that was released
+// Schedules each station-hour that has `source` as a neighbor, even one that's excluded itself.
+fn Dispatcher.schedule_near(edit self, source: StationHour) {
+  readings = @hours[source.hour]
+  found = neighbors.find(@stations.all, readings, neighbors.nobody, source.station, @rules.radius)
+  for near in found { @schedule(StationHour { ..source, station: near.station }) }
+}
+
+// Schedules each station-hour whose newest bundle has `source` as a neighbor. One that was released
 // under a wider radius may not be among today's neighbors.
 fn Dispatcher.recheck_users_of(edit self, source: StationHour) {
   claim identical(self, Dispatcher { ..old self, backlog: @backlog })
@@ -200,7 +187,7 @@ fn Dispatcher.recheck_users_of(edit self, source: StationHour) {
 
     other = StationHour { ..source, station: StationId(id) }
     if @backlog.is_queued(other) or not @hours[other.hour].has(other.station) { continue }
-    if @archive.has_used(other, source.station) { @backlog.enqueue(other) }
+    if @archive.has_used(other, source.station) { @schedule(other) }
   }
 }
 
@@ -221,8 +208,10 @@ fn Dispatcher.schedule(edit self, subject: StationHour) {
 
   if @backlog.is_queued(subject) { return }
 
-  // One that was released had enough neighbors then, so they needn't be counted for its recheck.
-  if @archive.has_released(subject) or @has_enough_neighbors(subject, @rules) {
+  // One that was released had enough neighbors then, so they needn't be counted for its recheck,
+  // unless an exclusion may have taken some away.
+  had_enough = @archive.has_released(subject) and not @excluded.has(subject.hour)
+  if had_enough or @has_enough_neighbors(subject, @rules) {
     @backlog.enqueue(subject)
   } else {
     @backlog.hold(subject)
@@ -249,10 +238,12 @@ spec fn rests_on(bundle: Bundle, source: StationHour) -> Bool {
       or any neighbor in bundle.neighbors { neighbor.station == source.station })
 }
 
-// Whether `station` is one of the neighbors that have reported.
+// Whether `station` is another that has reported within the radius, excluded or not.
 spec fn Dispatcher.is_near(self, station: StationId, subject: StationHour) -> Bool {
   @hours.get(subject.hour) is some(readings)
-    and neighbors.counts(station, @stations.all, readings, subject.station, @rules.radius)
+    and neighbors.counts(
+      station, @stations.all, readings, neighbors.nobody, subject.station, @rules.radius,
+    )
 }
 
 fn Dispatcher.has_enough_neighbors(self, subject: StationHour, rules: Rules) -> Bool {
@@ -260,24 +251,83 @@ fn Dispatcher.has_enough_neighbors(self, subject: StationHour, rules: Rules) -> 
 
   readings = @hours[subject.hour]
   neighbors.has_at_least(
-    rules.min_neighbors, @stations.all, readings, subject.station, rules.radius,
+    rules.min_neighbors,
+    @stations.all,
+    readings,
+    @excluded_at(subject.hour),
+    subject.station,
+    rules.radius,
   )
 }
 
 fn Dispatcher.neighbors_of(self, subject: StationHour) -> List<Neighbor> {
-  neighbors.find(@stations.all, @hours[subject.hour], subject.station, @rules.radius)
+  neighbors.find(
+    @stations.all,
+    @hours[subject.hour],
+    @excluded_at(subject.hour),
+    subject.station,
+    @rules.radius,
+  )
 }
 
 // ## Exclusions
 
+// Keeps a station's readings for those hours out of new bundles, and rechecks whatever used them.
 pub fn Dispatcher.exclude(edit self, station: StationId, span: Span) {
   if span.first < @first_open_hour { fail Refusal.forgotten }
   @reject_list.add(station, span)
+
+  // These leave the queue together, since it may be long.
+  var left_short = Set<StationHour>()
+  for hour in @hours_reported(station, span) {
+    if not @excluded.get_or_insert(hour, Excluded()).add(station) { continue }
+    source = StationHour { station, hour }
+    left_short.extend(@left_short_by(source))
+    @recheck_users_of(source)
+  }
+
+  @backlog.withdraw(left_short)
 }
 
+// Lifts the exclusion from those hours. To its neighbors, each reading is then a late report.
 pub fn Dispatcher.include(edit self, station: StationId, span: Span) {
   if span.first < @first_open_hour { fail Refusal.forgotten }
   @reject_list.remove(station, span)
+
+  for hour in @hours_reported(station, span) {
+    source = StationHour { station, hour }
+    if not @is_excluded(source) { continue }
+    @excluded[hour].swap_remove(station)
+    @schedule_near(source)
+  }
+}
+
+// Earliest first.
+fn Dispatcher.hours_reported(self, station: StationId, span: Span) -> List<Hour> {
+  @hours.keys().filter(hour => span.has(hour) and @hours[hour].has(station)).sorted()
+}
+
+// The queued station-hours that counted on `source`, and have too few neighbors without it.
+fn Dispatcher.left_short_by(self, source: StationHour) -> List<StationHour> {
+  var found = List<StationHour>()
+  for id, station in @stations.all {
+    other = StationHour { ..source, station: StationId(id) }
+    if other == source or not @backlog.is_queued(other) { continue }
+    meters =
+      places.distance_within(@stations.all[source.station].place, station.place, @rules.radius)
+    if meters is none and not @archive.has_used(other, source.station) { continue }
+    if not @has_enough_neighbors(other, @rules) { found.push(other) }
+  }
+
+  found
+}
+
+fn Dispatcher.is_excluded(self, subject: StationHour) -> Bool {
+  @excluded_at(subject.hour).has(subject.station)
+}
+
+fn Dispatcher.excluded_at(self, hour: Hour) -> read Excluded {
+  @excluded.get(hour) else neighbors.nobody
 }
 
 // ## Work
@@ -334,7 +384,14 @@ spec fn Dispatcher.matches_reports(self, bundle: Bundle) -> Bool {
   readings = @hours.get(subject.hour) else return false
   bundle.rules == @rules
     and readings.get(subject.station) == bundle.reading
-    and neighbors.are_all(bundle.neighbors, @stations.all, readings, subject.station, @rules.radius)
+    and neighbors.are_all(
+      bundle.neighbors,
+      @stations.all,
+      readings,
+      @excluded_at(subject.hour),
+      subject.station,
+      @rules.radius,
+    )
 }
 
 fn Dispatcher.bundle_for(self, subject: StationHour) -> Bundle? {
@@ -396,6 +453,7 @@ pub fn Dispatcher.forget_before(edit self, limit: Hour) {
   @first_open_hour = max(@first_open_hour, limit)
   @reject_list.forget_before(limit)
   @hours.retain((hour, _) => not finished.has(hour))
+  @excluded.retain((hour, _) => not finished.has(hour))
   @backlog.forget(finished)
   @archive.forget(finished)
   prove every subject: StationHour {
@@ -497,6 +555,7 @@ pub fn Dispatcher.drop_before(edit self, limit: Hour) {
   @first_open_hour = max(@first_open_hour, limit)
   @reject_list.forget_before(limit)
   @hours.retain((hour, _) => hour >= limit)
+  @excluded.retain((hour, _) => hour >= limit)
   @backlog.drop_before(limit)
   @archive.forget(with_bundles)
   prove every subject in @backlog.short {
@@ -533,7 +592,8 @@ pub fn Dispatcher.has_forgotten_all_before(self, limit: Hour) -> Bool {
 
 // ## Queries
 
-// Whether a report has come in since the station-hour's published bundle was released.
+// Whether a report, an exclusion or an inclusion has come in since the station-hour's published
+// bundle was released.
 pub fn Dispatcher.awaits_recheck(self, subject: StationHour) -> Bool {
   @backlog.is_queued(subject)
     or @backlog.short.has(subject)
@@ -569,6 +629,7 @@ pub type Row =
   | lent(id: BundleId, at: Moment)
   | overdue(BundleId)
   | span(station: StationId, span: Span)
+  | excluded(hour: Hour, stations: Excluded)
 
 pub Row is Bytes
 
@@ -587,6 +648,7 @@ pub Dispatcher is state_machine.InRows {
     for subject in @backlog.queue { save(:queued(subject)) }
     for id, at in @leases.lent_at { save(:lent(id, at)) }
     for id in @leases.overdue.keys() { save(:overdue(id)) }
+    for hour, excluded in @excluded { save(:excluded(hour, excluded)) }
     for station, listed in @reject_list.by_station {
       for span in listed.all { save(:span(station, span)) }
     }
@@ -606,6 +668,7 @@ pub Dispatcher is state_machine.InRows {
       :lent(id, at) => @leases.lend(id, at)
       :overdue(id) => @leases.mark_overdue(id)
       :span(station, span) => @reject_list.add(station, span)
+      :excluded(hour, excluded) => @excluded[hour] = excluded
     }
   }
 }
@@ -667,6 +730,11 @@ spec fn Dispatcher.has_released_since(self, before: Dispatcher, subject: Station
 
 spec fn Dispatcher.lacks_neighbors(self, subject: StationHour) -> Bool {
   @hours.get(subject.hour) is some(readings)
-    and neighbors.count(@stations.all, readings, subject.station, @rules.radius)
-      < @rules.min_neighbors
+    and neighbors.count(
+      @stations.all,
+      readings,
+      @excluded_at(subject.hour),
+      subject.station,
+      @rules.radius,
+    ) < @rules.min_neighbors
 }

@@ -17,6 +17,8 @@ type Step =
   | report(Post, Slot, Level)
   | report_everywhere(Slot, Level)
   | report_too_late(Post, Level)
+  | exclude(Post, first: Shift, last: Shift?)
+  | include(Post, first: Shift, last: Shift?)
   | hand_out
   | hand_out_all
   | flag(pick: u8, Flag)
@@ -28,7 +30,8 @@ type Step =
   | drop_before(Shift, Reach, Needed)  // A start that drops, and has these rules.
   | reload
 
-type Key = (Int, Int)  // A post and an hour.
+type Key = (Int, Int)                                             // A post and an hour.
+data Order { post: Int, first: Int, last: Int?, excludes: Bool }  // An EXCLUDE or an INCLUDE.
 data Released { key: Key, reading: Int, neighbors: List<(Int, Int)>, tolerance: Int }
 
 type Model {
@@ -38,6 +41,8 @@ type Model {
   first_open_hour: Int = 1,
   now: Int = 0,
   readings: Map<Key, Int> = Map(),
+  orders: List<Order> = [],
+  hours_with_exclusions: Set<Int> = Set(),  // Those that have ever had an excluded reading.
   has_news: Set<Key> = Set(),
   line: List<Key> = [],  // Those with news that are waiting for a worker, oldest first.
   last_id: Int = 0,
@@ -46,16 +51,23 @@ type Model {
   lent_at: Map<Int, Int> = Map(),
 }
 
+fn Order.covers(self, key: Key) -> Bool { key.0 == @post and @first <= key.1 <= (@last else key.1) }
+
+// The latest order that covers it decides.
+fn Model.is_excluded(self, key: Key) -> Bool {
+  @orders.last_where(order => order.covers(key))?.excludes else false
+}
+
+// The others in range that have reported, excluded or not.
+fn Model.near(self, key: Key) -> List<Key> {
+  [0, 1, 2, 3, 4].map(post => (post, key.1)).filter(other => {
+    1 <= (other.0 - key.0).abs() <= @reach and @readings.has(other)
+  })
+}
+
 // Each neighbor's post and reading.
 fn Model.neighbors(self, key: Key) -> List<(Int, Int)> {
-  var found = List<(Int, Int)>()
-  for post in 0..5 {
-    if 1 <= (post - key.0).abs() <= @reach and @readings.get((post, key.1)) is some(reading) {
-      found.push((post, reading))
-    }
-  }
-
-  found
+  @near(key).filter(other => not @is_excluded(other)).map(other => (other.0, @readings[other]))
 }
 
 fn Model.has_enough(self, key: Key) -> Bool { @neighbors(key).size >= @needed }
@@ -85,9 +97,30 @@ fn Model.users_of(self, key: Key) -> List<Key> {
 fn Model.report(edit self, key: Key, level: Level) {
   if @readings.get(key) == level { return }
   @readings[key] = level
-  for affected in [key] + @neighbors(key).map(((post, _)) => (post, key.1)) + @users_of(key) {
-    @has_news.add(affected)
-    if @has_enough(affected) or not @history(affected).is_empty() { @line.push_unique(affected) }
+  if @is_excluded(key) {
+    @hours_with_exclusions.add(key.1)
+    @give_news(key)
+  } else {
+    for affected in [key] + @near(key) + @users_of(key) { @give_news(affected) }
+  }
+}
+
+fn Model.give_news(edit self, key: Key) {
+  @has_news.add(key)
+  is_taken_as_ready = not @history(key).is_empty() and not @hours_with_exclusions.has(key.1)
+  if @has_enough(key) or is_taken_as_ready { @line.push_unique(key) }
+}
+
+fn Model.carry_out(edit self, order: Order) {
+  changed =
+    @readings.keys().filter(key => order.covers(key) and @is_excluded(key) != order.excludes)
+  @orders.push(order)
+  @hours_with_exclusions.extend(changed.map(key => key.1))
+  affected = changed.flat_map(key => if order.excludes { @users_of(key) } else { @near(key) })
+  for key in affected.sorted_by(key => (key.1, key.0)) { @give_news(key) }
+  if order.excludes {
+    weakened = affected + changed.flat_map(key => @near(key))
+    @line = @line.filter(key => @has_enough(key) or not weakened.has(key))
   }
 }
 
@@ -158,6 +191,27 @@ fn report_in_both(edit real: Dispatcher, edit model: Model, post: Post, slot: Sl
   key = (Int(post), model.first_open_hour + slot)
   real.report(subject_at(key), Reading(level))
   model.report(key, level)
+}
+
+fn order_both(
+  edit real: Dispatcher,
+  edit model: Model,
+  post: Post,
+  from: Shift,
+  to: Shift?,
+  excludes: Bool,
+) {
+  first = model.first_open_hour + min(from, to else from)
+  last = to.map(shift => model.first_open_hour + max(from, shift))
+  station = StationId(post)
+  span = Span { first: Hour(first), last: last.map(hour => Hour(hour)) else spans.no_end }
+  (if excludes { real.exclude(station, span) } else { real.include(station, span) }) catch reason {
+    expect reason == :forgotten and first < model.first_open_hour
+    return
+  }
+
+  expect first >= model.first_open_hour
+  model.carry_out(Order { post, first, last, excludes })
 }
 
 // Returns whether there was a bundle.
@@ -244,6 +298,8 @@ fn step_both(edit real: Dispatcher, edit model: Model, step: Step) {
       subject = subject_at((post, model.first_open_hour - 1))
       expect real.report(subject, Reading(level)) fails :forgotten
     }
+    :exclude(post, first, last) => order_both(edit real, edit model, post, first, last, true)
+    :include(post, first, last) => order_both(edit real, edit model, post, first, last, false)
     :hand_out => _ = hand_out_in_both(edit real, edit model)
     :hand_out_all => while hand_out_in_both(edit real, edit model) {}
     :flag(pick, flag) => flag_in_both(edit real, edit model, pick % (model.last_id + 2), flag)
@@ -280,7 +336,9 @@ fn expect_same_results(real: Dispatcher, model: Model) {
     lent: model.lent_at.size,
   }
 
-  for hour in 0..model.first_open_hour + 2 {
+  expect real.backlog.queue.map(subject => key_of(subject)) == model.line
+  expect real.excluded.all((hour, _) => real.hours.has(hour))
+  for hour in 0..model.first_open_hour + 4 {
     expect real.has_forgotten(Hour(hour))
       == (hour < model.first_open_hour and not model.readings.any((key, _) => key.1 == hour))
     for post in 0..5 { expect_same_for(real, model, (post, hour)) }
@@ -294,12 +352,17 @@ fn expect_same_for(real: Dispatcher, model: Model, key: Key) {
   expect real.archive.published(subject_at(key)).map(id => Int(id)) == newest_flagged
   expect real.awaits_recheck(subject_at(key))
     == (model.has_news.has(key) or history.max() != newest_flagged)
+  expect real.reject_list.has(subject_at(key))
+    == (key.1 >= model.first_open_hour and model.is_excluded(key))
 
-  // Whatever the rule for rechecks is, a result that's called settled has only the latest readings.
+  // Whatever the rule for rechecks is, a result that's called settled has only the latest readings,
+  // and no neighbor that's excluded.
   if newest_flagged is some(id) and not real.awaits_recheck(subject_at(key)) {
     settled = model.released[id]
     expect settled.reading == model.readings[key]
-    for (post, reading) in settled.neighbors { expect reading == model.readings[(post, key.1)] }
+    for (post, reading) in settled.neighbors {
+      expect reading == model.readings[(post, key.1)] and not model.is_excluded((post, key.1))
+    }
   }
 }
 
@@ -337,6 +400,20 @@ test "it still agrees once there are results to recheck and to forget" (steps: L
     :hand_out,
     :tick,
     :hand_out,
+  ]
+  run_both(opening + steps)
+}
+
+// The later hour is reported first, so the order of the queue can't come from that of the reports.
+test "it still agrees once exclusions have left some rechecks short" (steps: List<Step>) {
+  opening: List<Step> = [
+    :report_everywhere(1, 1),
+    :report_everywhere(0, 0),
+    :hand_out_all,
+    :flag_all(:good),
+    :exclude(1, 0, none),
+    :hand_out,
+    :exclude(3, 1, 1),
   ]
   run_both(opening + steps)
 }

@@ -9,33 +9,39 @@ import ./units { Distance, Reading }
 // What each station has reported for one hour.
 pub type Readings = Map<StationId, Reading>
 
+// The stations whose readings for one hour are nobody's neighbor.
+pub type Excluded = Set<StationId>
+pub const nobody: Excluded = Set()
+
 pub data Neighbor { station: StationId, distance: Distance, reading: Reading }
 pub Neighbor is Bytes
 
-// Returns the other stations within `radius` of `center` that have a reading. They come in the
-// order of their ids, so an estimate doesn't depend on the order in which the reports arrived.
+// Returns the other stations within `radius` of `center` that have a reading and aren't excluded.
+// They come in the order of their ids, so an estimate doesn't depend on the order in which the
+// reports arrived.
 pub fn find(
   network: [Station],
   readings: Readings,
+  excluded: Excluded,
   center: StationId,
   radius: Distance,
 ) -> List<Neighbor> {
   require center < network.size <= stations.max_stations
 
-  claim result.size <= network.size and are_all(result, network, readings, center, radius)
-  claim result.size == count(network, readings, center, radius)
+  claim result.size <= network.size and are_all(result, network, readings, excluded, center, radius)
+  claim result.size == count(network, readings, excluded, center, radius)
 
   var found = List<Neighbor>()
   for id, other in network {
     invariant found.size <= id and are_distinct(found)
     invariant every neighbor in found {
-      neighbor.station < id and is_neighbor(neighbor, network, readings, center, radius)
+      neighbor.station < id and is_neighbor(neighbor, network, readings, excluded, center, radius)
     }
 
     // No neighbor has been passed over.
-    invariant found.size == count_below(id, network, readings, center, radius)
+    invariant found.size == count_below(id, network, readings, excluded, center, radius)
     invariant every earlier in 0..id {
-      if counts(StationId(earlier), network, readings, center, radius) {
+      if counts(StationId(earlier), network, readings, excluded, center, radius) {
         any neighbor in found { neighbor.station == earlier }
       }
     }
@@ -44,6 +50,7 @@ pub fn find(
     if station == center { continue }
     distance = places.distance_within(network[center].place, other.place, radius) else continue
     reading = readings.get(station) else continue
+    if excluded.has(station) { continue }
     found.push(Neighbor { station, distance, reading })
   }
 
@@ -55,21 +62,23 @@ pub fn has_at_least(
   needed: Int,
   network: [Station],
   readings: Readings,
+  excluded: Excluded,
   center: StationId,
   radius: Distance,
 ) -> Bool {
   require needed >= 1 and center < network.size <= stations.max_stations
 
-  claim result == (count(network, readings, center, radius) >= needed)
+  claim result == (count(network, readings, excluded, center, radius) >= needed)
 
   var found = 0
   for id, other in network {
-    invariant found < needed and found == count_below(id, network, readings, center, radius)
+    invariant found < needed
+      and found == count_below(id, network, readings, excluded, center, radius)
 
     station = StationId(id)
     if station == center { continue }
     if places.distance_within(network[center].place, other.place, radius) is none { continue }
-    if readings.has(station) { found += 1 }
+    if readings.has(station) and not excluded.has(station) { found += 1 }
     if found == needed { return true }
   }
 
@@ -81,14 +90,17 @@ pub spec fn are_all(
   found: [Neighbor],
   network: [Station],
   readings: Readings,
+  excluded: Excluded,
   center: StationId,
   radius: Distance,
 ) -> Bool {
   network.size <= stations.max_stations
     and are_distinct(found)
-    and (every neighbor in found { is_neighbor(neighbor, network, readings, center, radius) })
+    and (every neighbor in found {
+      is_neighbor(neighbor, network, readings, excluded, center, radius)
+    })
     and every id in 0..network.size {
-      if counts(StationId(id), network, readings, center, radius) {
+      if counts(StationId(id), network, readings, excluded, center, radius) {
         any neighbor in found { neighbor.station == id }
       }
     }
@@ -98,23 +110,25 @@ pub spec fn are_all(
 pub spec fn count(
   network: [Station],
   readings: Readings,
+  excluded: Excluded,
   center: StationId,
   radius: Distance,
 ) -> Int {
-  count_below(network.size, network, readings, center, radius)
+  count_below(network.size, network, readings, excluded, center, radius)
 }
 
 spec fn count_below(
   limit: Int,
   network: [Station],
   readings: Readings,
+  excluded: Excluded,
   center: StationId,
   radius: Distance,
 ) -> Int {
   if limit <= 0 { return 0 }
-  is_last_counted =
-    StationId.of(limit - 1) is some(last) and counts(last, network, readings, center, radius)
-  count_below(limit - 1, network, readings, center, radius) + Int(is_last_counted)
+  is_last_counted = StationId.of(limit - 1) is some(last)
+    and counts(last, network, readings, excluded, center, radius)
+  count_below(limit - 1, network, readings, excluded, center, radius) + Int(is_last_counted)
 }
 
 spec fn are_distinct(found: [Neighbor]) -> Bool {
@@ -123,16 +137,18 @@ spec fn are_distinct(found: [Neighbor]) -> Bool {
   }
 }
 
-// Whether `station` is another one that has reported, and is within the radius.
+// Whether `station` is another one that has reported, isn't excluded and is within the radius.
 pub spec fn counts(
   station: StationId,
   network: [Station],
   readings: Readings,
+  excluded: Excluded,
   center: StationId,
   radius: Distance,
 ) -> Bool {
   station != center
     and readings.has(station)
+    and not excluded.has(station)
     and station < network.size
     and center < network.size
     and places.measured_within(network[center].place, network[station].place, radius) is not none
@@ -143,10 +159,11 @@ spec fn is_neighbor(
   neighbor: Neighbor,
   network: [Station],
   readings: Readings,
+  excluded: Excluded,
   center: StationId,
   radius: Distance,
 ) -> Bool {
-  counts(neighbor.station, network, readings, center, radius)
+  counts(neighbor.station, network, readings, excluded, center, radius)
     and readings.get(neighbor.station) == neighbor.reading
     and neighbor.distance <= radius
     and places.measured_within(network[center].place, network[neighbor.station].place, radius)

@@ -12,6 +12,10 @@ pub spec fn RejectList.covers(self, subject: StationHour) -> Bool {
   @by_station.get(subject.station) is some(listed) and listed.covers(subject.hour)
 }
 
+pub fn RejectList.has(self, subject: StationHour) -> Bool {
+  @by_station.get(subject.station) is some(listed) and listed.has(subject.hour)
+}
+
 pub fn RejectList.add(edit self, station: StationId, span: Span) {
   @by_station.get_or_insert(station, Spans()).add(span)
 }

@@ -1,9 +1,7 @@
 // Lemmas for the claim that no reading is stranded.
 part of dispatcher
 
-import ../places
-
-// Whether `other` is one of the neighbors of `subject`, at the same hour.
+// Whether `other` has reported near `subject`, at the same hour.
 spec fn Dispatcher.is_affected(self, other: StationHour, subject: StationHour) -> Bool {
   other.hour == subject.hour and @is_near(other.station, subject)
 }
@@ -39,7 +37,16 @@ proof fn report_helps_only_neighbors(
     before.reading_of(each) == was.get(station) and after.reading_of(each) == now.get(station)
   }
 
-  neighbors.same_count(network, was, network, now, other.station, radius)
+  neighbors.same_count(
+    network,
+    was,
+    before.excluded_at(other.hour),
+    network,
+    now,
+    after.excluded_at(other.hour),
+    other.station,
+    radius,
+  )
 }
 
 // A new station hasn't reported, so it adds to no count.
@@ -55,8 +62,9 @@ proof fn new_station_helps_nobody(before: Dispatcher, after: Dispatcher, subject
     before.reading_of(StationHour { ..subject, station }) == readings.get(station)
   }
 
+  excluded = before.excluded_at(subject.hour)
   neighbors.same_count(
-    before.stations.all, readings, after.stations.all, readings, subject.station,
-    before.rules.radius,
+    before.stations.all, readings, excluded, after.stations.all, readings, excluded,
+    subject.station, before.rules.radius,
   )
 }

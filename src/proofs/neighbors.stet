@@ -5,22 +5,24 @@ part of neighbors
 pub proof fn same_count(
   network: [Station],
   readings: Readings,
+  excluded: Excluded,
   later_network: [Station],
   later_readings: Readings,
+  later_excluded: Excluded,
   center: StationId,
   radius: Distance,
 ) {
   require network.size <= later_network.size <= stations.max_stations
   require every station: StationId {
-    counts(station, network, readings, center, radius)
-      == counts(station, later_network, later_readings, center, radius)
+    counts(station, network, readings, excluded, center, radius)
+      == counts(station, later_network, later_readings, later_excluded, center, radius)
   }
 
-  claim count(network, readings, center, radius)
-    == count(later_network, later_readings, center, radius)
+  claim count(network, readings, excluded, center, radius)
+    == count(later_network, later_readings, later_excluded, center, radius)
 
   prove every limit in 0..=later_network.size {
-    count_below(limit, later_network, later_readings, center, radius)
-      == count_below(min(limit, network.size), network, readings, center, radius)
+    count_below(limit, later_network, later_readings, later_excluded, center, radius)
+      == count_below(min(limit, network.size), network, readings, excluded, center, radius)
   }
 }
