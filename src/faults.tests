@@ -73,6 +73,13 @@ fn work(worker: Str) -> Bool {
   true
 }
 
+// The bundle that's published for a station, which has to be good and have no recheck pending.
+fn settled_bundle(name: Str) -> Text {
+  published = ask("audit", "PUBLISHED {name} {hour}")
+  expect published.starts_with("OK reading=10.00 flag=good ") and published.ends_with("=no\n")
+  ask("audit", "SHOW {word(published, 3).trim_prefix("bundle=")}")
+}
+
 test "whatever fails, no bundle is short of neighbors, changed or lost" {
   scenarios.run(main.main, settings: flags, () => {
     for at, name in network { expect ask("setup", "STATION {name} 50.{at} 0") == "OK\n" }
@@ -107,10 +114,50 @@ test "whatever fails, no bundle is short of neighbors, changed or lost" {
 
     // Each reading ends up checked against all of its neighbors.
     for name in network {
-      published = ask("audit", "PUBLISHED {name} {hour}")
-      expect published.starts_with("OK reading=10.00 flag=good ") and published.ends_with("=no\n")
-      bundle = ask("audit", "SHOW {word(published, 3).trim_prefix("bundle=")}")
-      expect neighbors_in(bundle) == network.filter(other => is_in_range(other, name))
+      expect neighbors_in(settled_bundle(name)) == network.filter(other => is_in_range(other, name))
+    }
+  })
+}
+
+// Without s0 every station still has two neighbors.
+test "whatever fails, an exclusion or an inclusion is all or nothing, and the results follow it" {
+  scenarios.run(main.main, settings: flags, () => {
+    excludes = each(true, false)
+    order = "{if excludes { "EXCLUDE" } else { "INCLUDE" }} s0 {hour}"
+    wanted = if excludes { "OK {hour}..\n" } else { "OK\n" }
+    for at, name in network { expect ask("setup", "STATION {name} 50.{at} 0") == "OK\n" }
+    if not excludes { expect ask("setup", "EXCLUDE s0 {hour}") == "OK\n" }
+    for name in ["s0", "s1", "s2"] { report(name) }
+    expect work("ann")
+
+    always(no_bundle_is_short, () => {
+      (reply, _, _) = simulate(
+        () => tasks.all(
+          () => ask("operator", order),
+          () => report("s3"),
+          () => tasks.map(["ann", "bo"], worker => work(worker)),
+        )
+      )
+
+      power_loss()
+      start([])
+      if ask("audit", "EXCLUDED s0") != wanted {
+        expect reply != "OK\n"
+        expect ask("operator", order) == "OK\n"
+      } else {
+        expect reply != "ERR unavailable\n"
+      }
+
+      if not Seen.confirmed.has("s3") { report("s3") }
+      wait(7s)
+      while work("cy") {}
+    })
+
+    expect ask("audit", "STATUS") == "OK short=0 ready=0 lent=0\n"
+    for bundle in Seen.bundles { expect ask("audit", "SHOW {id_of(bundle)}") == bundle }
+    for name in network {
+      expect neighbors_in(settled_bundle(name))
+        == network.filter(other => is_in_range(other, name) and not (excludes and other == "s0"))
     }
   })
 }
