@@ -1,5 +1,6 @@
 """Starts the built server and talks to it, for the scripts beside this file."""
 import os
+import resource
 import socket
 import subprocess
 from concurrent.futures import ThreadPoolExecutor
@@ -25,6 +26,11 @@ def server(*flags, megabytes=None):
 def stop(process):
     process.terminate()
     assert process.wait(30) == 0
+
+
+def processor_time():
+    """The seconds that all servers have used, of those that have stopped."""
+    return resource.getrusage(resource.RUSAGE_CHILDREN).ru_utime
 
 
 class Client:

@@ -2,12 +2,11 @@
 """Runs the built server on real sockets and a real disk, at its largest sizes and out of memory."""
 import math
 import os
-import resource
 import time
 from concurrent.futures import ThreadPoolExecutor
 from decimal import Decimal
 
-from harness import CLIENTS, Client, field, send_all, server, stop
+from harness import CLIENTS, Client, field, processor_time, send_all, server, stop
 
 HOUR = "2021-01-07T09"
 MAX_STATIONS = 10_000
@@ -49,6 +48,16 @@ def largest_bundle_survives_a_kill_and_a_shutdown():
         with server("--data", "dense") as process:
             assert Client().bundle("SHOW 1") == bundle
             stop(process)
+
+    # Excluding one of its neighbors queues its recheck, and keeps that one out of the next bundle.
+    with server("--data", "dense", "--lease", "1h"):
+        client, broken = Client(), bundle[-1][0]
+        assert client.ask("FLAG 1 suspect") == "OK"
+        assert client.ask(f"EXCLUDE {broken} 1970-01-01T00") == "OK"
+        assert client.ask("STATUS") == f"OK short=0 ready={MAX_STATIONS} lent=0"
+        head, *neighbors = client.bundle("NEXT 0")
+        assert len(neighbors) == MAX_STATIONS - 1 - (head[2] != broken)
+        assert broken not in [words[0] for words in neighbors]
 
     # No other user of this machine can read what's saved.
     saved = files_in("dense")
@@ -99,11 +108,6 @@ def a_worker_gets_a_spare_bundle_while_another_waits():
         assert client.ask(f"{last}\nNEXT 0") == "OK"
         assert (reply := client.file.readline()).startswith("BUNDLE "), reply
         assert waiting.result()
-
-
-def processor_time():
-    """The seconds that all servers have used, of those that have stopped."""
-    return resource.getrusage(resource.RUSAGE_CHILDREN).ru_utime
 
 
 def new_rules_get_through_a_backlog_about_as_fast_as_it_came_in():
@@ -202,8 +206,10 @@ def a_full_server_takes_flags_and_can_forget():
         while not client.ask("STATUS").endswith(" lent=0"):
             assert time.monotonic() < deadline, "the lease never ran out"
             time.sleep(0.1)
-        for line in ["STATION extra 0 0", f"REPORT {0:032} {HOUR} 5", "NEXT 0"]:
+        for line in ["STATION extra 0 0", f"REPORT {0:032} {HOUR} 5", "NEXT 0",
+                     f"EXCLUDE {0:032} 2020-02-01T00", f"INCLUDE {0:032} 2020-02-01T00"]:
             assert (reply := client.ask(line)) == "ERR unavailable", f"{line}: {reply}"
+        assert client.ask("EXCLUDED") == "OK"
         assert client.ask(f"FLAG {held} suspect") == "OK"
         assert client.bundle("SHOW 1") == first
         assert is_full()
