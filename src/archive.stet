@@ -128,8 +128,20 @@ pub fn Archive.has_released(self, subject: StationHour) -> Bool {
 
 // Whether `station` is one of the neighbors in a station-hour's newest bundle.
 pub fn Archive.has_used(self, subject: StationHour, station: StationId) -> Bool {
+  claim every id, bundle in @bundles {
+    if bundle.subject == subject and @is_newest(id, bundle) {
+      result == any neighbor in bundle.neighbors { neighbor.station == station }
+    }
+  }
+
+  claim if result { @has_released(subject) }
+
   newest = @by_subject.get(subject)?.last() else return false
   @bundles[newest].neighbors.any(neighbor => neighbor.station == station)
+}
+
+pub spec fn Archive.is_newest(self, id: BundleId, bundle: Bundle) -> Bool {
+  every other_id, other in @bundles { other.subject != bundle.subject or other_id <= id }
 }
 
 // A station-hour's first bundle, and then each of its rechecks.

@@ -40,10 +40,25 @@ pub fn Backlog.hold(edit self, subject: StationHour) {
 
 // Sends some that are queued back to wait for neighbors. It goes through the whole queue.
 pub fn Backlog.withdraw(edit self, subjects: Set<StationHour>) {
+  claim every subject: StationHour {
+    @is_queued(subject) == ((old self).is_queued(subject) and not subjects.has(subject))
+      and @short.has(subject) == ((old @short).has(subject) or subjects.has(subject))
+  }
+
   if subjects.is_empty() { return }
   @queue.retain(subject => not subjects.has(subject))
   @queued.retain(subject => not subjects.has(subject))
   @short.add_all(subjects)
+  prove every subject in @queued { @queue.has(subject) } by { prove (old @queue).has(subject) }
+
+  prove every at in 0..@queue.size { @queued.has(@queue[at]) } by {
+    prove (old @queue).has(@queue[at]) and not subjects.has(@queue[at])
+    prove (old @queued).has(@queue[at])
+  }
+
+  spec before = (old @queue).into_list()
+  prove before.all_distinct(subject => subject)
+  prove @queue.into_list().all_distinct(subject => subject)
 }
 
 pub fn Backlog.dequeue(edit self) -> StationHour? {

@@ -21,12 +21,13 @@ pub type Dispatcher {
   pub readonly archive: Archive = Archive(),
   pub readonly first_open_hour: Hour = 0,  // Earlier hours take no more reports.
   hours: Map<Hour, Readings> = Map(),
+  backlog: Backlog = Backlog(),
+  pub readonly leases: Leases = Leases(),
   pub readonly reject_list: RejectList = RejectList(),  // It has just the hours that are open.
+
   // The readings that are excluded, even in hours that are closed. An hour that has had one keeps
   // its entry until it's forgotten.
   excluded: Map<Hour, Excluded> = Map(),
-  backlog: Backlog = Backlog(),
-  pub readonly leases: Leases = Leases(),
 }
   // **Results are final.** No client's command changes or removes a bundle or its flag.
   claim every method except [restore, forget_before, drop_before] {
@@ -61,6 +62,44 @@ pub type Dispatcher {
     if (old self).strands_nothing() { @strands_nothing() }
   }
 
+  // Only the operator changes the reject list.
+  claim every method except [restore, exclude, include, forget_before, drop_before] {
+    identical(@reject_list, old @reject_list)
+  }
+
+  // **The reject list is obeyed.** The two helpers run once it has changed, to catch up with it.
+  claim every method except [restore, exclude_reading, include_reading] {
+    if (old self).follows_reject_list() { @follows_reject_list() }
+  }
+
+  // An hour only counts as having had an excluded reading if the operator listed a station for it.
+  claim every method except [restore, exclude, exclude_reading] {
+    every hour, _ in @excluded {
+      (old @excluded).has(hour)
+        or any station: StationId { @reject_list.covers(StationHour { station, hour }) }
+    }
+  }
+
+  // In a closed hour, a reading stays excluded or included for as long as it's kept.
+  claim every method except [restore, exclude_reading, include_reading] {
+    every subject: StationHour {
+      if subject.hour < @first_open_hour and @reading_of(subject) is not none {
+        @is_excluded(subject) == (old self).is_excluded(subject)
+      }
+    }
+  }
+
+  // **An excluded reading is nobody's neighbor** in a new bundle, and an old one gets a recheck.
+  claim every method except [restore] {
+    every id, bundle in @archive.bundles {
+      (old @archive).bundles.has(id) or not @has_excluded_neighbor(bundle)
+    }
+  }
+
+  claim every method except [restore] {
+    if (old self).rechecks_exclusions() { @rechecks_exclusions() }
+  }
+
   // **No bundle is abandoned.** `release` is exempt because `hand_out` lends its bundle next.
   claim every method except [restore, release] {
     if (old self).leases_are_right() { @leases_are_right() }
@@ -73,6 +112,7 @@ pub type Dispatcher {
 
 pub fn Dispatcher.new(rules: Rules) -> Dispatcher {
   claim result.leases_are_right() and result.strands_nothing()
+  claim result.follows_reject_list() and result.rechecks_exclusions()
 
   Dispatcher { rules }
 }
@@ -121,19 +161,22 @@ pub fn Dispatcher.report(edit self, subject: StationHour, reading: Reading) {
 
   // **Late reports.** News queues a recheck of each released bundle that it bears on.
   claim if succeeds and (old self).reading_of(subject) != reading {
-    every id in 0..@stations.all.size {
-      spec other = StationHour { ..subject, station: StationId(id) }
-      if @archive.has_released(other) and (other == subject or @is_near(other.station, subject)) {
-        @backlog.is_queued(other)
-      }
+    @is_scheduled(subject) and every other: StationHour {
+      if @is_affected(other, subject) and not @is_excluded(subject) { @is_scheduled(other) }
     }
   }
 
-  // **No result is left resting on a withdrawn reading,** whatever the rules have become.
+  // An excluded reading disturbs no other station.
+  claim if @is_excluded(subject) {
+    every other: StationHour { other == subject or is_in_place(old self, self, other) }
+  }
+
+  // **No result is left resting on a withdrawn reading,** whatever the rules have become. If it's
+  // excluded, then `rechecks_exclusions` has seen to that already.
   claim if succeeds and (old self).reading_of(subject) is some(earlier) and earlier != reading {
     every id, bundle in @archive.bundles {
-      if @is_standing(id, bundle) and rests_on(bundle, subject) {
-        @backlog.is_queued(bundle.subject)
+      if @is_standing(id, bundle) and rests_on(bundle, subject) and not @is_excluded(subject) {
+        @is_scheduled(bundle.subject)
       }
     }
   }
@@ -143,47 +186,88 @@ pub fn Dispatcher.report(edit self, subject: StationHour, reading: Reading) {
   replaced = readings.get(subject.station)
   if replaced == reading { return }
   readings[subject.station] = reading
-  if @reject_list.has(subject) {
+  if replaced is none and @reject_list.has(subject) {
     @excluded.get_or_insert(subject.hour, Excluded()).add(subject.station)
-    @schedule(subject)
-    return
   }
 
   prove every other in @backlog.short {
-    if (old self).strands_nothing() { @lacks_neighbors(other) or @is_affected(other, subject) }
+    if (old self).strands_nothing() {
+      @lacks_neighbors(other) or (@is_affected(other, subject) and not @is_excluded(subject))
+    }
   } by {
-    report_helps_only_neighbors(old self, self, subject, other)
+    helps_only_neighbors(old self, self, subject, other)
   }
 
+  spec recorded = self
   @schedule(subject)
+  prove if (old self).rechecks_exclusions() { @rechecks_exclusions() } by {
+    keeps_rechecks(old self, self)
+  }
+
+  if @is_excluded(subject) { return }
   @schedule_near(subject)
+  prove if (old self).strands_nothing() { @tracks_every_reading() }
+  prove every other in @backlog.short {
+    if (old self).strands_nothing() { @lacks_neighbors(other) }
+  } by {
+    prove @is_affected(other, subject) == recorded.is_affected(other, subject)
+    prove @lacks_neighbors(other) == recorded.lacks_neighbors(other)
+    prove @is_scheduled(other) or recorded.backlog.short.has(other)
+  }
+
   if replaced is not none { @recheck_users_of(subject) }
 }
 
 // Schedules each station-hour that has `source` as a neighbor, even one that's excluded itself.
 fn Dispatcher.schedule_near(edit self, source: StationHour) {
+  claim only_schedules(old self, self) and source.station < @stations.all.size
+  claim every other: StationHour {
+    if @is_affected(other, source) {
+      @is_scheduled(other)
+    } else {
+      is_in_place(old self, self, other)
+    }
+  }
+
   readings = @hours[source.hour]
   found = neighbors.find(@stations.all, readings, neighbors.nobody, source.station, @rules.radius)
-  for near in found { @schedule(StationHour { ..source, station: near.station }) }
+  for at, near in found {
+    invariant only_schedules(old self, self)
+    invariant every done in found[..at] {
+      @is_scheduled(StationHour { ..source, station: done.station })
+    }
+
+    invariant every other: StationHour {
+      (old self).is_affected(other, source) or is_in_place(old self, self, other)
+    }
+
+    @schedule(StationHour { ..source, station: near.station })
+  }
+
+  prove every other: StationHour {
+    if (old self).is_affected(other, source) { @is_scheduled(other) }
+  } by {
+    prove any near in found { other == StationHour { ..source, station: near.station } }
+  }
 }
 
 // Schedules each station-hour whose newest bundle has `source` as a neighbor. One that was released
 // under a wider radius may not be among today's neighbors.
 fn Dispatcher.recheck_users_of(edit self, source: StationHour) {
-  claim identical(self, Dispatcher { ..old self, backlog: @backlog })
-  claim every other: StationHour {
-    if (old @backlog).is_queued(other) { @backlog.is_queued(other) }
-  }
-
-  claim every id in 0..@stations.all.size {
-    spec other = StationHour { ..source, station: StationId(id) }
-    if @reading_of(other) is not none and @archive.has_used(other, source.station) {
-      @backlog.is_queued(other)
-    }
+  claim only_schedules(old self, self)
+  claim every id, bundle in @archive.bundles {
+    if @is_standing(id, bundle) and has_neighbor(bundle, source) { @is_scheduled(bundle.subject) }
   }
 
   for id in 0..@stations.all.size {
-    invariant identical(self, Dispatcher { ..old self, backlog: @backlog })
+    invariant only_schedules(old self, self)
+    invariant every done, bundle in @archive.bundles {
+      if bundle.subject.station < id
+          and @is_standing(done, bundle)
+          and has_neighbor(bundle, source) {
+        @is_scheduled(bundle.subject)
+      }
+    }
 
     other = StationHour { ..source, station: StationId(id) }
     if @backlog.is_queued(other) or not @hours[other.hour].has(other.station) { continue }
@@ -194,17 +278,9 @@ fn Dispatcher.recheck_users_of(edit self, source: StationHour) {
 // Puts a station-hour that has news in the backlog.
 fn Dispatcher.schedule(edit self, subject: StationHour) {
   claim identical(self, Dispatcher { ..old self, backlog: @backlog })
-  claim if @archive.has_released(subject) { @backlog.is_queued(subject) }
-  claim every other: StationHour {
-    if (old @backlog).is_queued(other) { @backlog.is_queued(other) }
-  }
-
-  claim every other: StationHour {
-    @backlog.has(other) == (other == subject or (old @backlog).has(other))
-  }
-
-  claim every other in @backlog.short { other == subject or (old @backlog).short.has(other) }
-  claim if @backlog.short.has(subject) { @lacks_neighbors(subject) }
+  claim @is_scheduled(subject)
+  claim if (old @backlog).is_queued(subject) { @backlog.is_queued(subject) }
+  claim every other: StationHour { other == subject or is_in_place(old self, self, other) }
 
   if @backlog.is_queued(subject) { return }
 
@@ -218,6 +294,21 @@ fn Dispatcher.schedule(edit self, subject: StationHour) {
   }
 }
 
+// Whether a station-hour is queued, or is waiting because it has too few neighbors. A recheck is
+// always queued, unless its hour has had an excluded reading.
+spec fn Dispatcher.is_scheduled(self, subject: StationHour) -> Bool {
+  @backlog.is_queued(subject)
+    or (@backlog.short.has(subject)
+      and @lacks_neighbors(subject)
+      and (@excluded.has(subject.hour) or not @archive.has_released(subject)))
+}
+
+// Whether a station-hour is still queued, still short or still neither.
+spec fn is_in_place(before: Dispatcher, after: Dispatcher, subject: StationHour) -> Bool {
+  after.backlog.is_queued(subject) == before.backlog.is_queued(subject)
+    and after.backlog.short.has(subject) == before.backlog.short.has(subject)
+}
+
 spec fn Dispatcher.reading_of(self, subject: StationHour) -> Reading? {
   @hours.get(subject.hour)?.get(subject.station)
 }
@@ -226,23 +317,25 @@ spec fn Dispatcher.reading_of(self, subject: StationHour) -> Reading? {
 spec fn Dispatcher.is_standing(self, id: BundleId, bundle: Bundle) -> Bool {
   bundle.subject.station < @stations.all.size
     and @reading_of(bundle.subject) is not none
-    and every other_id, other in @archive.bundles {
-      other.subject != bundle.subject or other_id <= id
-    }
+    and @archive.is_newest(id, bundle)
 }
 
 // Whether a bundle was made with that station-hour's reading, as its own or as a neighbor's.
 spec fn rests_on(bundle: Bundle, source: StationHour) -> Bool {
-  bundle.subject.hour == source.hour
-    and (bundle.subject.station == source.station
-      or any neighbor in bundle.neighbors { neighbor.station == source.station })
+  bundle.subject == source or has_neighbor(bundle, source)
 }
 
-// Whether `station` is another that has reported within the radius, excluded or not.
-spec fn Dispatcher.is_near(self, station: StationId, subject: StationHour) -> Bool {
-  @hours.get(subject.hour) is some(readings)
+spec fn has_neighbor(bundle: Bundle, source: StationHour) -> Bool {
+  bundle.subject.hour == source.hour
+    and any neighbor in bundle.neighbors { neighbor.station == source.station }
+}
+
+// Whether `other` has reported within the radius of `subject` for the same hour, excluded or not.
+spec fn Dispatcher.is_affected(self, other: StationHour, subject: StationHour) -> Bool {
+  other.hour == subject.hour
+    and @hours.get(subject.hour) is some(readings)
     and neighbors.counts(
-      station, @stations.all, readings, neighbors.nobody, subject.station, @rules.radius,
+      other.station, @stations.all, readings, neighbors.nobody, subject.station, @rules.radius,
     )
 }
 
@@ -274,48 +367,137 @@ fn Dispatcher.neighbors_of(self, subject: StationHour) -> List<Neighbor> {
 
 // Keeps a station's readings for those hours out of new bundles, and rechecks whatever used them.
 pub fn Dispatcher.exclude(edit self, station: StationId, span: Span) {
+  claim succeeds == (span.first >= @first_open_hour)
+  claim if fails { identical(self, old self) }
+  claim if succeeds {
+    every subject: StationHour {
+      @reject_list.covers(subject)
+        == ((old @reject_list).covers(subject) or reject_list.is_within(subject, station, span))
+    }
+  }
+
+  claim identical(@archive, old @archive) and identical(@leases, old @leases)
+
   if span.first < @first_open_hour { fail Refusal.forgotten }
   @reject_list.add(station, span)
 
   // These leave the queue together, since it may be long.
   var left_short = Set<StationHour>()
-  for hour in @hours_reported(station, span) {
-    if not @excluded.get_or_insert(hour, Excluded()).add(station) { continue }
+  hours = @hours_reported(station, span)
+  spec listed = self
+  for at, hour in hours {
+    invariant has_caught_up(listed, self, station, hours[..at], true)
+    invariant every other in left_short { @backlog.is_queued(other) and @lacks_neighbors(other) }
+
     source = StationHour { station, hour }
+    if @is_excluded(source) { continue }
+    @exclude_reading(source)
     left_short.extend(@left_short_by(source))
-    @recheck_users_of(source)
   }
 
   @backlog.withdraw(left_short)
 }
 
-// Lifts the exclusion from those hours. To its neighbors, each reading is then a late report.
+fn Dispatcher.exclude_reading(edit self, source: StationHour) {
+  claim changes_one(old self, self, source, true)
+  claim every other: StationHour {
+    if (old self).lacks_neighbors(other) { @lacks_neighbors(other) }
+  }
+
+  @excluded.get_or_insert(source.hour, Excluded()).add(source.station)
+  prove every other: StationHour {
+    if (old self).lacks_neighbors(other) { @lacks_neighbors(other) }
+  } by {
+    helps_only_neighbors(old self, self, source, other)
+  }
+
+  @recheck_users_of(source)
+}
+
+// Lifts the exclusion from those hours.
 pub fn Dispatcher.include(edit self, station: StationId, span: Span) {
+  claim succeeds == (span.first >= @first_open_hour)
+  claim if fails { identical(self, old self) }
+  claim if succeeds {
+    every subject: StationHour {
+      @reject_list.covers(subject)
+        == ((old @reject_list).covers(subject)
+          and not reject_list.is_within(subject, station, span))
+    }
+  }
+
+  claim identical(@archive, old @archive) and identical(@leases, old @leases)
+
+  // To its neighbors, each reading that comes back is a late report.
+  claim if succeeds {
+    every other: StationHour {
+      spec source = StationHour { ..other, station }
+      if span.has(other.hour)
+          and @reading_of(source) is not none
+          and (old self).is_excluded(source)
+          and @is_affected(other, source) {
+        @backlog.has(other)
+      }
+    }
+  }
+
   if span.first < @first_open_hour { fail Refusal.forgotten }
   @reject_list.remove(station, span)
 
-  for hour in @hours_reported(station, span) {
+  hours = @hours_reported(station, span)
+  spec listed = self
+  for at, hour in hours {
+    invariant has_caught_up(listed, self, station, hours[..at], false)
+    invariant every other: StationHour {
+      spec source = StationHour { ..other, station }
+      if listed.is_excluded(source)
+          and not @is_excluded(source)
+          and listed.is_affected(other, source) {
+        @backlog.has(other)
+      }
+    }
+
     source = StationHour { station, hour }
-    if not @is_excluded(source) { continue }
-    @excluded[hour].swap_remove(station)
-    @schedule_near(source)
+    if @is_excluded(source) { @include_reading(source) }
   }
+}
+
+fn Dispatcher.include_reading(edit self, source: StationHour) {
+  claim changes_one(old self, self, source, false)
+  claim every other: StationHour {
+    if @is_affected(other, source) { @is_scheduled(other) }
+  }
+
+  @excluded[source.hour].swap_remove(source.station)
+  prove every other in @backlog.short {
+    if (old self).strands_nothing() { @lacks_neighbors(other) or @is_affected(other, source) }
+  } by {
+    helps_only_neighbors(old self, self, source, other)
+  }
+
+  @schedule_near(source)
 }
 
 // Earliest first.
 fn Dispatcher.hours_reported(self, station: StationId, span: Span) -> List<Hour> {
+  claim every hour: Hour {
+    result.has(hour) == (span.has(hour) and @reading_of(StationHour { station, hour }) is not none)
+  }
+
   @hours.keys().filter(hour => span.has(hour) and @hours[hour].has(station)).sorted()
 }
 
 // The queued station-hours that counted on `source`, and have too few neighbors without it.
 fn Dispatcher.left_short_by(self, source: StationHour) -> List<StationHour> {
+  claim every other in result { @backlog.is_queued(other) and @lacks_neighbors(other) }
+
+  place = @stations.all[source.station].place
   var found = List<StationHour>()
   for id, station in @stations.all {
     other = StationHour { ..source, station: StationId(id) }
     if other == source or not @backlog.is_queued(other) { continue }
-    meters =
-      places.distance_within(@stations.all[source.station].place, station.place, @rules.radius)
-    if meters is none and not @archive.has_used(other, source.station) { continue }
+    is_in_range = places.distance_within(place, station.place, @rules.radius) is not none
+    if not (is_in_range or @archive.has_used(other, source.station)) { continue }
     if not @has_enough_neighbors(other, @rules) { found.push(other) }
   }
 
@@ -352,7 +534,7 @@ pub fn Dispatcher.hand_out(edit self, now: Moment) -> BundleId? {
 }
 
 // Releases a bundle for the station-hour that has been ready the longest, with every neighbor that
-// has reported by now.
+// has reported by now and isn't excluded.
 fn Dispatcher.release(edit self) -> BundleId? {
   claim identical(self, Dispatcher { ..old self, backlog: @backlog, archive: @archive })
   claim @archive.flags == old @archive.flags
@@ -368,9 +550,24 @@ fn Dispatcher.release(edit self) -> BundleId? {
     invariant identical(self, Dispatcher { ..old self, backlog: @backlog })
     invariant keeps_queued_work(old self, self) and keeps_short_work(old self, self)
     invariant if (old self).strands_nothing() { @strands_nothing() }
+    invariant every other: StationHour { @backlog.has(other) == (old @backlog).has(other) }
 
     subject = try @backlog.dequeue()
-    if @bundle_for(subject) is some(bundle) { return @archive.add(bundle) }
+    if @bundle_for(subject) is some(bundle) {
+      prove not @has_excluded_neighbor(bundle)
+      prove every neighbor in bundle.neighbors {
+        @reading_of(StationHour { ..subject, station: neighbor.station }) is not none
+      }
+
+      id = @archive.add(bundle)
+      prove every earlier, other in (old @archive).bundles {
+        if @archive.is_newest(earlier, other) {
+          other.subject != subject and (old @archive).is_newest(earlier, other)
+        }
+      }
+
+      return id
+    }
 
     // The rules are stricter than they were when it was queued.
     @backlog.hold(subject)
@@ -378,7 +575,7 @@ fn Dispatcher.release(edit self) -> BundleId? {
 }
 
 // **Real neighbors.** The bundle follows today's rules, and its readings are the latest that were
-// reported for its hour. It has each neighbor that has reported, once.
+// reported for its hour. It has each neighbor that has reported and isn't excluded, once.
 spec fn Dispatcher.matches_reports(self, bundle: Bundle) -> Bool {
   subject = bundle.subject
   readings = @hours.get(subject.hour) else return false
@@ -433,6 +630,10 @@ pub fn Dispatcher.expire_leases(edit self, now: Moment, length: Duration) {
 // that still has work for a worker is kept, until a later call.
 pub fn Dispatcher.forget_before(edit self, limit: Hour) {
   claim @first_open_hour == max(old @first_open_hour, limit)
+  claim every subject: StationHour {
+    @reject_list.covers(subject) == (subject.hour >= limit and (old @reject_list).covers(subject))
+  }
+
   claim every id, bundle in (old @archive).bundles {
     bundle.subject.hour < limit
       or (@archive.bundles.get(id) == bundle
@@ -466,7 +667,13 @@ pub fn Dispatcher.forget_before(edit self, limit: Hour) {
   }
 
   prove every subject in @backlog.short {
-    identical(@hours.get(subject.hour), (old @hours).get(subject.hour))
+    if (old self).lacks_neighbors(subject) { @lacks_neighbors(subject) }
+  } by {
+    same_hour_same_count(old self, self, subject)
+  }
+
+  prove if (old self).rechecks_exclusions() { @rechecks_exclusions() } by {
+    keeps_rechecks(old self, self)
   }
 
   prove if (old self).leases_are_right() { @leases_are_right() } by {
@@ -507,6 +714,10 @@ fn Dispatcher.finished_before(self, limit: Hour) -> Set<Hour> {
 // or not.
 pub fn Dispatcher.drop_before(edit self, limit: Hour) {
   claim @first_open_hour == max(old @first_open_hour, limit)
+  claim every subject: StationHour {
+    @reject_list.covers(subject) == (subject.hour >= limit and (old @reject_list).covers(subject))
+  }
+
   claim @archive.last_id == old @archive.last_id
 
   // **Nothing is left** of the earlier hours.
@@ -559,7 +770,13 @@ pub fn Dispatcher.drop_before(edit self, limit: Hour) {
   @backlog.drop_before(limit)
   @archive.forget(with_bundles)
   prove every subject in @backlog.short {
-    identical(@hours.get(subject.hour), (old @hours).get(subject.hour))
+    if (old self).lacks_neighbors(subject) { @lacks_neighbors(subject) }
+  } by {
+    same_hour_same_count(old self, self, subject)
+  }
+
+  prove if (old self).rechecks_exclusions() { @rechecks_exclusions() } by {
+    keeps_rechecks(old self, self)
   }
 
   prove if (old self).leases_are_right() { @leases_are_right() } by {
@@ -595,6 +812,11 @@ pub fn Dispatcher.has_forgotten_all_before(self, limit: Hour) -> Bool {
 // Whether a report, an exclusion or an inclusion has come in since the station-hour's published
 // bundle was released.
 pub fn Dispatcher.awaits_recheck(self, subject: StationHour) -> Bool {
+  // **No settled result rests on an excluded reading.**
+  claim if not result and @rechecks_exclusions() and @archive.published(subject) is some(id) {
+    not @has_excluded_neighbor(@archive.bundles[id])
+  }
+
   @backlog.is_queued(subject)
     or @backlog.short.has(subject)
     or @archive.history(subject).last() != @archive.published(subject)
@@ -690,6 +912,38 @@ spec fn Dispatcher.tracks_every_reading(self) -> Bool {
       subject.station < @stations.all.size
         and (@backlog.has(subject) or @archive.has_released(subject))
     }
+  }
+}
+
+// Only a reading can be excluded, and in an open hour it is just if the reject list says so.
+spec fn Dispatcher.follows_reject_list(self) -> Bool {
+  every subject: StationHour {
+    if @reading_of(subject) is none {
+      not @is_excluded(subject)
+    } else {
+      subject.hour < @first_open_hour or @is_excluded(subject) == @reject_list.covers(subject)
+    }
+  }
+}
+
+// A bundle only has readings that are still kept. If a neighbor's is excluded, the bundle has been
+// superseded or is in the backlog for a recheck.
+spec fn Dispatcher.rechecks_exclusions(self) -> Bool {
+  every id, bundle in @archive.bundles {
+    bundle.subject.station < @stations.all.size
+      and @reading_of(bundle.subject) is not none
+      and (every neighbor in bundle.neighbors {
+        @reading_of(StationHour { ..bundle.subject, station: neighbor.station }) is not none
+      })
+      and if @archive.is_newest(id, bundle) and @has_excluded_neighbor(bundle) {
+        @backlog.has(bundle.subject)
+      }
+  }
+}
+
+spec fn Dispatcher.has_excluded_neighbor(self, bundle: Bundle) -> Bool {
+  any neighbor in bundle.neighbors {
+    @is_excluded(StationHour { ..bundle.subject, station: neighbor.station })
   }
 }
 

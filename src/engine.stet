@@ -93,6 +93,15 @@ pub fn execute(command: Command) -> Text {
     }
   }
 
+  // Nor is either hour of an exclusion or an inclusion.
+  claim before state_machine.execute<Dispatcher, Command, Query, Text>(_, sent) {
+    if sent is :exclude(_, first, end) | :include(_, first, end) {
+      last Clock.now() returned now
+        and Int(first) * 3600 <= now.seconds() + 3600
+        and Int(end else first) * 3600 <= now.seconds() + 3600
+    }
+  }
+
   // This isn't left to `apply`, since a restart runs that again, perhaps with the clock set back.
   if latest_hour_in(command) is some(hour) and hour.start() > Clock.now() + 1h {
     fail Refusal.future_hour

@@ -12,19 +12,37 @@ pub spec fn RejectList.covers(self, subject: StationHour) -> Bool {
   @by_station.get(subject.station) is some(listed) and listed.covers(subject.hour)
 }
 
+pub spec fn is_within(subject: StationHour, station: StationId, span: Span) -> Bool {
+  subject.station == station and span.first <= subject.hour <= span.last
+}
+
 pub fn RejectList.has(self, subject: StationHour) -> Bool {
+  claim result == @covers(subject)
+
   @by_station.get(subject.station) is some(listed) and listed.has(subject.hour)
 }
 
 pub fn RejectList.add(edit self, station: StationId, span: Span) {
+  claim every subject: StationHour {
+    @covers(subject) == ((old self).covers(subject) or is_within(subject, station, span))
+  }
+
   @by_station.get_or_insert(station, Spans()).add(span)
 }
 
 pub fn RejectList.remove(edit self, station: StationId, span: Span) {
+  claim every subject: StationHour {
+    @covers(subject) == ((old self).covers(subject) and not is_within(subject, station, span))
+  }
+
   if edit @by_station.get(station) is some(listed) { listed.remove(span) }
 }
 
 pub fn RejectList.forget_before(edit self, limit: Hour) {
+  claim every subject: StationHour {
+    @covers(subject) == ((old self).covers(subject) and subject.hour >= limit)
+  }
+
   for _, edit listed in @by_station { listed.forget_before(limit) }
 }
 

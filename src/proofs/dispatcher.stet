@@ -1,29 +1,80 @@
-// Lemmas for the claim that no reading is stranded.
+// Lemmas for the Dispatcher's claims, and the terms in which its private helpers state theirs.
 part of dispatcher
 
-// Whether `other` has reported near `subject`, at the same hour.
-spec fn Dispatcher.is_affected(self, other: StationHour, subject: StationHour) -> Bool {
-  other.hour == subject.hour and @is_near(other.station, subject)
+// Nothing has changed but that some readings were scheduled.
+spec fn only_schedules(before: Dispatcher, after: Dispatcher) -> Bool {
+  identical(after, Dispatcher { ..before, backlog: after.backlog })
+    and only_adds_work(before, after)
+    and every subject: StationHour {
+      is_in_place(before, after, subject)
+        or (after.is_scheduled(subject)
+          and after.reading_of(subject) is not none
+          and subject.station < after.stations.all.size)
+    }
 }
 
-// A report only adds to the counts of the stations that are its own neighbors.
-proof fn report_helps_only_neighbors(
+spec fn only_adds_work(before: Dispatcher, after: Dispatcher) -> Bool {
+  every subject: StationHour {
+    (if before.backlog.is_queued(subject) { after.backlog.is_queued(subject) })
+      and if before.backlog.has(subject) { after.backlog.has(subject) }
+  }
+}
+
+// One reading has been excluded or included, and that has only added work.
+spec fn changes_one(
+  before: Dispatcher,
+  after: Dispatcher,
+  source: StationHour,
+  is_excluded: Bool,
+) -> Bool {
+  identical(after, Dispatcher { ..before, backlog: after.backlog, excluded: after.excluded })
+    and only_adds_work(before, after)
+    and every subject: StationHour {
+      after.is_excluded(subject)
+        == if subject == source { is_excluded } else { before.is_excluded(subject) }
+    }
+}
+
+// The same for a station's readings at each of `hours`.
+spec fn has_caught_up(
+  before: Dispatcher,
+  after: Dispatcher,
+  station: StationId,
+  hours: [Hour],
+  is_excluded: Bool,
+) -> Bool {
+  identical(after, Dispatcher { ..before, backlog: after.backlog, excluded: after.excluded })
+    and only_adds_work(before, after)
+    and (if before.strands_nothing() { after.strands_nothing() })
+    and (if before.rechecks_exclusions() { after.rechecks_exclusions() })
+    and every subject: StationHour {
+      spec is_done = subject.station == station and hours.has(subject.hour)
+      after.is_excluded(subject) == if is_done { is_excluded } else { before.is_excluded(subject) }
+    }
+}
+
+// A change to one reading only adds to the counts of the stations near it, and to none if the
+// reading is then excluded.
+proof fn helps_only_neighbors(
   before: Dispatcher,
   after: Dispatcher,
   subject: StationHour,
   other: StationHour,
 ) {
-  require identical(after, Dispatcher { ..before, hours: after.hours })
+  require identical(after.stations, before.stations) and after.rules == before.rules
   require every each: StationHour {
-    each == subject or after.reading_of(each) == before.reading_of(each)
+    each == subject
+      or (after.reading_of(each) == before.reading_of(each)
+        and after.is_excluded(each) == before.is_excluded(each))
   }
 
-  require after.reading_of(subject) is not none
-  require before.reading_of(other) is not none and before.lacks_neighbors(other)
+  require before.lacks_neighbors(other) and after.hours.has(other.hour)
+  require after.reading_of(other) is not none or after.is_excluded(subject)
 
-  claim after.lacks_neighbors(other) or after.is_affected(other, subject)
+  claim after.lacks_neighbors(other)
+    or (after.is_affected(other, subject) and not after.is_excluded(subject))
 
-  if after.is_affected(other, subject) { return }
+  if after.is_affected(other, subject) and not after.is_excluded(subject) { return }
   network = after.stations.all
   radius = after.rules.radius
   if other.station < network.size and subject.station < network.size {
@@ -32,20 +83,18 @@ proof fn report_helps_only_neighbors(
 
   was = before.hours[other.hour]
   now = after.hours[other.hour]
+  was_excluded = before.excluded_at(other.hour)
+  now_excluded = after.excluded_at(other.hour)
   prove every station: StationId {
     spec each = StationHour { station, hour: other.hour }
-    before.reading_of(each) == was.get(station) and after.reading_of(each) == now.get(station)
+    before.reading_of(each) == was.get(station)
+      and after.reading_of(each) == now.get(station)
+      and before.is_excluded(each) == was_excluded.has(station)
+      and after.is_excluded(each) == now_excluded.has(station)
   }
 
-  neighbors.same_count(
-    network,
-    was,
-    before.excluded_at(other.hour),
-    network,
-    now,
-    after.excluded_at(other.hour),
-    other.station,
-    radius,
+  neighbors.count_is_no_higher(
+    network, was, was_excluded, network, now, now_excluded, other.station, radius,
   )
 }
 
@@ -63,8 +112,49 @@ proof fn new_station_helps_nobody(before: Dispatcher, after: Dispatcher, subject
   }
 
   excluded = before.excluded_at(subject.hour)
-  neighbors.same_count(
+  neighbors.count_is_no_higher(
     before.stations.all, readings, excluded, after.stations.all, readings, excluded,
     subject.station, before.rules.radius,
   )
+}
+
+// A count only depends on its own hour.
+proof fn same_hour_same_count(before: Dispatcher, after: Dispatcher, subject: StationHour) {
+  require identical(after.stations, before.stations) and after.rules == before.rules
+  require identical(after.hours.get(subject.hour), before.hours.get(subject.hour))
+  require identical(after.excluded.get(subject.hour), before.excluded.get(subject.hour))
+
+  claim after.lacks_neighbors(subject) == before.lacks_neighbors(subject)
+}
+
+// A change needs no new recheck if it leaves alone all that bears on the bundles that it keeps.
+proof fn keeps_rechecks(before: Dispatcher, after: Dispatcher) {
+  require before.rechecks_exclusions() and identical(after.stations, before.stations)
+  require every id, bundle in after.archive.bundles { before.archive.bundles.get(id) == bundle }
+  require every id, bundle in before.archive.bundles {
+    after.archive.bundles.get(id) == bundle or not after.archive.has_released(bundle.subject)
+  }
+
+  require every _, bundle in after.archive.bundles {
+    if before.backlog.has(bundle.subject) { after.backlog.has(bundle.subject) }
+  }
+
+  require every _, bundle in after.archive.bundles {
+    every source: StationHour {
+      if source.hour == bundle.subject.hour and before.reading_of(source) is not none {
+        after.reading_of(source) is not none
+          and after.is_excluded(source) == before.is_excluded(source)
+      }
+    }
+  }
+
+  claim after.rechecks_exclusions()
+
+  prove every id, bundle in after.archive.bundles {
+    if after.archive.is_newest(id, bundle) { before.archive.is_newest(id, bundle) }
+  }
+
+  prove every _, bundle in after.archive.bundles {
+    if after.has_excluded_neighbor(bundle) { before.has_excluded_neighbor(bundle) }
+  }
 }
