@@ -72,6 +72,7 @@ pub fn has_at_least(
 
   var found = 0
   for id, other in network {
+    // It has counted every neighbor so far, and they aren't enough yet.
     invariant found < needed
       and found == count_below(id, network, readings, excluded, center, radius)
 

@@ -60,10 +60,10 @@ pub fn Spans.remove(edit self, span: Span) {
   @all.remove_range(from, upto)
   if span.last < last { @all.insert(from, Span { first: span.last + 1, last }) }
   if first < span.first { @all.insert(from, Span { first, last: span.first - 1 }) }
+
+  // The later spans have only moved, to just after the ends that were kept.
   spec kept = Int(span.last < last) + Int(first < span.first)
-  prove every at in 0..from { @all[at] == (old @all)[at] }
   prove every at in upto..(old @all).size { @all[at - upto + from + kept] == (old @all)[at] }
-  prove if first < span.first { @all[from] == Span { first, last: span.first - 1 } }
   prove if span.last < last { @all[from + kept - 1] == Span { first: span.last + 1, last } }
 }
 
