@@ -1,7 +1,7 @@
 # Notes
 
 ## Open questions
-- **Should the operator be able to drop future readings that are already saved?** Today they stay, as the owner asked, and `--forget-before` can't be after today. So a server that an earlier build let fill with them still needs more memory.
+None.
 
 ## Rules that must always hold
 1. No reading is judged on too few neighbors. A bundle is released only when at least the configured number of other stations within the radius have reported for that hour, and aren't excluded.
@@ -26,6 +26,7 @@ Rules 4 and 6 end for an hour when the operator has the server forget or drop it
 - A recheck is ready at once, if it has enough neighbors. Data is kept until the operator has it forgotten.
 - Names are case-sensitive. A station can't be moved, renamed or removed, so one that moves registers under a new name.
 - A report's hour is judged once, when the server reads its line. What was confirmed stays and is checked, even if the clock is then set back, but a repeat or a correction is judged afresh. `future_hour` goes before every refusal but `bad_arguments`. Questions about a future hour aren't refused. The hours of `EXCLUDE` and `INCLUDE` are judged in the same way.
+- Future readings that an earlier build saved stay, and `--forget-before` can't be after today. So a server that filled with them needs more memory.
 - Distances are along a sphere, to the nearest meter. A station exactly on the radius is a neighbor, and one on the same spot is weighted as if it were a meter away.
 - Weights are whole billionths, so equally distant neighbors can differ by one. An estimate is rounded to a hundredth, with a half going up. A reading exactly `--tolerance` away doesn't stray.
 - First checks and rechecks share one queue, in the order that they became ready. A report queues its own station first, and then its neighbors in the order that they registered. What one `EXCLUDE` or `INCLUDE` makes ready joins earliest hour first, and then in the order that the stations registered. What's queued and still ready keeps its place, and what an exclusion leaves short loses it. Those that new options free join in no set order. Overdue bundles go before both, oldest first.

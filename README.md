@@ -16,11 +16,11 @@ Weather stations send hourly readings to this server over TCP. Once enough of a 
 | `--forget-before` | | A date, such as 2026-12-01. Earlier hours are deleted and closed to reports, for good. One that workers haven't finished is kept until a later start with this option |
 | `--drop-unfinished` | | Takes no value, and needs `--forget-before`. That start deletes every hour before the date, even one that workers haven't finished |
 
-There's no sign-in, so listen only where you trust every caller. Stop the server with SIGTERM before you start a new build on its data.
+There's no sign-in, so listen only where you trust every caller. Stop the server with SIGTERM before you start a new build on its data. Once `EXCLUDE` has been used, a build from before the reject list may refuse that data.
 
 Don't register one sensor twice. Two names on one spot are two stations, and each is the other's nearest neighbor, so the sensor would pass its own check.
 
-Everything is kept in memory as well as on disk, at about 1 KB for a bundle with 20 neighbors. Each recheck is another bundle, so allow for ten or more to a reading if reports trickle in. When memory runs short (`STET_MEMORY` sets the limit), `STATION`, `REPORT` and `NEXT` get `ERR unavailable`. Don't lower the limit to near what the data takes, or the server will listen but not answer. That can also happen if looser rules make a nearly full server's backlog ready all at once.
+Everything is kept in memory as well as on disk, at about 1 KB for a bundle with 20 neighbors. Each recheck is another bundle, so allow for ten or more to a reading if reports trickle in. When memory runs short (`STET_MEMORY` sets the limit), `STATION`, `REPORT`, `EXCLUDE`, `INCLUDE` and `NEXT` get `ERR unavailable`. Don't lower the limit to near what the data takes, or the server will listen but not answer. That can also happen if looser rules make a nearly full server's backlog ready all at once.
 
 ### Getting a full server going again
 Stop it, and start it in one of these ways:
@@ -64,37 +64,50 @@ Each request is a line of words. Here the client's lines are marked with `>`.
 |-|-|
 | `STATION name latitude longitude` | Registers a station, up to 10,000 in all. A name has up to 32 letters, digits, `-` or `_`. Degrees have up to six decimals |
 | `REPORT name hour reading` | Records a reading, or corrects an earlier one. The hour is in UTC, and one that's later than the next by the server's clock gets `ERR future_hour`. A reading has up to two decimals, and is within ±1,000,000. A server checks one quantity, in any unit |
-| `NEXT seconds` | Waits that long in line for a bundle, or replies `NONE`. The bundle has every neighbor that has reported by then, one on each line. `check` is 2 or more for a recheck |
+| `NEXT seconds` | Waits that long in line for a bundle, or replies `NONE`. The bundle has every neighbor that has reported by then and isn't excluded, one on each line. `check` is 2 or more for a recheck |
 | `FLAG id good`, `suspect` or `bad` | Returns a bundle's flag, which is final |
 | `PUBLISHED name hour` | Gives the reading and flag of the newest bundle that has been flagged, and whether a recheck is pending |
 | `HISTORY name hour` | Lists its bundles and their flags, as in `OK 1=bad 7=none` |
 | `SHOW id` | Repeats a bundle as it was released |
 | `STATUS` | Counts what's short of neighbors, ready for a worker, and with a worker, as in `OK short=0 ready=3 lent=0` |
+| `EXCLUDE name first [last]` | Excludes the station's readings from the hour `first` to the hour `last`, both included, whether they've been reported yet or not. Without `last`, the span has no end |
+| `INCLUDE name first [last]` | Lifts the exclusion from such a span, and may split a longer one |
+| `EXCLUDED name` | Lists the station's excluded spans, earliest first, as in `OK 2027-01-05T18..2027-01-05T21 2027-01-06T03..`. Hours that are closed to reports are left out |
+| `EXCLUDED` | Lists the stations that have such a span, in the order that they registered |
 
-A change is on disk before its reply is sent, and it's safe to repeat a `STATION`, `REPORT` or `FLAG`. A refusal is `ERR` and one of the words in [src/refusal.stet](src/refusal.stet). If the disk or the memory is at fault, the word is `unavailable` when nothing was done, and `unconfirmed` when it may have been. The connection is closed after `ERR unknown_command`, and after `ERR line_too_long` for a line of over 256 bytes.
+A change is on disk before its reply is sent, and it's safe to repeat a `STATION`, `REPORT`, `FLAG`, `EXCLUDE` or `INCLUDE`. A refusal is `ERR` and one of the words in [src/refusal.stet](src/refusal.stet). If the disk or the memory is at fault, the word is `unavailable` when nothing was done, and `unconfirmed` when it may have been. The connection is closed after `ERR unknown_command`, and after `ERR line_too_long` for a line of over 256 bytes.
+
+### When a sensor is broken
+A stuck sensor drags its neighbors' estimates with it, and a `bad` flag doesn't stop that. `EXCLUDE` it from the hour that it broke. Its readings are then nobody's neighbor, and don't count toward `--min-neighbors`. Each station-hour whose newest bundle used one gets a recheck. If that leaves too few neighbors, `STATUS` counts it as short until it has enough, and meanwhile its earlier result is published with `recheck=yes`.
+
+The excluded readings are still checked and published, so you can see when the sensor has been mended. `INCLUDE` it from that hour. To its neighbors, each reading that comes back is like a late report.
+
+Both requests change nothing when they're refused, and give the first of these that applies: `bad_arguments`, which includes a `last` before `first`; `future_hour`, if either hour is too late for a report; `unknown_station`; and `forgotten`, if `first` is closed to reports. An exclusion outlasts restarts and new options, and goes when its hour is forgotten or dropped.
 
 ## What's proved
-- A bundle is released only with at least the configured number of neighbors. Each is another station within the radius, with its latest reading for that hour. None is counted twice or left out. A distance is the same in both directions, but that it's the true one is only tested.
+- A bundle is released only with at least the configured number of neighbors. Each is another station within the radius, with its latest reading for that hour. None is excluded or counted twice, and no other is left out. A distance is the same in both directions, but that it's the true one is only tested.
 - A bundle's weights are positive and sum to exactly one, and its estimate lies between the lowest and highest of its neighbors' readings. That the estimate matches the textbook formula is only tested.
-- No report, flag, hand-out or new rule changes a released bundle or a flag that was given. No station is moved or renamed. `--forget-before` leaves the readings, bundles and flags of later hours alone, and without `--drop-unfinished` it keeps any bundle that has no flag yet.
+- No report, flag, hand-out, exclusion, inclusion or new rule changes a released bundle or a flag that was given. Of those, only a report changes a reading. No station is moved or renamed. `--forget-before` leaves the readings, bundles and flags of later hours alone, and without `--drop-unfinished` it keeps any bundle that has no flag yet.
 - A drop is only ordered when `--drop-unfinished` is given, and for the date of `--forget-before`. It leaves no reading, check or bundle of an earlier hour. Later hours keep their readings, bundles, flags, leases and order in the queue, and the numbering of bundles carries on.
-- No report is passed on to be saved if its hour begins more than an hour after the time that the clock has just given. That all others get through is only tested.
+- No report is passed on to be saved if its hour begins more than an hour after the time that the clock has just given, and nor is an `EXCLUDE` or `INCLUDE` that names such an hour. That all others get through is only tested.
 - Only `--forget-before` closes hours to reports, and only those before its date.
-- A new or corrected report that's accepted queues a recheck of that hour's released bundles, for its own station and for each of its neighbors. A correction also queues one wherever the newest bundle used the old reading, even if the radius has shrunk since.
-- A check or a recheck stays queued until its bundle is released. Apart from a drop, the one exception is that stricter rules may leave it short of neighbors. It then waits until it has enough again, or until its hour is forgotten.
+- A new or corrected report that's accepted queues a recheck of that hour's released bundles, for its own station and for each of its neighbors. A correction also queues one wherever the newest bundle used the old reading, even if the radius has shrunk since. There are two exceptions. An excluded reading queues only its own check. And once an hour has had an excluded reading, a recheck that has too few neighbors waits for them instead.
+- `EXCLUDE` and `INCLUDE` change the reject list for just that station and span, or change nothing if the span begins in a closed hour. Nothing else changes the list, but for closing hours. A reading in an open hour is excluded just if the list says so, and one in a closed hour stays as it was.
+- If a station-hour's newest bundle has a neighbor that's now excluded, its recheck is queued or is waiting for neighbors. A result with such a neighbor is always found to be awaiting a recheck. Including a reading again leaves each station-hour near it queued, or waiting because it has too few neighbors.
+- A check or a recheck stays queued until its bundle is released. Apart from a drop, the one exception is that stricter rules or an exclusion may leave it short of neighbors. It then waits until it has enough again, or until its hour is forgotten.
 - Every reading is queued, has had a bundle, or is waiting because it really has too few neighbors.
 - Every bundle that has no flag is lent to a worker or is on offer again. A check of the leases takes back all that have run out. A hand-out starts a lease, never gives a bundle that's flagged or still lent, and only comes up empty if nothing is queued or on offer.
 - Only a worker's `FLAG` gives a bundle a flag, and a reading that strays never has the flag `good`.
 - The bundle that's published for a station-hour is its own, and is the newest of its own that has a flag. If any has one, it's published.
 
-These proofs are about the state in memory, and each command that changes it, if it doesn't panic. But for the two on when a drop or a report is passed on, they stop at the code that parses a request, passes it on and words the reply. They also stop at saving and loading the state. A bundle that's loaded is checked at run time for its number of neighbors, its weights and the range of its estimate.
+These proofs are about the state in memory, and each command that changes it, if it doesn't panic. But for the two on when a drop or a request's hour is passed on, they stop at the code that parses a request, passes it on and words the reply. They also stop at saving and loading the state. A bundle that's loaded is checked at run time for its number of neighbors, its weights and the range of its estimate.
 
 ## What's only tested
-- The order of the queue, that a lease doesn't end early, which old hours are forgotten, the count that a drop logs, `recheck=`, `STATUS`, and that a snapshot loads as it was saved. These are compared with a plain model, which also covers releasing, flagging and publishing.
-- That confirmed changes survive kills, power cuts and a failing disk. That simulation also checks at every step that no worker holds a bundle that's short of neighbors.
+- The order of the queue, that a lease doesn't end early, which old hours are forgotten, the count that a drop logs, the rest of `recheck=`, `STATUS`, that an exclusion takes what it leaves short out of the queue at once and queues nothing needless, and that a snapshot loads as it was saved. These are compared with a plain model, which also covers releasing, flagging and publishing.
+- That confirmed changes survive kills, power cuts and a failing disk. That simulation also checks at every step that no worker holds a bundle that's short of neighbors. Another has an exclusion or an inclusion race with reports and workers.
 - That a released bundle reads the same, and is judged by its own tolerance, after a restart with new options.
-- Parsing, the options, the wording of replies, that waiting workers are woken in order, that `NEXT` gets a bundle if there's one to spare, and that the leases are checked as time passes.
-- The built server, with 10,000 stations in one bundle, with 50 workers at once, and with new rules for a backlog of 10,000 readings.
+- Parsing, the options, the order of refusals, the wording of replies and the lists that `EXCLUDED` gives, that waiting workers are woken in order, that `NEXT` gets a bundle if there's one to spare, and that the leases are checked as time passes.
+- The built server, with 10,000 stations in one bundle, with 50 workers at once, and with new rules for a backlog of 10,000 readings. Also with one exclusion for 25,000 hours, which changes nothing if it outgrows the memory.
 - The built server when memory is short. It still starts with new rules, takes back overdue bundles, accepts flags and forgets old hours.
 - That a full server goes again on the same memory with `--drop-unfinished`, whether it filled with queued checks, readings that are short of neighbors or unflagged bundles. A crash during a drop leaves all of it done or none.
 - That a confirmed report outlasts a restart with the clock set back.
