@@ -7,7 +7,7 @@ None.
 1. No reading is judged on too few neighbors. A bundle is released only when at least the configured number of other stations within the radius have reported for that hour, and aren't excluded.
 2. A station never vouches for itself, and no neighbor counts twice.
 3. The weights of an estimate are positive and sum to one, so the estimate lies between the lowest and highest neighboring readings.
-4. A late report never changes a bundle that was released, or its flag. It queues a recheck, which stays pending until its bundle is released, so no result is called settled while it rests on a reading that was corrected. New options don't change a released bundle either.
+4. A late report never changes a bundle that was released, or its flag. It queues a recheck, which stays pending until its bundle is released, so no result is called settled while it rests on a reading that was corrected. New options and renames don't change a released bundle either.
 5. Nothing is published before a worker has checked it, a station-hour is only published with its own result, and a reading that strays too far is never published as good.
 6. Nothing is lost. What the server confirmed survives a crash, and every reading with enough neighbors reaches a worker, even if another worker took it and vanished.
 7. When memory is short, workers can still flag what they hold, and the operator can still have old hours forgotten. A server that has filled with old hours can always be got going again on the same memory.
@@ -16,15 +16,20 @@ None.
 10. No bundle is released with an excluded reading among its neighbors, and no result that has one among its neighbors is published with `recheck=no`.
 11. Excluding and including never change a reading, a released bundle or a flag. An excluded reading is still checked and published.
 12. Where nothing was ever excluded, the reject list makes no difference to any other request's answer.
+13. No name ever stands for two stations.
+14. A rename makes no work for a worker and takes none away, and the queue keeps its order.
 
 Rules 4 and 6 end for an hour when the operator has the server forget or drop it.
 
 ## Other rules
-- Anyone who can reach the port can register a station, report for any station, exclude or include any reading and flag any bundle.
+- Anyone who can reach the port can register or rename any station, report for any station, exclude or include any reading and flag any bundle.
 - The worker chooses the flag, but `good` is refused for a reading that strays. One `--tolerance` serves the whole network.
 - A reading that never gets enough neighbors is never published. One that's flagged `bad` still counts in its neighbors' estimates until it's excluded, since sound readings beside a broken one are flagged `bad` too.
 - A recheck is ready at once, if it has enough neighbors. Data is kept until the operator has it forgotten.
-- Names are case-sensitive. A station can't be moved, renamed or removed, so one that moves registers under a new name.
+- Names are case-sensitive. A station can't be moved or removed, so one that moves registers under a new name.
+- A renamed station is the same station, with all of its record. Its former names stay reserved for it for good: `STATION` refuses them, only that station can take one back, and other requests don't know them.
+- A bundle keeps the names that it was released with, in `SHOW` and when it's offered again. A check that was only queued at the rename gets the new name.
+- A `RENAME` is a repeat, and does nothing, if the station that's now called `new` is or ever was called `old`. So once a station has taken `old` back, the same request renames it again.
 - A report's hour is judged once, when the server reads its line. What was confirmed stays and is checked, even if the clock is then set back, but a repeat or a correction is judged afresh. `future_hour` goes before every refusal but `bad_arguments`. Questions about a future hour aren't refused. The hours of `EXCLUDE` and `INCLUDE` are judged in the same way.
 - Future readings that an earlier build saved stay, and `--forget-before` can't be after today. So a server that filled with them needs more memory.
 - Distances are along a sphere, to the nearest meter. A station exactly on the radius is a neighbor, and one on the same spot is weighted as if it were a meter away.
