@@ -2,7 +2,7 @@
 pub type Refusal =
   | unknown_command
   | bad_arguments  // There are too many or too few, or one is malformed or out of range.
-  | name_taken     // A station of that name stands somewhere else.
+  | name_taken     // It is or was another station's, or it's a former name in a STATION.
   | too_many_stations
   | unknown_station
   | unknown_bundle

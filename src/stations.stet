@@ -1,5 +1,5 @@
-// The stations of the network. One is never moved, renamed or removed, so its id always means the
-// same station.
+// The stations of the network. One is never moved or removed, so its id always means the same
+// station, whatever it's called.
 import bytes { Bytes }
 import ./places { Place }
 import ./refusal { Refusal }
@@ -19,13 +19,19 @@ pub Station is Bytes
 pub type Stations {
   pub readonly all: List<Station> = [],  // A station's id is its position here.
   ids: Map<Text, StationId> = Map(),
+  pub readonly former_names: Map<Name, StationId> = Map(),  // Each stays reserved for its station.
 }
   claim @all.size <= max_stations
   claim every name, id in @ids { id < @all.size and @all[id].name == name }
   claim every id, station in @all { @ids.get(station.name) == id }
 
-  // **Stations stay put.** So the names and distances in a released bundle stay true.
-  claim every method { (old @all).is_prefix_of(@all) }
+  // **Stations stay put.** So the distances in a released bundle stay true.
+  claim every method { stay_put(old @all, @all) }
+  claim every method except [rename] { (old @all).is_prefix_of(@all) }
+
+pub spec fn stay_put(before: [Station], after: [Station]) -> Bool {
+  before.size <= after.size and every id, station in before { after[id].place == station.place }
+}
 
 pub fn Stations.new() -> Stations { Stations {} }
 
@@ -33,6 +39,7 @@ pub fn Stations.new() -> Stations { Stations {} }
 pub fn Stations.add(edit self, station: Station) {
   claim if succeeds { @all.has(station) } else { @all == old @all }
 
+  if @former_names.has(station.name) { fail Refusal.name_taken }
   if @ids.get(station.name) is some(id) {
     if @all[id].place != station.place { fail Refusal.name_taken }
     return
@@ -41,6 +48,24 @@ pub fn Stations.add(edit self, station: Station) {
   @ids[station.name] = StationId.of(@all.size) else fail Refusal.too_many_stations
   @all.push(station)
 }
+
+// Returns the station that was renamed. That's none for a repeat, which does nothing, so a client
+// can safely retry.
+pub fn Stations.rename(edit self, from: Name, to: Name) -> StationId? {
+  if @ids.get(to) is some(holder) and @owner_of(from) == holder { return none }
+  id = @id_of(from)
+  if @owner_of(to) is some(owner) and owner != id { fail Refusal.name_taken }
+
+  @ids.swap_remove(from)
+  @former_names[from] = id
+  @former_names.swap_remove(to)
+  @ids[to] = id
+  @all[id].name = to
+  id
+}
+
+// The station that is or ever was called `name`.
+fn Stations.owner_of(self, name: Name) -> StationId? { @ids.get(name) else @former_names.get(name) }
 
 pub fn Stations.id_of(self, name: Str) -> StationId {
   claim succeeds == any station in @all { station.name == name }
