@@ -2,7 +2,7 @@
 import bytes { Bytes }
 import ./bundles { Bundle, StationHour }
 import ./refusal { Refusal }
-import ./stations { StationId }
+import ./stations { Name, StationId }
 import ./units { Hour }
 
 pub type BundleId = distinct Int  // They count from 1, in the order of release.
@@ -10,11 +10,16 @@ pub type BundleId = distinct Int  // They count from 1, in the order of release.
 pub type Flag = good | suspect | bad
 pub Flag is Bytes
 
+// What a station was called until a rename, which came after `last_bundle` was released.
+pub data PastName { name: Name, last_bundle: BundleId }
+pub PastName is Bytes
+
 pub type Archive {
   pub readonly bundles: Map<BundleId, Bundle> = Map(),
   pub readonly flags: Map<BundleId, Flag> = Map(),
   pub readonly last_id: BundleId = 0,
   by_subject: Map<StationHour, List<BundleId>> = Map(),
+  pub readonly past_names: Map<StationId, List<PastName>> = Map(),  // Oldest first.
 }
   claim every id, _ in @bundles { id <= @last_id }
 
@@ -104,6 +109,27 @@ pub fn Archive.set_flag(edit self, id: BundleId, flag: Flag) {
   if @flags.get(id) is some(earlier) and earlier != flag { fail Refusal.already_flagged }
   if flag is :good and bundle.strays() { fail Refusal.strays }
   @flags[id] = flag
+}
+
+// Has the bundles so far go on calling a station `name`, which it's giving up.
+pub fn Archive.keep_name(edit self, station: StationId, name: Name) {
+  // A name that came and went between two releases is in no bundle.
+  if @past_names.get(station)?.last()?.last_bundle == @last_id { return }
+  @restore_name(station, PastName { name, last_bundle: @last_id })
+}
+
+pub fn Archive.restore_name(edit self, station: StationId, past: PastName) {
+  require past.last_bundle <= @last_id
+  require @past_names.get(station)?.last() is not some(newest)
+    or newest.last_bundle < past.last_bundle
+
+  @past_names.get_or_insert(station, []).push(past)
+}
+
+// What a station was called when a bundle was released, if it has been renamed since.
+pub fn Archive.past_name(self, id: BundleId, station: StationId) -> read Name? {
+  names = try @past_names.get(station)
+  names.get(names.partition_point(past => past.last_bundle < id))?.name
 }
 
 // The newest of a station-hour's bundles that has a flag.

@@ -3,7 +3,7 @@ part proofs/dispatcher
 
 import bytes { Bytes }
 import server/state_machine
-import ./archive { Archive, BundleId, Flag }
+import ./archive { Archive, BundleId, Flag, PastName }
 import ./backlog { Backlog }
 import ./bundles { Bundle, Rules, StationHour }
 import ./leases { Leases }
@@ -12,7 +12,7 @@ import ./places
 import ./refusal { Refusal }
 import ./reject_list { RejectList }
 import ./spans { Span }
-import ./stations { Station, StationId, Stations }
+import ./stations { Name, Station, StationId, Stations }
 import ./units { Hour, Reading }
 
 pub type Dispatcher {
@@ -46,7 +46,8 @@ pub type Dispatcher {
   claim every method except [restore, report, forget_before, drop_before] {
     identical(@hours, old @hours)
   }
-  claim every method { (old @stations).all.is_prefix_of(@stations.all) }
+  claim every method { stations.stay_put(old @stations.all, @stations.all) }
+  claim every method except [rename] { (old @stations).all.is_prefix_of(@stations.all) }
 
   // Only the operator closes an hour to reports.
   claim every method except [restore, forget_before, drop_before] {
@@ -142,6 +143,11 @@ pub fn Dispatcher.add_station(edit self, station: Station) {
   } by {
     new_station_helps_nobody(old self, self, subject)
   }
+}
+
+// All else knows a station by its id. Only the bundles that are already released keep the old name.
+pub fn Dispatcher.rename(edit self, from: Name, to: Name) {
+  if @stations.rename(from, to) is some(station) { @archive.keep_name(station, from) }
 }
 
 // ## Reports
@@ -852,6 +858,8 @@ pub type Row =
   | overdue(BundleId)
   | span(station: StationId, span: Span)
   | excluded(hour: Hour, stations: Excluded)
+  | former_name(station: StationId, name: Name)
+  | past_name(station: StationId, past: PastName)
 
 pub Row is Bytes
 
@@ -874,6 +882,11 @@ pub Dispatcher is state_machine.InRows {
     for station, listed in @reject_list.by_station {
       for span in listed.all { save(:span(station, span)) }
     }
+
+    for name, station in @stations.former_names { save(:former_name(station, name)) }
+    for station, names in @archive.past_names {
+      for past in names { save(:past_name(station, past)) }
+    }
   }
 
   fn restore(edit self, row: Row) {
@@ -891,6 +904,8 @@ pub Dispatcher is state_machine.InRows {
       :overdue(id) => @leases.mark_overdue(id)
       :span(station, span) => @reject_list.add(station, span)
       :excluded(hour, excluded) => @excluded[hour] = excluded
+      :former_name(station, name) => @stations.restore_former_name(station, name)
+      :past_name(station, past) => @archive.restore_name(station, past)
     }
   }
 }

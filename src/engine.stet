@@ -22,6 +22,7 @@ pub type Command =
   | drop_before(Hour)
   | exclude(name: Name, first: Hour, last: Hour?)
   | include(name: Name, first: Hour, last: Hour?)
+  | rename(from: Name, to: Name)
 
 pub Command is Bytes
 
@@ -115,7 +116,7 @@ fn latest_hour_in(command: Command) -> Hour? {
   match command {
     :report(_, hour, _) => hour
     :exclude(_, first, last) | :include(_, first, last) => max(first, last else first)
-    :add_station(_) | :hand_out(_) | :set_flag(_, _) => none
+    :add_station(_) | :rename(_, _) | :hand_out(_) | :set_flag(_, _) => none
     :set_rules(_) | :expire_leases(_, _) | :forget_before(_) | :drop_before(_) => none
   }
 }
@@ -148,7 +149,7 @@ fn needs_room(command: Command) -> Bool {
   claim if command is :forget_before(_) | :drop_before(_) { not result }
 
   match command {
-    :add_station(_) | :report(_, _, _) | :hand_out(_) => true
+    :add_station(_) | :rename(_, _) | :report(_, _, _) | :hand_out(_) => true
     :exclude(_, _, _) | :include(_, _, _) => true
     :set_rules(_) | :expire_leases(_, _) | :set_flag(_, _) => false
     :forget_before(_) | :drop_before(_) => false
@@ -163,7 +164,7 @@ fn refuse_idle(state: Dispatcher, command: Command) {
     :forget_before(limit) | :drop_before(limit) => state.has_forgotten_all_before(limit)
     :hand_out(_) => state.status().ready == 0
     :expire_leases(now, length) => state.leases.expired(now, length).is_empty()
-    :add_station(_) | :report(_, _, _) | :set_flag(_, _) => false
+    :add_station(_) | :rename(_, _) | :report(_, _, _) | :set_flag(_, _) => false
     :exclude(_, _, _) | :include(_, _, _) => false
   }
 
@@ -179,6 +180,7 @@ fn apply(edit state: Dispatcher, command: Command) -> Text {
     :forget_before(limit) => state.forget_before(limit)
     :drop_before(limit) => state.drop_before(limit)
     :add_station(station) => state.add_station(station)
+    :rename(from, to) => state.rename(from, to)
     :report(name, hour, reading) => state.report(subject_of(state, name, hour), reading)
     :hand_out(now) => {
       id = state.hand_out(now) else fail Refusal.nothing_to_do

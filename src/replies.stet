@@ -15,16 +15,21 @@ pub fn bundle(released: Archive, network: Stations, id: BundleId) -> Text {
   subject = found.subject
   earlier_checks = released.history(subject).count(other => other < id)
 
-  var reply = "BUNDLE {id} {network.name_of(subject.station)} {subject.hour.text()}"
+  var reply = "BUNDLE {id} {name_in(released, network, id, subject.station)} {subject.hour.text()}"
   reply.add(" check={earlier_checks + 1} reading={found.reading} estimate={found.estimate}")
   reply.add(" tolerance={found.rules.tolerance} strays={yes_or_no(found.strays())}")
   reply.add(" neighbors={found.neighbors.size}")
   for at, neighbor in found.neighbors {
-    reply.add("\n{network.name_of(neighbor.station)} reading={neighbor.reading}")
+    reply.add("\n{name_in(released, network, id, neighbor.station)} reading={neighbor.reading}")
     reply.add(" meters={neighbor.distance} weight={Billionths.units(found.weights[at])}")
   }
 
   reply
+}
+
+// What a station was called when that bundle was released.
+fn name_in(released: Archive, network: Stations, id: BundleId, station: StationId) -> Str {
+  released.past_name(id, station) else network.name_of(station)
 }
 
 // The reading comes from the bundle that was flagged, since a later correction hasn't been checked.

@@ -14,6 +14,7 @@ pub fn parse(line: [u8]) -> Request {
   arguments = words[1..]
   request = match verb {
     "STATION" => parse_station(arguments)
+    "RENAME" => parse_rename(arguments)
     "REPORT" => parse_report(arguments)
     "NEXT" => parse_next(arguments)
     "FLAG" => parse_flag(arguments)
@@ -38,6 +39,11 @@ fn parse_station(arguments: [Text]) -> Request? {
   }
 
   :command(:add_station(Station { name: try Name.of(name), place }))
+}
+
+fn parse_rename(arguments: [Text]) -> Request? {
+  [from, to] = arguments else return none
+  :command(:rename(try Name.of(from), try Name.of(to)))
 }
 
 fn parse_report(arguments: [Text]) -> Request? {

@@ -8,6 +8,12 @@ test "a malformed or out-of-range argument is refused" {
     "STATION ash north 0",
     "STATION a/b 50 0",
     "STATION {"a".repeat(33)} 50 0",
+    "RENAME",
+    "RENAME ash",
+    "RENAME ash yew elm",
+    "RENAME a.b yew",
+    "RENAME a.b a.b",
+    "RENAME ash {"a".repeat(33)}",
     "REPORT ash 2027-01-07T09",
     "REPORT ash 2027-01-07 1.5",
     "REPORT ash 2027-01-07T09 1.505",

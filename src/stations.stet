@@ -64,6 +64,12 @@ pub fn Stations.rename(edit self, from: Name, to: Name) -> StationId? {
   id
 }
 
+pub fn Stations.restore_former_name(edit self, id: StationId, name: Name) {
+  require id < @all.size and @owner_of(name) is none
+
+  @former_names[name] = id
+}
+
 // The station that is or ever was called `name`.
 fn Stations.owner_of(self, name: Name) -> StationId? { @ids.get(name) else @former_names.get(name) }
 
