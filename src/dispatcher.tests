@@ -1,11 +1,13 @@
 // Compares the Dispatcher with a plain model, which is written from the spec and NOTES.md and
 // shares no code with it. The stations stand in a row, each 1,112 m north of the one before.
 import ./places { Degrees, Latitude, Place }
+import ./replies
 
 type Post = Int where 0 <= it < 5    // A station's position in the row, which is also its id.
 type Reach = Int where 1 <= it <= 3  // How many posts the radius spans.
 type Needed = Int where 1 <= it <= 3
 type Level = Int where 0 <= it <= 2  // A reading or a tolerance.
+type Label = Int where 0 <= it < 8   // A name. Each station begins with that of its post.
 
 // Hours count from the first that's open, so that forgetting doesn't end a run's reports.
 type Slot = Int where 0 <= it <= 1
@@ -19,6 +21,9 @@ type Step =
   | report_too_late(Post, Level)
   | exclude(Post, first: Shift, last: Shift?)
   | include(Post, first: Shift, last: Shift?)
+  | rename(Post, to: Label)
+  | rename_any(from: Label, to: Label)  // Most of these are refused.
+  | register_again(Post, Label)
   | hand_out
   | hand_out_all
   | flag(pick: u8, Flag)
@@ -32,7 +37,14 @@ type Step =
 
 type Key = (Int, Int)                                             // A post and an hour.
 data Order { post: Int, first: Int, last: Int?, excludes: Bool }  // An EXCLUDE or an INCLUDE.
-data Released { key: Key, reading: Int, neighbors: List<(Int, Int)>, tolerance: Int }
+
+data Released {
+  key: Key,
+  reading: Int,
+  neighbors: List<(Int, Int)>,
+  tolerance: Int,
+  names: List<Text>,  // Its own, and then its neighbors'.
+}
 
 type Model {
   reach: Int = 2,
@@ -40,6 +52,7 @@ type Model {
   tolerance: Int = 1,
   first_open_hour: Int = 1,
   now: Int = 0,
+  names: List<List<Int>> = [[0], [1], [2], [3], [4]],  // All that each post has had, oldest first.
   readings: Map<Key, Int> = Map(),
   orders: List<Order> = [],
   hours_with_exclusions: Set<Int> = Set(),  // Those that have ever had an excluded reading.
@@ -52,6 +65,22 @@ type Model {
 }
 
 fn Order.covers(self, key: Key) -> Bool { key.0 == @post and @first <= key.1 <= (@last else key.1) }
+
+fn name_for(label: Int) -> Name { Name("name-{label}") }
+
+fn Model.label_of(self, post: Int) -> Int { @names[post].last() else panic("each has a name") }
+
+fn Model.now_called(self, label: Int) -> Int? {
+  [0, 1, 2, 3, 4].find_where(post => @label_of(post) == label)
+}
+
+fn Model.rename(edit self, from: Int, to: Int) -> Refusal? {
+  if @now_called(to) is some(holder) and @names[holder].has(from) { return none }
+  post = @now_called(from) else return :unknown_station
+  if [0, 1, 2, 3, 4].any(other => other != post and @names[other].has(to)) { return :name_taken }
+  @names[post].push(to)
+  none
+}
 
 // The latest order that covers it decides.
 fn Model.is_excluded(self, key: Key) -> Bool {
@@ -135,6 +164,7 @@ fn Model.release(edit self) -> Int? {
     reading: @readings[key],
     neighbors: @neighbors(key),
     tolerance: @tolerance,
+    names: ([key] + @neighbors(key)).map(((post, _)) => Text(name_for(@label_of(post)))),
   }
 
   @last_id
@@ -186,6 +216,29 @@ fn subject_at(key: Key) -> StationHour {
 }
 
 fn key_of(subject: StationHour) -> Key { (Int(subject.station), Int(subject.hour)) }
+
+fn station_at(post: Int, label: Int) -> Station {
+  place = Place { latitude: Latitude(Degrees.units(10_000 * post)), longitude: 0 }
+  Station { name: name_for(label), place }
+}
+
+fn refusal_of_rename(edit real: Dispatcher, from: Int, to: Int) -> Refusal? {
+  real.rename(name_for(from), name_for(to)) catch reason { return reason }
+  none
+}
+
+fn rename_in_both(edit real: Dispatcher, edit model: Model, from: Int, to: Int) {
+  expect refusal_of_rename(edit real, from, to) == model.rename(from, to)
+}
+
+// A name that was never used would add a station, which the model has no post for.
+fn register_again(edit real: Dispatcher, model: Model, post: Post, label: Label) {
+  if model.label_of(post) == label {
+    real.add_station(station_at(post, label))
+  } else if model.names.any(labels => labels.has(label)) {
+    expect real.add_station(station_at(post, label)) fails :name_taken
+  }
+}
 
 fn report_in_both(edit real: Dispatcher, edit model: Model, post: Post, slot: Slot, level: Level) {
   key = (Int(post), model.first_open_hour + slot)
@@ -300,6 +353,9 @@ fn step_both(edit real: Dispatcher, edit model: Model, step: Step) {
     }
     :exclude(post, first, last) => order_both(edit real, edit model, post, first, last, true)
     :include(post, first, last) => order_both(edit real, edit model, post, first, last, false)
+    :rename(post, to) => rename_in_both(edit real, edit model, model.label_of(post), to)
+    :rename_any(from, to) => rename_in_both(edit real, edit model, from, to)
+    :register_again(post, label) => register_again(edit real, model, post, label)
     :hand_out => _ = hand_out_in_both(edit real, edit model)
     :hand_out_all => while hand_out_in_both(edit real, edit model) {}
     :flag(pick, flag) => flag_in_both(edit real, edit model, pick % (model.last_id + 2), flag)
@@ -317,18 +373,21 @@ fn step_both(edit real: Dispatcher, edit model: Model, step: Step) {
 
 // ## Comparing them
 
-fn summary(bundle: Bundle) -> Released {
+fn summary(real: Dispatcher, id: BundleId, bundle: Bundle) -> Released {
+  reply = replies.bundle(real.archive, real.stations, id).trim_prefix("BUNDLE {id} ")
   Released {
     key: key_of(bundle.subject),
     reading: bundle.reading.to_int(:down),
     neighbors: bundle.neighbors.map(other => (Int(other.station), other.reading.to_int(:down))),
     tolerance: bundle.rules.tolerance.to_int(:down),
+    names: reply.lines().map(line => Text(line.cut(' ').0)),
   }
 }
 
 fn expect_same_results(real: Dispatcher, model: Model) {
-  expect Map.of_pairs(real.archive.bundles.map((id, bundle) => (Int(id), summary(bundle))))
-    == model.released
+  expect real.stations.all == [0, 1, 2, 3, 4].map(post => station_at(post, model.label_of(post)))
+  summaries = real.archive.bundles.map((id, bundle) => (Int(id), summary(real, id, bundle)))
+  expect Map.of_pairs(summaries) == model.released
   expect Map.of_pairs(real.archive.flags.map((id, flag) => (Int(id), flag))) == model.flags
   expect real.status() == Status {
     short: Size(model.has_news.size - model.line.size),
@@ -369,10 +428,7 @@ fn expect_same_for(real: Dispatcher, model: Model, key: Key) {
 fn run_both(steps: [Step]) {
   var real = Dispatcher(rules_for(2, 2, 1)), model = Model {}
   real.forget_before(1)
-  for post in 0..5 {
-    place = Place { latitude: Latitude(Degrees.units(10_000 * post)), longitude: 0 }
-    real.add_station(Station { name: stations.Name("post-{post}"), place })
-  }
+  for post in 0..5 { real.add_station(station_at(post, post)) }
 
   for step in steps + [:hand_out_all] {
     step_both(edit real, edit model, step)
@@ -416,4 +472,26 @@ test "it still agrees once exclusions have left some rechecks short" (steps: Lis
     :exclude(3, 1, 1),
   ]
   run_both(opening + steps)
+}
+
+// One station has had three names in bundles, and has taken its first back.
+test "it still agrees once stations have been renamed between releases" (steps: List<Step>) {
+  opening: List<Step> = [
+    :report_everywhere(0, 0),
+    :hand_out,
+    :rename(1, 5),
+    :hand_out,
+    :rename(1, 6),
+    :rename(2, 7),
+    :hand_out,
+    :rename(1, 1),
+  ]
+  run_both(opening + steps)
+}
+
+test "renaming back and forth takes no more room, unless bundles are released in between" {
+  var real = Dispatcher(rules_for(1, 1, 0))
+  real.add_station(station_at(0, 0))
+  for turn in 0..100 { real.rename(name_for(turn % 2), name_for(1 - turn % 2)) }
+  expect real.stations.former_names.size == 1 and real.archive.past_names[0].size == 1
 }
