@@ -20,7 +20,10 @@ const flags: List<Text> = [
 
 fn is_in_range(a: Str, b: Str) -> Bool { 1 <= (position(a) - position(b)).abs() <= 2 }
 
-fn position(name: Str) -> Int { network.find(name) else panic("there's no station {name}") }
+// A station that's renamed gets "-new" after its name.
+fn position(name: Str) -> Int {
+  network.find(name.trim_suffix("-new")) else panic("there's no station {name}")
+}
 
 // What the clients have seen. It outlasts the server's crashes.
 shared type Sightings {
@@ -47,8 +50,9 @@ fn neighbors_in(bundle: Str) -> List<Text> { bundle.lines()[1..].map(line => wor
 fn no_bundle_is_short() -> Bool {
   Seen.bundles.all(bundle => {
     names = neighbors_in(bundle)
-    Set.of(names).size >= min_neighbors
-      and names.all(name => Seen.sent.has(name) and is_in_range(name, station_of(bundle)))
+    Set.of(names.map(name => position(name))).size >= min_neighbors
+      and names.all(name => Seen.sent.has(network[position(name)]))
+      and names.all(name => is_in_range(name, station_of(bundle)))
   })
 }
 
@@ -158,6 +162,46 @@ test "whatever fails, an exclusion or an inclusion is all or nothing, and the re
     for name in network {
       expect neighbors_in(settled_bundle(name))
         == network.filter(other => is_in_range(other, name) and not (excludes and other == "s0"))
+    }
+  })
+}
+
+test "whatever fails, a rename is all or nothing, and no bundle is changed or lost" {
+  scenarios.run(main.main, settings: flags, () => {
+    for at, name in network { expect ask("setup", "STATION {name} 50.{at} 0") == "OK\n" }
+    for name in ["s0", "s1", "s2"] { report(name) }
+    expect work("ann")
+
+    always(no_bundle_is_short, () => {
+      (reply, _, _) = simulate(
+        () => tasks.all(
+          () => ask("operator", "RENAME s1 s1-new"),
+          () => report("s3"),
+          () => tasks.map(["ann", "bo"], worker => work(worker)),
+        )
+      )
+
+      power_loss()
+      start([])
+      answers = (ask("audit", "EXCLUDED s1"), ask("audit", "EXCLUDED s1-new"))
+      if answers == ("OK\n", "ERR unknown_station\n") {
+        expect reply != "OK\n"
+      } else {
+        expect answers == ("ERR unknown_station\n", "OK\n") and reply != "ERR unavailable\n"
+      }
+
+      expect ask("operator", "RENAME s1 s1-new") == "OK\n"
+      if not Seen.confirmed.has("s3") { report("s3") }
+      wait(7s)
+      while work("cy") {}
+    })
+
+    expect ask("audit", "STATION s1 50.1 0") == "ERR name_taken\n"
+    expect ask("audit", "STATUS") == "OK short=0 ready=0 lent=0\n"
+    for bundle in Seen.bundles { expect ask("audit", "SHOW {id_of(bundle)}") == bundle }
+    for name in ["s0", "s1-new", "s2", "s3"] {
+      expect neighbors_in(settled_bundle(name)).map(other => network[position(other)])
+        == network.filter(other => is_in_range(other, name))
     }
   })
 }

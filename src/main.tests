@@ -1232,3 +1232,42 @@ test "a bundle keeps the names that it was released with, even when it's offered
     }
   })
 }
+
+test "of the renames and the registration that want one name at once, only one gets it" {
+  with_mistyped_name(() => {
+    lines = ["RENAME ash oak", "RENAME brich oak", "STATION oak 51 0"]
+    replies = simulate(only: [], () => tasks.map_index(3, i => ask("c{i}", lines[i])))
+    expect replies.sorted() == ["ERR name_taken", "ERR name_taken", "OK"]
+    expect replies.find("OK") is some(winner)
+      and reply_to("STATION oak {["50", "50.1", "51"][winner]} 0") == "OK"
+  })
+}
+
+test "of the clients that rename one station at once, those that chose the first name hear OK" {
+  with_mistyped_name(() => {
+    names = ["birch", "birch", "beech"]
+    replies =
+      simulate(only: [], () => tasks.map_index(3, i => ask("c{i}", "RENAME brich {names[i]}")))
+    winner = names_in(take_next("1 cedar"))[2]
+    expect names.has(winner)
+    expect replies
+      == names.map(name => Text(if name == winner { "OK" } else { "ERR unknown_station" }))
+  })
+}
+
+test "a rename wakes no worker, and one that's refused on a full disk changes nothing" {
+  with_network(() => {
+    report(["ash 10", "birch 11", "cedar 12"])
+    expect ask("worker", "NEXT 60") == ""
+    send(["RENAME ash yew"])
+    set_disk_fault(:full)
+    expect reply_to("RENAME birch oak") == "ERR unavailable"
+    set_disk_fault(:ok)
+    wait(10s)
+    expect receive("worker") == ""
+
+    send(["STATION oak 53 0"])
+    report(["elm 13"])
+    expect names_in(receive("worker")) == ["elm", "yew", "birch", "cedar"]
+  })
+}

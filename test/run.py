@@ -59,6 +59,19 @@ def largest_bundle_survives_a_kill_and_a_shutdown():
         assert len(neighbors) == MAX_STATIONS - 1 - (head[2] != broken)
         assert broken not in [words[0] for words in neighbors]
 
+    # Every station of the full network is renamed, and only the next bundle has the new names.
+    with server("--data", "dense", "--lease", "1h") as process:
+        send_all([f"RENAME {i:032} n{i:031}" for i in range(MAX_STATIONS)])
+        head, *neighbors = renamed = Client().bundle("NEXT 0")
+        assert head[2].startswith("n") and all(words[0].startswith("n") for words in neighbors)
+        stop(process)
+    with server("--data", "dense", "--lease", "1h"):
+        client = Client()
+        assert client.bundle("SHOW 1") == bundle
+        assert client.bundle(f"SHOW {head[1]}") == renamed
+        assert client.ask("EXCLUDED") == f"OK n{broken[1:]}"
+        assert client.ask(f"STATION {broken} 0 0") == "ERR name_taken"
+
     # No other user of this machine can read what's saved.
     saved = files_in("dense")
     assert saved and all(os.stat(path).st_mode & 0o077 == 0 for path in saved), saved
@@ -207,6 +220,7 @@ def a_full_server_takes_flags_and_can_forget():
             assert time.monotonic() < deadline, "the lease never ran out"
             time.sleep(0.1)
         for line in ["STATION extra 0 0", f"REPORT {0:032} {HOUR} 5", "NEXT 0",
+                     f"RENAME {0:032} extra",
                      f"EXCLUDE {0:032} 2020-02-01T00", f"INCLUDE {0:032} 2020-02-01T00"]:
             assert (reply := client.ask(line)) == "ERR unavailable", f"{line}: {reply}"
         assert client.ask("EXCLUDED") == "OK"
