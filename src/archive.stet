@@ -35,6 +35,14 @@ pub type Archive {
 
   claim every _, ids in @by_subject { not ids.is_empty() and is_rising(ids) }
 
+  // A station's past names are in order, and none is for a bundle that's still to come.
+  claim every _, names in @past_names {
+    every j in 0..names.size {
+      names[j].last_bundle <= @last_id
+        and every i in 0..j { names[i].last_bundle < names[j].last_bundle }
+    }
+  }
+
   // **No stray passes.** A flag belongs to a bundle, and is never `good` if the reading strays.
   claim every id, flag in @flags {
     @bundles.get(id) is some(bundle) and not (flag is :good and bundle.strays())
@@ -113,6 +121,18 @@ pub fn Archive.set_flag(edit self, id: BundleId, flag: Flag) {
 
 // Has the bundles so far go on calling a station `name`, which it's giving up.
 pub fn Archive.keep_name(edit self, station: StationId, name: Name) {
+  claim identical(self, Archive { ..old self, past_names: @past_names })
+  claim every id: BundleId {
+    every other: StationId {
+      spec earlier = (old self).name_kept(id, other)
+      if other == station and id <= @last_id and earlier is none {
+        @name_kept(id, other) == name
+      } else {
+        @name_kept(id, other) == earlier
+      }
+    }
+  }
+
   // A name that came and went between two releases is in no bundle.
   if @past_names.get(station)?.last()?.last_bundle == @last_id { return }
   @restore_name(station, PastName { name, last_bundle: @last_id })
@@ -128,8 +148,16 @@ pub fn Archive.restore_name(edit self, station: StationId, past: PastName) {
 
 // What a station was called when a bundle was released, if it has been renamed since.
 pub fn Archive.past_name(self, id: BundleId, station: StationId) -> read Name? {
+  claim result == @name_kept(id, station)
+
   names = try @past_names.get(station)
   names.get(names.partition_point(past => past.last_bundle < id))?.name
+}
+
+// The first name that the station gave up after that bundle was released.
+pub spec fn Archive.name_kept(self, id: BundleId, station: StationId) -> Name? {
+  names = try @past_names.get(station)
+  names[try names.find_where(past => id <= past.last_bundle)].name
 }
 
 // The newest of a station-hour's bundles that has a flag.

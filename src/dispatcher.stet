@@ -49,6 +49,25 @@ pub type Dispatcher {
   claim every method { stations.stay_put(old @stations.all, @stations.all) }
   claim every method except [rename] { (old @stations).all.is_prefix_of(@stations.all) }
 
+  // **No name ever stands for two stations.**
+  claim every method { stations.keeps_owners(old @stations, @stations) }
+
+  // **A bundle keeps the names that it was released with,** which were the stations' names then.
+  claim every method except [restore] {
+    every id, _ in @archive.bundles {
+      every station: StationId {
+        if station < (old @stations).all.size {
+          @name_in(id, station)
+            == if (old @archive).bundles.has(id) {
+              (old self).name_in(id, station)
+            } else {
+              @stations.all[station].name
+            }
+        }
+      }
+    }
+  }
+
   // Only the operator closes an hour to reports.
   claim every method except [restore, forget_before, drop_before] {
     @first_open_hour == old @first_open_hour
@@ -147,7 +166,23 @@ pub fn Dispatcher.add_station(edit self, station: Station) {
 
 // All else knows a station by its id. Only the bundles that are already released keep the old name.
 pub fn Dispatcher.rename(edit self, from: Name, to: Name) {
+  // **A rename makes no work and takes none away.** The queue and the leases are as they were.
+  claim identical(self, Dispatcher { ..old self, stations: @stations, archive: @archive })
+  claim identical(@archive.bundles, old @archive.bundles) and @archive.flags == old @archive.flags
+  claim every subject: StationHour {
+    @lacks_neighbors(subject) == (old self).lacks_neighbors(subject)
+  }
+
+  claim succeeds == (old @stations).accepts_rename(from, to)
+  claim if succeeds { @stations.has_renamed(from, to) }
+  claim if fails or (old @stations).has_renamed(from, to) { identical(self, old self) }
+
   if @stations.rename(from, to) is some(station) { @archive.keep_name(station, from) }
+  prove every subject: StationHour {
+    @lacks_neighbors(subject) == (old self).lacks_neighbors(subject)
+  } by {
+    names_count_for_nothing(old self, self, subject)
+  }
 }
 
 // ## Reports
@@ -911,6 +946,11 @@ pub Dispatcher is state_machine.InRows {
 }
 
 // ## What the type's claims mean
+
+// What a bundle calls a station.
+spec fn Dispatcher.name_in(self, id: BundleId, station: StationId) -> Name? {
+  @archive.name_kept(id, station) else @stations.all.get(station)?.name
+}
 
 // Every reading is queued, has had a bundle or is waiting for neighbors. Any that's waiting really
 // does have too few.

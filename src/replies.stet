@@ -29,6 +29,8 @@ pub fn bundle(released: Archive, network: Stations, id: BundleId) -> Text {
 
 // What a station was called when that bundle was released.
 fn name_in(released: Archive, network: Stations, id: BundleId, station: StationId) -> Str {
+  claim result == (released.name_kept(id, station) else network.all[station].name)
+
   released.past_name(id, station) else network.name_of(station)
 }
 
