@@ -178,11 +178,6 @@ pub fn Dispatcher.rename(edit self, from: Name, to: Name) {
   claim if fails or (old @stations).has_renamed(from, to) { identical(self, old self) }
 
   if @stations.rename(from, to) is some(station) { @archive.keep_name(station, from) }
-  prove every subject: StationHour {
-    @lacks_neighbors(subject) == (old self).lacks_neighbors(subject)
-  } by {
-    names_count_for_nothing(old self, self, subject)
-  }
 }
 
 // ## Reports

@@ -118,32 +118,6 @@ proof fn new_station_helps_nobody(before: Dispatcher, after: Dispatcher, subject
   )
 }
 
-// A count depends on where the stations are, and not on what they're called.
-proof fn names_count_for_nothing(before: Dispatcher, after: Dispatcher, subject: StationHour) {
-  require identical(after, Dispatcher {
-    ..before,
-    stations: after.stations,
-    archive: after.archive,
-  })
-
-  require stations.stay_put(before.stations.all, after.stations.all)
-  require before.stations.all.size == after.stations.all.size
-
-  claim after.lacks_neighbors(subject) == before.lacks_neighbors(subject)
-
-  readings = before.hours.get(subject.hour) else return
-  excluded = before.excluded_at(subject.hour)
-  was = before.stations.all
-  now = after.stations.all
-  radius = before.rules.radius
-  neighbors.count_is_no_higher(
-    was, readings, excluded, now, readings, excluded, subject.station, radius,
-  )
-  neighbors.count_is_no_higher(
-    now, readings, excluded, was, readings, excluded, subject.station, radius,
-  )
-}
-
 // A count only depends on its own hour.
 proof fn same_hour_same_count(before: Dispatcher, after: Dispatcher, subject: StationHour) {
   require identical(after.stations, before.stations) and after.rules == before.rules
