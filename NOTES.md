@@ -27,9 +27,9 @@ Rules 4 and 6 end for an hour when the operator has the server forget or drop it
 - A reading that never gets enough neighbors is never published. One that's flagged `bad` still counts in its neighbors' estimates until it's excluded, since sound readings beside a broken one are flagged `bad` too.
 - A recheck is ready at once, if it has enough neighbors. Data is kept until the operator has it forgotten.
 - Names are case-sensitive. A station can't be moved or removed, so one that moves registers under a new name.
-- A renamed station is the same station, with all of its record. Its former names stay reserved for it for good: `STATION` refuses them, only that station can take one back, and other requests don't know them.
-- A bundle keeps the names that it was released with, in `SHOW` and when it's offered again. A check that was only queued at the rename gets the new name.
-- A `RENAME` is a repeat, and does nothing, if the station that's now called `new` is or ever was called `old`. So once a station has taken `old` back, the same request renames it again.
+- A bundle's names are fixed when it's released, so a check that was only queued at a rename gets the new name. A worker may be offered an overdue bundle with a former name, which `PUBLISHED` and `HISTORY` no longer know.
+- Once a station has taken `old` back, `RENAME old new` is no longer a repeat, and renames it again.
+- Forgetting frees neither former names nor the record of when they were given up. So a server that filled with renames needs more memory.
 - A report's hour is judged once, when the server reads its line. What was confirmed stays and is checked, even if the clock is then set back, but a repeat or a correction is judged afresh. `future_hour` goes before every refusal but `bad_arguments`. Questions about a future hour aren't refused. The hours of `EXCLUDE` and `INCLUDE` are judged in the same way.
 - Future readings that an earlier build saved stay, and `--forget-before` can't be after today. So a server that filled with them needs more memory.
 - Distances are along a sphere, to the nearest meter. A station exactly on the radius is a neighbor, and one on the same spot is weighted as if it were a meter away.

@@ -16,11 +16,11 @@ Weather stations send hourly readings to this server over TCP. Once enough of a 
 | `--forget-before` | | A date, such as 2026-12-01. Earlier hours are deleted and closed to reports, for good. One that workers haven't finished is kept until a later start with this option |
 | `--drop-unfinished` | | Takes no value, and needs `--forget-before`. That start deletes every hour before the date, even one that workers haven't finished |
 
-There's no sign-in, so listen only where you trust every caller. Stop the server with SIGTERM before you start a new build on its data. Once `EXCLUDE` has been used, a build from before the reject list may refuse that data.
+There's no sign-in, so listen only where you trust every caller. Stop the server with SIGTERM before you start a new build on its data. Once `EXCLUDE` or `RENAME` has been used, a build from before that request may refuse the data.
 
-Don't register one sensor twice. Two names on one spot are two stations, and each is the other's nearest neighbor, so the sensor would pass its own check.
+Don't register one sensor twice. Two names on one spot are two stations, and each is the other's nearest neighbor, so the sensor would pass its own check. To change a name, use `RENAME`.
 
-Everything is kept in memory as well as on disk, at about 1 KB for a bundle with 20 neighbors. Each recheck is another bundle, so allow for ten or more to a reading if reports trickle in. When memory runs short (`STET_MEMORY` sets the limit), `STATION`, `REPORT`, `EXCLUDE`, `INCLUDE` and `NEXT` get `ERR unavailable`. Don't lower the limit to near what the data takes, or the server will listen but not answer. That can also happen if looser rules make a nearly full server's backlog ready all at once.
+Everything is kept in memory as well as on disk, at about 1 KB for a bundle with 20 neighbors. Each recheck is another bundle, so allow for ten or more to a reading if reports trickle in. When memory runs short (`STET_MEMORY` sets the limit), `STATION`, `RENAME`, `REPORT`, `EXCLUDE`, `INCLUDE` and `NEXT` get `ERR unavailable`. Don't lower the limit to near what the data takes, or the server will listen but not answer. That can also happen if looser rules make a nearly full server's backlog ready all at once.
 
 ### Getting a full server going again
 Stop it, and start it in one of these ways:
@@ -63,6 +63,7 @@ Each request is a line of words. Here the client's lines are marked with `>`.
 | Request | What it does |
 |-|-|
 | `STATION name latitude longitude` | Registers a station, up to 10,000 in all. A name has up to 32 letters, digits, `-` or `_`. Degrees have up to six decimals |
+| `RENAME old new` | Gives a station a new name. It keeps its position, readings, results, exclusions and place in the order of registration |
 | `REPORT name hour reading` | Records a reading, or corrects an earlier one. The hour is in UTC, and one that's later than the next by the server's clock gets `ERR future_hour`. A reading has up to two decimals, and is within ±1,000,000. A server checks one quantity, in any unit |
 | `NEXT seconds` | Waits that long in line for a bundle, or replies `NONE`. The bundle has every neighbor that has reported by then and isn't excluded, one on each line. `check` is 2 or more for a recheck |
 | `FLAG id good`, `suspect` or `bad` | Returns a bundle's flag, which is final |
@@ -75,7 +76,14 @@ Each request is a line of words. Here the client's lines are marked with `>`.
 | `EXCLUDED name` | Lists the station's excluded spans, earliest first, as in `OK 2027-01-05T18..2027-01-05T21 2027-01-06T03..`. Hours that are closed to reports are left out |
 | `EXCLUDED` | Lists the stations that have such a span, in the order that they registered |
 
-A change is on disk before its reply is sent, and it's safe to repeat a `STATION`, `REPORT`, `FLAG`, `EXCLUDE` or `INCLUDE`. A refusal is `ERR` and one of the words in [src/refusal.stet](src/refusal.stet). If the disk or the memory is at fault, the word is `unavailable` when nothing was done, and `unconfirmed` when it may have been. The connection is closed after `ERR unknown_command`, and after `ERR line_too_long` for a line of over 256 bytes.
+A change is on disk before its reply is sent, and it's safe to repeat a `STATION`, `RENAME`, `REPORT`, `FLAG`, `EXCLUDE` or `INCLUDE`. A refusal is `ERR` and one of the words in [src/refusal.stet](src/refusal.stet). If the disk or the memory is at fault, the word is `unavailable` when nothing was done, and `unconfirmed` when it may have been. The connection is closed after `ERR unknown_command`, and after `ERR line_too_long` for a line of over 256 bytes.
+
+### When a name is wrong
+After `RENAME old new`, the station goes by `new` in requests, in `EXCLUDED` and in each new bundle. `PUBLISHED` and `HISTORY` answer under `new` for its earlier hours too. A bundle that was already released keeps its names, in `SHOW` and when it's offered again.
+
+A former name stays reserved for its station, even after `--forget-before`, since a logger may go on using it. `STATION` with it gets `ERR name_taken`, and other requests treat it as never registered. Only that station can take it back. A former name doesn't count toward the 10,000 stations.
+
+If the station that's now called `new` is or ever was called `old`, the reply is `OK` and nothing changes. Otherwise a refusal changes nothing, and is the first of these that applies: `bad_arguments`; `unknown_station`, if no station is now called `old`; and `name_taken`, if `new` is or ever was another station's name.
 
 ### When a sensor is broken
 A stuck sensor drags its neighbors' estimates with it, and a `bad` flag doesn't stop that. `EXCLUDE` it from the hour that it broke. Its readings are then nobody's neighbor, and don't count toward `--min-neighbors`. Each station-hour whose newest bundle used one gets a recheck. If that leaves too few neighbors, `STATUS` counts it as short until it has enough, and meanwhile its earlier result is published with `recheck=yes`.
@@ -87,7 +95,10 @@ Both requests change nothing when they're refused, and give the first of these t
 ## What's proved
 - A bundle is released only with at least the configured number of neighbors. Each is another station within the radius, with its latest reading for that hour. None is excluded or counted twice, and no other is left out. A distance is the same in both directions, but that it's the true one is only tested.
 - A bundle's weights are positive and sum to exactly one, and its estimate lies between the lowest and highest of its neighbors' readings. That the estimate matches the textbook formula is only tested.
-- No report, flag, hand-out, exclusion, inclusion or new rule changes a released bundle or a flag that was given. Of those, only a report changes a reading. No station is moved or renamed. `--forget-before` leaves the readings, bundles and flags of later hours alone, and without `--drop-unfinished` it keeps any bundle that has no flag yet.
+- No report, flag, hand-out, exclusion, inclusion, rename or new rule changes a released bundle or a flag that was given. Of those, only a report changes a reading. No station is moved or removed. `--forget-before` leaves the readings, bundles and flags of later hours alone, and without `--drop-unfinished` it keeps any bundle that has no flag yet.
+- No name ever stands for two stations, even once hours are forgotten or dropped. A former name can't be registered, and finds no station.
+- Only `RENAME` changes a name, and only that of the station that was called `old`. It's accepted just if it's a repeat, or if a station is called `old` and no other ever had `new`. A repeat or a refusal changes nothing. No rename changes the queue or its order, what's short of neighbors, a lease or an exclusion.
+- The names that are looked up for a bundle are those that its stations had when it was released, whatever is renamed later.
 - A drop is only ordered when `--drop-unfinished` is given, and for the date of `--forget-before`. It leaves no reading, check or bundle of an earlier hour. Later hours keep their readings, bundles, flags, leases and order in the queue, and the numbering of bundles carries on.
 - No report is passed on to be saved if its hour begins more than an hour after the time that the clock has just given, and nor is an `EXCLUDE` or `INCLUDE` that names such an hour. That all others get through is only tested.
 - Only `--forget-before` closes hours to reports, and only those before its date.
@@ -103,11 +114,11 @@ Both requests change nothing when they're refused, and give the first of these t
 These proofs are about the state in memory, and each command that changes it, if it doesn't panic. But for the two on when a drop or a request's hour is passed on, they stop at the code that parses a request, passes it on and words the reply. They also stop at saving and loading the state. A bundle that's loaded is checked at run time for its number of neighbors, its weights and the range of its estimate.
 
 ## What's only tested
-- The order of the queue, that a lease doesn't end early, which old hours are forgotten, the count that a drop logs, the rest of `recheck=`, `STATUS`, that an exclusion takes what it leaves short out of the queue at once and queues nothing needless, and that a snapshot loads as it was saved. These are compared with a plain model, which also covers releasing, flagging and publishing.
-- That confirmed changes survive kills, power cuts and a failing disk. That simulation also checks at every step that no worker holds a bundle that's short of neighbors. Another has an exclusion or an inclusion race with reports and workers.
-- That a released bundle reads the same, and is judged by its own tolerance, after a restart with new options.
+- The order of the queue, that a lease doesn't end early, which old hours are forgotten, the count that a drop logs, the rest of `recheck=`, `STATUS`, that an exclusion takes what it leaves short out of the queue at once and queues nothing needless, which refusal a rename gets, that a bundle's reply has the right names, and that a snapshot loads as it was saved. These are compared with a plain model, which also covers releasing, flagging and publishing.
+- That confirmed changes survive kills, power cuts and a failing disk. That simulation also checks at every step that no worker holds a bundle that's short of neighbors. Others have an exclusion, an inclusion or a rename race with reports and workers.
+- That a released bundle reads the same, and is judged by its own tolerance, after a restart with new options. That renames, former names and a bundle's names outlast a restart.
 - Parsing, the options, the order of refusals, the wording of replies and the lists that `EXCLUDED` gives, that waiting workers are woken in order, that `NEXT` gets a bundle if there's one to spare, and that the leases are checked as time passes.
-- The built server, with 10,000 stations in one bundle, with 50 workers at once, and with new rules for a backlog of 10,000 readings. Also with one exclusion for 25,000 hours, which changes nothing if it outgrows the memory.
+- The built server, with 10,000 stations in one bundle, with all of those renamed, with 50 workers at once, and with new rules for a backlog of 10,000 readings. Also with one exclusion for 25,000 hours, which changes nothing if it outgrows the memory.
 - The built server when memory is short. It still starts with new rules, takes back overdue bundles, accepts flags and forgets old hours.
 - That a full server goes again on the same memory with `--drop-unfinished`, whether it filled with queued checks, readings that are short of neighbors or unflagged bundles. A crash during a drop leaves all of it done or none.
 - That a confirmed report outlasts a restart with the clock set back.
