@@ -176,6 +176,9 @@ pub fn Dispatcher.rename(edit self, from: Name, to: Name) {
   claim succeeds == (old @stations).accepts_rename(from, to)
   claim if succeeds { @stations.has_renamed(from, to) }
   claim if fails or (old @stations).has_renamed(from, to) { identical(self, old self) }
+  claim every id, station in old @stations.all {
+    station.name == from or @stations.all[id] == station
+  }
 
   if @stations.rename(from, to) is some(station) { @archive.keep_name(station, from) }
 }
