@@ -93,25 +93,44 @@ The excluded readings are still checked and published, so you can see when the s
 Both requests change nothing when they're refused, and give the first of these that applies: `bad_arguments`, which includes a `last` before `first`; `future_hour`, if either hour is too late for a report; `unknown_station`; and `forgotten`, if `first` is closed to reports. An exclusion outlasts restarts and new options, and goes when its hour is forgotten or dropped.
 
 ## What's proved
-- A bundle is released only with at least the configured number of neighbors. Each is another station within the radius, with its latest reading for that hour. None is excluded or counted twice, and no other is left out. A distance is the same in both directions, but that it's the true one is only tested.
-- A bundle's weights are positive and sum to exactly one, and its estimate lies between the lowest and highest of its neighbors' readings. That the estimate matches the textbook formula is only tested.
-- No report, flag, hand-out, exclusion, inclusion, rename or new rule changes a released bundle or a flag that was given. Of those, only a report changes a reading. No station is moved or removed. `--forget-before` leaves the readings, bundles and flags of later hours alone, and without `--drop-unfinished` it keeps any bundle that has no flag yet.
-- No name ever stands for two stations, even once hours are forgotten or dropped. A former name can't be registered, and finds no station.
-- Only `RENAME` changes a name, and only that of the station that was called `old`. It's accepted just if it's a repeat, or if a station is called `old` and no other ever had `new`. A repeat or a refusal changes nothing. No rename changes the queue or its order, what's short of neighbors, a lease or an exclusion.
-- The names that are looked up for a bundle are those that its stations had when it was released, whatever is renamed later.
-- A drop is only ordered when `--drop-unfinished` is given, and for the date of `--forget-before`. It leaves no reading, check or bundle of an earlier hour. Later hours keep their readings, bundles, flags, leases and order in the queue, and the numbering of bundles carries on.
-- No report is passed on to be saved if its hour begins more than an hour after the time that the clock has just given, and nor is an `EXCLUDE` or `INCLUDE` that names such an hour. That all others get through is only tested.
-- Only `--forget-before` closes hours to reports, and only those before its date.
-- A new or corrected report that's accepted queues a recheck of that hour's released bundles, for its own station and for each of its neighbors. A correction also queues one wherever the newest bundle used the old reading, even if the radius has shrunk since. There are two exceptions. An excluded reading queues only its own check. And once an hour has had an excluded reading, a recheck that has too few neighbors waits for them instead.
-- `EXCLUDE` and `INCLUDE` change the reject list for just that station and span, or change nothing if the span begins in a closed hour. Nothing else changes the list, but for closing hours. A reading in an open hour is excluded just if the list says so, and one in a closed hour stays as it was.
-- If a station-hour's newest bundle has a neighbor that's now excluded, its recheck is queued or is waiting for neighbors. A result with such a neighbor is always found to be awaiting a recheck. Including a reading again leaves each station-hour near it queued, or waiting because it has too few neighbors.
-- A check or a recheck stays queued until its bundle is released. Apart from a drop, the one exception is that stricter rules or an exclusion may leave it short of neighbors. It then waits until it has enough again, or until its hour is forgotten.
-- Every reading is queued, has had a bundle, or is waiting because it really has too few neighbors.
-- Every bundle that has no flag is lent to a worker or is on offer again. A check of the leases takes back all that have run out. A hand-out starts a lease, never gives a bundle that's flagged or still lent, and only comes up empty if nothing is queued or on offer.
-- Only a worker's `FLAG` gives a bundle a flag, and a reading that strays never has the flag `good`.
-- The bundle that's published for a station-hour is its own, and is the newest of its own that has a flag. If any has one, it's published.
+The proofs are about the state in memory, and each command that changes it, if it doesn't panic. Reading the options and requests, passing them on, wording the replies, and saving and loading are only tested, except where a rule below says otherwise. Any change may still be refused when the memory or the disk is short.
 
-These proofs are about the state in memory, and each command that changes it, if it doesn't panic. But for the two on when a drop or a request's hour is passed on, they stop at the code that parses a request, passes it on and words the reply. They also stop at saving and loading the state. A bundle that's loaded is checked at run time for its number of neighbors, its weights and the range of its estimate.
+Bundles:
+- A bundle is released only with at least the configured number of neighbors. They're all the other stations within the radius that have reported for that hour and aren't excluded, each once and with its latest reading. Measuring distances, which decides who's within the radius, is only tested, though a distance is proved to be the same both ways.
+- A bundle's weights are positive and sum to exactly one, and its estimate lies between the lowest and highest of its neighbors' readings. That the estimate matches the textbook formula is only tested.
+- A released bundle and its flag never change, until their hour is forgotten or dropped. Only a report changes a reading.
+- A bundle that's loaded from disk is checked at run time for its number of neighbors, its weights and the range of its estimate.
+
+Checks and rechecks:
+- Every reading is queued, has had a bundle, or is waiting because it really has too few neighbors.
+- A new or corrected report queues a recheck for its own station and each of its neighbors, where they've had a bundle for that hour. A correction also queues one wherever the newest bundle used the old reading, even if the radius has shrunk since. That `PUBLISHED` then says `recheck=yes` is only tested.
+- Exclusions make two exceptions to that. An excluded reading queues only its own check. And once an hour has had an excluded reading, a recheck that has too few neighbors waits for them.
+- A check or a recheck stays queued until its bundle is released or its hour is dropped. But if stricter rules or an exclusion leave it short of neighbors, it waits until it has enough again, or until its hour is forgotten.
+
+Workers and flags:
+- Every bundle that has no flag is lent to a worker or is on offer again. Each time that the leases are looked at, all that have run out are taken back. That none is taken back early is only tested.
+- A bundle that's handed out gets a lease, and is never one that's flagged or still lent. A hand-out only comes up empty if nothing is on offer and nothing in the queue has enough neighbors. The line in which `NEXT` waits for its hand-out is only tested.
+- Only `FLAG` gives a bundle a flag, and a reading that strays never has the flag `good`.
+- A station-hour is published as soon as one of its own bundles has a flag, and with the newest that has one.
+
+Exclusions:
+- `EXCLUDE` and `INCLUDE` change just that station's exclusions for that span, and change nothing if the span begins in an hour that's closed to reports.
+- Nothing else excludes or includes a reading. Once its hour is closed, it stays as it was.
+- If a station-hour's newest bundle has a neighbor that's now excluded, its recheck is queued or is waiting for neighbors. A published result with such a neighbor always counts as awaiting a recheck.
+- When a reading is included again, each station within the radius that has reported for that hour gets a check, which is queued or is waiting for neighbors.
+
+Stations and names:
+- No station is moved or removed.
+- No name ever stands for two stations, even once hours are forgotten or dropped. A former name can't be registered, and finds no station.
+- Only `RENAME old new` changes a name, and only that of the station called `old`. It's accepted if a station is called `old` and no other ever had `new`, or if it's a repeat, and is refused otherwise. A repeat or a refusal changes nothing.
+- No rename changes the queue or its order, what's short of neighbors, a lease or an exclusion.
+- A bundle keeps the names that its stations had when it was released.
+
+Old and future hours:
+- Only `--forget-before` closes hours to reports, and only those before its date. It leaves the readings, bundles and flags of later hours alone. Without `--drop-unfinished`, it also keeps every queued check and every bundle that has no flag yet.
+- Unfinished hours are only dropped when `--drop-unfinished` is given, and only before the date of `--forget-before`. This is proved from the options as they were read.
+- A drop leaves no reading, check or bundle of an earlier hour. Later hours keep their leases and their order in the queue, and the numbering of bundles carries on.
+- No `REPORT`, `EXCLUDE` or `INCLUDE` is passed on to be saved if it names an hour later than the next one, by the server's clock. That all others get through is only tested.
 
 ## What's only tested
 - The order of the queue, that a lease doesn't end early, which old hours are forgotten, the count that a drop logs, the rest of `recheck=`, `STATUS`, that an exclusion takes what it leaves short out of the queue at once and queues nothing needless, which refusal a rename gets, that a bundle's reply has the right names, and that a snapshot loads as it was saved. These are compared with a plain model, which also covers releasing, flagging and publishing.
