@@ -1105,6 +1105,78 @@ test "a bundle that's out when its neighbor is excluded is offered again, and is
   })
 }
 
+// ## Late reports under a narrower radius
+
+const mistyped_flags: List<Text> = pair_flags + ["--radius", "50"]
+
+// Cedar is a kilometer from ash, and birch is over 30 km from both.
+fn with_close_pair(scene: fn()) {
+  with_server(() => {
+    start(pair_flags)
+    send(["STATION ash 50 0", "STATION birch 50.3 0", "STATION cedar 49.99 0"])
+    scene()
+  })
+}
+
+fn awaiting_recheck(names: [Str]) -> List<Str> {
+  names.filter(name => reply_to("PUBLISHED {name} T09").ends_with(" recheck=yes"))
+}
+
+fn report_late_under_the_wrong_radius() {
+  send(["REPORT ash T09 10", "REPORT birch T09 10"])
+  for bundle in ["1 birch", "2 ash"] { _ = take_next(bundle) }
+  send(["FLAG 1 good", "FLAG 2 good"])
+
+  start(mistyped_flags)
+  send(["REPORT cedar T09 30"])
+  expect reply_to("PUBLISHED ash T09") == "OK reading=10.00 flag=good bundle=2 recheck=yes"
+  expect reply_to("NEXT 0") == "NONE"
+  expect_status("short=3 ready=0 lent=0")
+}
+
+fn put_the_radius_right() {
+  kill()
+  start(pair_flags)
+  expect_status("short=0 ready=3 lent=0")
+  bundles = [3, 4, 5].map(id => take_next("{id}"))
+  for wanted in [
+    "ash T09 check=2 reading=10.00 estimate=29.35",
+    "birch T09 check=2 reading=10.00 estimate=19.84",
+    "cedar T09 check=1 reading=30.00 estimate=10.00",
+  ] {
+    expect bundles.any(bundle => bundle.contains(" {wanted} tolerance=5.00 strays=yes "))
+  }
+
+  send(["FLAG 3 bad", "FLAG 4 bad", "FLAG 5 bad"])
+}
+
+test "a late report rechecks the bundles whose own radius reaches it, and no others" {
+  with_close_pair(() => {
+    report_late_under_the_wrong_radius()
+    put_the_radius_right()
+
+    start(pair_flags + ["--radius", "100000"])
+    expect_status("short=0 ready=0 lent=0")
+    start(mistyped_flags)
+    send(["STATION dale 50.6 0", "REPORT dale T09 10"])
+    expect awaiting_recheck(["ash", "birch", "cedar"]) == ["birch"]
+  })
+}
+
+test "an excluded reading rechecks the bundles whose radius reaches it once it's included" {
+  with_close_pair(() => {
+    send(["EXCLUDE cedar T09", "REPORT ash T09 10", "REPORT birch T09 10", "REPORT cedar T09 30"])
+    for id in 1..=3 { _ = take_next("{id}") }
+    send(["FLAG 1 good", "FLAG 2 good", "FLAG 3 bad"])
+
+    start(mistyped_flags)
+    send(["REPORT cedar T09 31"])
+    expect awaiting_recheck(["ash", "birch"]).is_empty()
+    send(["INCLUDE cedar T09"])
+    expect awaiting_recheck(["ash", "birch"]) == ["ash", "birch"]
+  })
+}
+
 // ## Renaming
 
 // Birch's name was mistyped. All three stations are ready for a worker.
