@@ -13,7 +13,7 @@ import ./refusal { Refusal }
 import ./reject_list { RejectList }
 import ./spans { Span }
 import ./stations { Name, Station, StationId, Stations }
-import ./units { Hour, Reading }
+import ./units { Distance, Hour, Reading }
 
 pub type Dispatcher {
   pub readonly rules: Rules,
@@ -118,6 +118,14 @@ pub type Dispatcher {
 
   claim every method except [restore] {
     if (old self).rechecks_exclusions() { @rechecks_exclusions() }
+  }
+
+  // **No late reading is overlooked,** whatever the rules have become. Saved data may have some
+  // that an earlier build overlooked, but no command adds to those.
+  claim every method except [restore] {
+    if (old self).tracks_every_reading() and (old self).rechecks_exclusions() {
+      overlooks_no_more(old self, self)
+    }
   }
 
   // **No bundle is abandoned.** `release` is exempt because `hand_out` lends its bundle next.
@@ -856,6 +864,13 @@ pub fn Dispatcher.awaits_recheck(self, subject: StationHour) -> Bool {
     not @has_excluded_neighbor(@archive.bundles[id])
   }
 
+  // Nor does it lack a reading that its radius reaches, unless that has been overlooked.
+  claim if not result and @archive.published(subject) is some(id) {
+    every station: StationId {
+      if @lacks_reading(@archive.bundles[id], station) { @overlooks(id, station) }
+    }
+  }
+
   @backlog.is_queued(subject)
     or @backlog.short.has(subject)
     or @archive.history(subject).last() != @archive.published(subject)
@@ -998,6 +1013,40 @@ spec fn Dispatcher.has_excluded_neighbor(self, bundle: Bundle) -> Bool {
   any neighbor in bundle.neighbors {
     @is_excluded(StationHour { ..bundle.subject, station: neighbor.station })
   }
+}
+
+spec fn overlooks_no_more(before: Dispatcher, after: Dispatcher) -> Bool {
+  every id, _ in after.archive.bundles {
+    every station: StationId {
+      if after.overlooks(id, station) { before.overlooks(id, station) }
+    }
+  }
+}
+
+// Whether a station-hour's newest bundle lacks that station's reading, and no recheck is pending.
+spec fn Dispatcher.overlooks(self, id: BundleId, station: StationId) -> Bool {
+  @archive.bundles.get(id) is some(bundle)
+    and @archive.is_newest(id, bundle)
+    and @lacks_reading(bundle, station)
+    and not @backlog.has(bundle.subject)
+}
+
+// Whether a bundle is without another station's reading that's within its radius and isn't
+// excluded.
+spec fn Dispatcher.lacks_reading(self, bundle: Bundle, station: StationId) -> Bool {
+  source = StationHour { ..bundle.subject, station }
+  source != bundle.subject
+    and @reading_of(source) is not none
+    and not @is_excluded(source)
+    and @are_within(bundle.subject.station, station, bundle.rules.radius)
+    and not has_neighbor(bundle, source)
+}
+
+spec fn Dispatcher.are_within(self, center: StationId, other: StationId, radius: Distance) -> Bool {
+  center < @stations.all.size
+    and other < @stations.all.size
+    and places.measured_within(@stations.all[center].place, @stations.all[other].place, radius)
+      is not none
 }
 
 // The bundles that are with a worker, or are on offer again, are just those that have no flag.

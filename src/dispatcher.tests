@@ -42,6 +42,7 @@ data Released {
   key: Key,
   reading: Int,
   neighbors: List<(Int, Int)>,
+  reach: Int,
   tolerance: Int,
   names: List<Text>,  // Its own, and then its neighbors'.
 }
@@ -163,6 +164,7 @@ fn Model.release(edit self) -> Int? {
     key,
     reading: @readings[key],
     neighbors: @neighbors(key),
+    reach: @reach,
     tolerance: @tolerance,
     names: ([key] + @neighbors(key)).map(((post, _)) => Text(name_for(@label_of(post)))),
   }
@@ -379,6 +381,7 @@ fn summary(real: Dispatcher, id: BundleId, bundle: Bundle) -> Released {
     key: key_of(bundle.subject),
     reading: bundle.reading.to_int(:down),
     neighbors: bundle.neighbors.map(other => (Int(other.station), other.reading.to_int(:down))),
+    reach: Int(bundle.rules.radius) / 1_200,
     tolerance: bundle.rules.tolerance.to_int(:down),
     names: reply.lines().map(line => Text(line.cut(' ').0)),
   }
@@ -415,12 +418,19 @@ fn expect_same_for(real: Dispatcher, model: Model, key: Key) {
     == (key.1 >= model.first_open_hour and model.is_excluded(key))
 
   // Whatever the rule for rechecks is, a result that's called settled has only the latest readings,
-  // and no neighbor that's excluded.
+  // and no neighbor that's excluded. It has every other reading that its own radius reaches.
   if newest_flagged is some(id) and not real.awaits_recheck(subject_at(key)) {
     settled = model.released[id]
     expect settled.reading == model.readings[key]
     for (post, reading) in settled.neighbors {
       expect reading == model.readings[(post, key.1)] and not model.is_excluded((post, key.1))
+    }
+
+    for post in 0..5 {
+      other = (post, key.1)
+      if 1 <= (post - key.0).abs() <= settled.reach and not model.is_excluded(other) {
+        expect model.readings.get(other) == settled.neighbors.first_where(used => used.0 == post)?.1
+      }
     }
   }
 }
@@ -470,6 +480,22 @@ test "it still agrees once exclusions have left some rechecks short" (steps: Lis
     :exclude(1, 0, none),
     :hand_out,
     :exclude(3, 1, 1),
+  ]
+  run_both(opening + steps)
+}
+
+// Two readings are missing from the results, of which one is excluded. The radius then shrinks.
+test "it still agrees once the radius is narrower than that of some results" (steps: List<Step>) {
+  opening: List<Step> = [
+    :configure(3, 1, 1),
+    :exclude(4, 0, none),
+    :report(1, 0, 0),
+    :report(2, 0, 0),
+    :report(3, 0, 0),
+    :report(4, 0, 0),
+    :hand_out_all,
+    :flag_all(:good),
+    :configure(1, 1, 1),
   ]
   run_both(opening + steps)
 }
