@@ -18,6 +18,7 @@ None.
 12. Where nothing was ever excluded, the reject list makes no difference to any other request's answer.
 13. No name ever stands for two stations.
 14. A rename makes no work for a worker and takes none away, and the queue keeps its order.
+15. No result is published with `recheck=no` while its bundle lacks a late reading that isn't excluded and is within the radius that the bundle was released under. A recheck that an earlier build already missed is exempt.
 
 Rules 4 and 6 end for an hour when the operator has the server forget or drop it.
 
@@ -34,11 +35,12 @@ Rules 4 and 6 end for an hour when the operator has the server forget or drop it
 - Future readings that an earlier build saved stay, and `--forget-before` can't be after today. So a server that filled with them needs more memory.
 - Distances are along a sphere, to the nearest meter. A station exactly on the radius is a neighbor, and one on the same spot is weighted as if it were a meter away.
 - Weights are whole billionths, so equally distant neighbors can differ by one. An estimate is rounded to a hundredth, with a half going up. A reading exactly `--tolerance` away doesn't stray.
-- First checks and rechecks share one queue, in the order that they became ready. A report queues its own station first, and then its neighbors in the order that they registered. What one `EXCLUDE` or `INCLUDE` makes ready joins earliest hour first, and then in the order that the stations registered. What's queued and still ready keeps its place, and what an exclusion leaves short loses it. Those that new options free join in no set order. Overdue bundles go before both, oldest first.
+- First checks and rechecks share one queue, in the order that they became ready. A report queues its own station first, and then its neighbors in the order that they registered. What one `EXCLUDE` or `INCLUDE` makes ready joins earliest hour first, and then in the order that the stations registered, except that an `INCLUDE` puts each hour's neighbors before those that are out of range. What's queued and still ready keeps its place, and what an exclusion leaves short loses it. Those that new options free join in no set order. Overdue bundles go before both, oldest first.
 - Any connection may flag a bundle, even after its lease has run out. The first flag stands.
 - A lease isn't ended by a disconnect or a restart. It's ended early if the clock is set back to a whole lease or more before it began.
-- New `--radius`, `--min-neighbors` and `--tolerance` values apply to bundles that are released from then on, and to which bundles a late report rechecks. They don't queue rechecks by themselves. A correction also rechecks each station-hour whose newest bundle used the old reading, even if it's now out of range. Those join the queue after the neighbors.
-- Excluding a reading rechecks each other station-hour whose newest bundle used it, even if it's now out of range. Including it again rechecks those within today's radius, as a late report does. Neither rechecks its own station, and neither does anything in an hour that the station hasn't reported for.
+- New `--radius`, `--min-neighbors` and `--tolerance` values apply to bundles that are released from then on. They don't queue rechecks by themselves.
+- A late report rechecks the neighbors within today's radius, and each other station-hour whose newest bundle was released under a radius that reaches it. A correction also rechecks each one whose newest bundle used the old reading. Those that are out of today's range join the queue after the neighbors, in the order that they registered, and are released under the rules then in force.
+- Excluding a reading rechecks each other station-hour whose newest bundle used it, even if it's now out of range. Including it again rechecks what a late report would. Neither rechecks its own station, and neither does anything in an hour that the station hasn't reported for.
 - Reporting or correcting an excluded reading queues only its own check. It's rechecked like any other when its neighbors change.
 - A bundle that was released before one of its neighbors was excluded is still offered again, unchanged, if its lease runs out.
 - An exclusion holds in an unfinished hour that `--forget-before` keeps, where it can't be listed or lifted. It goes when its hour is forgotten or dropped.

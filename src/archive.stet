@@ -3,7 +3,7 @@ import bytes { Bytes }
 import ./bundles { Bundle, StationHour }
 import ./refusal { Refusal }
 import ./stations { Name, StationId }
-import ./units { Hour }
+import ./units { Distance, Hour }
 
 pub type BundleId = distinct Int  // They count from 1, in the order of release.
 
@@ -19,6 +19,7 @@ pub type Archive {
   pub readonly flags: Map<BundleId, Flag> = Map(),
   pub readonly last_id: BundleId = 0,
   by_subject: Map<StationHour, List<BundleId>> = Map(),
+  widest: Map<Hour, Distance> = Map(),
   pub readonly past_names: Map<StationId, List<PastName>> = Map(),  // Oldest first.
 }
   claim every id, _ in @bundles { id <= @last_id }
@@ -34,6 +35,10 @@ pub type Archive {
   }
 
   claim every _, ids in @by_subject { not ids.is_empty() and is_rising(ids) }
+
+  claim every _, bundle in @bundles {
+    @widest.get(bundle.subject.hour) is some(radius) and bundle.rules.radius <= radius
+  }
 
   // A station's past names are in order, and none is for a bundle that's still to come.
   claim every _, names in @past_names {
@@ -78,6 +83,7 @@ pub fn Archive.restore(edit self, id: BundleId, take bundle: Bundle) {
 
   @last_id = max(@last_id, id)
   @by_subject.get_or_insert(bundle.subject, []).push(id)
+  @widest[bundle.subject.hour] = max(@widest_radius(bundle.subject.hour), bundle.rules.radius)
   @bundles[id] = bundle
 }
 
@@ -100,6 +106,7 @@ pub fn Archive.forget(edit self, hours: Set<Hour>) {
   @bundles.retain((_, bundle) => not hours.has(bundle.subject.hour))
   @flags.retain((id, _) => @bundles.has(id))
   @by_subject.retain((subject, _) => not hours.has(subject.hour))
+  @widest.retain((hour, _) => not hours.has(hour))
   @bundles.shrink_to_fit()
   @flags.shrink_to_fit()
   @by_subject.shrink_to_fit()
@@ -192,6 +199,25 @@ pub fn Archive.has_used(self, subject: StationHour, station: StationId) -> Bool 
 
   newest = @by_subject.get(subject)?.last() else return false
   @bundles[newest].neighbors.any(neighbor => neighbor.station == station)
+}
+
+// The radius that a station-hour's newest bundle was released under.
+pub fn Archive.newest_radius(self, subject: StationHour) -> Distance? {
+  claim every id, bundle in @bundles {
+    if bundle.subject == subject and @is_newest(id, bundle) { result == bundle.rules.radius }
+  }
+
+  newest = try @by_subject.get(subject)?.last()
+  @bundles[newest].rules.radius
+}
+
+// No bundle for that hour was released under a wider one.
+pub fn Archive.widest_radius(self, hour: Hour) -> Distance {
+  claim every _, bundle in @bundles {
+    if bundle.subject.hour == hour { bundle.rules.radius <= result }
+  }
+
+  @widest.get(hour) else 0
 }
 
 pub spec fn Archive.is_newest(self, id: BundleId, bundle: Bundle) -> Bool {

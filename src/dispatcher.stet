@@ -195,8 +195,9 @@ pub fn Dispatcher.rename(edit self, from: Name, to: Name) {
 
 // A second report for a station-hour corrects the first. Repeating one does nothing, so a client
 // can safely retry. Any other report needs a new bundle for its own station and for each neighbor,
-// which is a recheck for those that have had one. A correction also rechecks whatever used the
-// reading that it replaces. An excluded reading only needs its own bundle.
+// which is a recheck for those that have had one. It also rechecks each bundle whose own radius
+// reaches it, and a correction rechecks whatever used the reading that it replaces. An excluded
+// reading only needs its own bundle.
 pub fn Dispatcher.report(edit self, subject: StationHour, reading: Reading) {
   claim succeeds == (subject.hour >= @first_open_hour)
   claim if succeeds { @reading_of(subject) == reading }
@@ -262,7 +263,7 @@ pub fn Dispatcher.report(edit self, subject: StationHour, reading: Reading) {
     prove @is_scheduled(other) or recorded.backlog.short.has(other)
   }
 
-  if replaced is not none { @recheck_users_of(subject) }
+  if replaced is not none or @has_wider_bundles(subject.hour) { @recheck_outdated_by(subject) }
 }
 
 // Schedules each station-hour that has `source` as a neighbor, even one that's excluded itself.
@@ -298,28 +299,52 @@ fn Dispatcher.schedule_near(edit self, source: StationHour) {
   }
 }
 
-// Schedules each station-hour whose newest bundle has `source` as a neighbor. One that was released
-// under a wider radius may not be among today's neighbors.
-fn Dispatcher.recheck_users_of(edit self, source: StationHour) {
+// Schedules each station-hour whose newest bundle has `source` as a neighbor, or whose radius
+// reaches it if it isn't excluded. This is for those that aren't among today's neighbors.
+fn Dispatcher.recheck_outdated_by(edit self, source: StationHour) {
   claim only_schedules(old self, self)
   claim every id, bundle in @archive.bundles {
-    if @is_standing(id, bundle) and has_neighbor(bundle, source) { @is_scheduled(bundle.subject) }
+    if @is_standing(id, bundle) and @is_outdated(bundle, source) { @is_scheduled(bundle.subject) }
   }
 
+  may_reach = @has_wider_bundles(source.hour) and not @is_excluded(source)
   for id in 0..@stations.all.size {
     invariant only_schedules(old self, self)
     invariant every done, bundle in @archive.bundles {
       if bundle.subject.station < id
           and @is_standing(done, bundle)
-          and has_neighbor(bundle, source) {
+          and @is_outdated(bundle, source) {
         @is_scheduled(bundle.subject)
       }
     }
 
     other = StationHour { ..source, station: StationId(id) }
     if @backlog.is_queued(other) or not @hours[other.hour].has(other.station) { continue }
-    if @archive.has_used(other, source.station) { @schedule(other) }
+    if @archive.has_used(other, source.station) or (may_reach and @reaches(other, source.station)) {
+      @schedule(other)
+    }
   }
+}
+
+// Without any, a late report bears on today's neighbors alone, and needn't look further.
+fn Dispatcher.has_wider_bundles(self, hour: Hour) -> Bool {
+  @archive.widest_radius(hour) > @rules.radius
+}
+
+// Whether another station is within the radius of a station-hour's newest bundle.
+fn Dispatcher.reaches(self, subject: StationHour, station: StationId) -> Bool {
+  claim every id, bundle in @archive.bundles {
+    if bundle.subject == subject and @archive.is_newest(id, bundle) {
+      result
+        == (station != subject.station
+          and @are_within(subject.station, station, bundle.rules.radius))
+    }
+  }
+
+  radius = @archive.newest_radius(subject) else return false
+  center = @stations.all[subject.station].place
+  station != subject.station
+    and places.distance_within(center, @stations.all[station].place, radius) is not none
 }
 
 // Puts a station-hour that has news in the backlog.
@@ -458,7 +483,7 @@ fn Dispatcher.exclude_reading(edit self, source: StationHour) {
     helps_only_neighbors(old self, self, source, other)
   }
 
-  @recheck_users_of(source)
+  @recheck_outdated_by(source)
 }
 
 // Lifts the exclusion from those hours.
@@ -523,6 +548,7 @@ fn Dispatcher.include_reading(edit self, source: StationHour) {
   }
 
   @schedule_near(source)
+  if @has_wider_bundles(source.hour) { @recheck_outdated_by(source) }
 }
 
 // Earliest first.

@@ -124,6 +124,16 @@ fn Model.users_of(self, key: Key) -> List<Key> {
   })
 }
 
+// Those that a late reading gives news: today's neighbors, and then any others whose newest bundle
+// used it or was released under a radius that reaches it.
+fn Model.reached_by(self, key: Key) -> List<Key> {
+  @near(key) + [0, 1, 2, 3, 4].map(post => (post, key.1)).filter(other => {
+    @users_of(key).has(other)
+      or (@history(other).last() is some(id)
+        and 1 <= (other.0 - key.0).abs() <= @released[id].reach)
+  })
+}
+
 fn Model.report(edit self, key: Key, level: Level) {
   if @readings.get(key) == level { return }
   @readings[key] = level
@@ -131,7 +141,7 @@ fn Model.report(edit self, key: Key, level: Level) {
     @hours_with_exclusions.add(key.1)
     @give_news(key)
   } else {
-    for affected in [key] + @near(key) + @users_of(key) { @give_news(affected) }
+    for affected in [key] + @reached_by(key) { @give_news(affected) }
   }
 }
 
@@ -146,8 +156,10 @@ fn Model.carry_out(edit self, order: Order) {
     @readings.keys().filter(key => order.covers(key) and @is_excluded(key) != order.excludes)
   @orders.push(order)
   @hours_with_exclusions.extend(changed.map(key => key.1))
-  affected = changed.flat_map(key => if order.excludes { @users_of(key) } else { @near(key) })
-  for key in affected.sorted_by(key => (key.1, key.0)) { @give_news(key) }
+  affected = changed
+    .sorted_by(key => key.1)
+    .flat_map(key => if order.excludes { @users_of(key) } else { @reached_by(key) })
+  for key in affected { @give_news(key) }
   if order.excludes {
     weakened = affected + changed.flat_map(key => @near(key))
     @line = @line.filter(key => @has_enough(key) or not weakened.has(key))

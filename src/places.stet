@@ -35,6 +35,12 @@ pub proof fn is_same_both_ways(a: Place, b: Place, radius: Distance) {
   claim measured_within(a, b, radius) == measured_within(b, a, radius)
 }
 
+pub proof fn wider_reaches_more(a: Place, b: Place, radius: Distance, wider: Distance) {
+  claim if radius <= wider and measured_within(a, b, radius) is not none {
+    measured_within(a, b, wider) is not none
+  }
+}
+
 // This rules out most of a network without any trigonometry.
 fn is_plainly_beyond(a: Place, b: Place, radius: Distance) -> Bool {
   claim never panics
