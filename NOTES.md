@@ -1,7 +1,7 @@
 # Notes
 
 ## Open questions
-None.
+- Should a bundle from a build before rule 15 go by the radius that it was really released under? The owner has it count as released under the radius that its data last ran with, and so it does. But every bundle has always recorded its own. The two differ if the radius changed after its release: when an earlier build last ran with a mistyped `--radius 50`, its bundles count as released under 50 m for good, and only today's radius rechecks them.
 
 ## Rules that must always hold
 1. No reading is judged on too few neighbors. A bundle is released only when at least the configured number of other stations within the radius have reported for that hour, and aren't excluded.
@@ -40,6 +40,7 @@ Rules 4 and 6 end for an hour when the operator has the server forget or drop it
 - A lease isn't ended by a disconnect or a restart. It's ended early if the clock is set back to a whole lease or more before it began.
 - New `--radius`, `--min-neighbors` and `--tolerance` values apply to bundles that are released from then on. They don't queue rechecks by themselves.
 - A late report rechecks the neighbors within today's radius, and each other station-hour whose newest bundle was released under a radius that reaches it. A correction also rechecks each one whose newest bundle used the old reading. Those that are out of today's range join the queue after the neighbors, in the order that they registered, and are released under the rules then in force.
+- A bundle from a build before rule 15 counts as released under the radius that its data last ran with.
 - Excluding a reading rechecks each other station-hour whose newest bundle used it, even if it's now out of range. Including it again rechecks what a late report would. Neither rechecks its own station, and neither does anything in an hour that the station hasn't reported for.
 - Reporting or correcting an excluded reading queues only its own check. It's rechecked like any other when its neighbors change.
 - A bundle that was released before one of its neighbors was excluded is still offered again, unchanged, if its lease runs out.

@@ -14,15 +14,22 @@ pub Flag is Bytes
 pub data PastName { name: Name, last_bundle: BundleId }
 pub PastName is Bytes
 
+// The bundles up to `last_bundle` are from a build whose rechecks went by the radius of the day.
+// They all count as released under `radius`, which is the one that their data last ran with.
+pub data Inherited { last_bundle: BundleId, radius: Distance }
+pub Inherited is Bytes
+
 pub type Archive {
   pub readonly bundles: Map<BundleId, Bundle> = Map(),
   pub readonly flags: Map<BundleId, Flag> = Map(),
   pub readonly last_id: BundleId = 0,
   by_subject: Map<StationHour, List<BundleId>> = Map(),
-  widest: Map<Hour, Distance> = Map(),
+  pub readonly inherited: Inherited = Inherited { last_bundle: 0, radius: 0 },
+  widest: Map<Hour, Distance> = Map(),  // Of the radii that each hour's bundles have or count as.
   pub readonly past_names: Map<StationId, List<PastName>> = Map(),  // Oldest first.
 }
   claim every id, _ in @bundles { id <= @last_id }
+  claim @inherited.last_bundle <= @last_id
 
   // A station-hour's list has all of its own bundles and no others, oldest first.
   claim every id, bundle in @bundles {
@@ -36,8 +43,8 @@ pub type Archive {
 
   claim every _, ids in @by_subject { not ids.is_empty() and is_rising(ids) }
 
-  claim every _, bundle in @bundles {
-    @widest.get(bundle.subject.hour) is some(radius) and bundle.rules.radius <= radius
+  claim every id, bundle in @bundles {
+    @widest.get(bundle.subject.hour) is some(radius) and @inherited.radius_of(id, bundle) <= radius
   }
 
   // A station's past names are in order, and none is for a bundle that's still to come.
@@ -67,6 +74,11 @@ spec fn is_rising(ids: [BundleId]) -> Bool {
   }
 }
 
+// The radius that a bundle counts as released under.
+pub fn Inherited.radius_of(self, id: BundleId, bundle: Bundle) -> Distance {
+  if id <= @last_bundle { @radius } else { bundle.rules.radius }
+}
+
 pub fn Archive.new() -> Archive { Archive {} }
 
 pub fn Archive.add(edit self, take bundle: Bundle) -> BundleId {
@@ -81,14 +93,21 @@ pub fn Archive.restore(edit self, id: BundleId, take bundle: Bundle) {
   require not @bundles.has(id)
   require @by_subject.get(bundle.subject)?.last() is not some(newest) or newest < id
 
+  edit widest = @widest.get_or_insert(bundle.subject.hour, 0)
+  widest = max(widest, max(bundle.rules.radius, @inherited.radius_of(id, bundle)))
   @last_id = max(@last_id, id)
   @by_subject.get_or_insert(bundle.subject, []).push(id)
-  @widest[bundle.subject.hour] = max(@widest_radius(bundle.subject.hour), bundle.rules.radius)
   @bundles[id] = bundle
 }
 
 // The newest bundles may have been forgotten, and their ids mustn't be used again.
 pub fn Archive.restore_last_id(edit self, id: BundleId) { @last_id = max(@last_id, id) }
+
+pub fn Archive.restore_inherited(edit self, inherited: Inherited) {
+  require @bundles.is_empty() and inherited.last_bundle <= @last_id
+
+  @inherited = inherited
+}
 
 pub fn Archive.forget(edit self, hours: Set<Hour>) {
   claim every id, bundle in old @bundles {
@@ -201,20 +220,22 @@ pub fn Archive.has_used(self, subject: StationHour, station: StationId) -> Bool 
   @bundles[newest].neighbors.any(neighbor => neighbor.station == station)
 }
 
-// The radius that a station-hour's newest bundle was released under.
+// The radius that a station-hour's newest bundle counts as released under.
 pub fn Archive.newest_radius(self, subject: StationHour) -> Distance? {
   claim every id, bundle in @bundles {
-    if bundle.subject == subject and @is_newest(id, bundle) { result == bundle.rules.radius }
+    if bundle.subject == subject and @is_newest(id, bundle) {
+      result == @inherited.radius_of(id, bundle)
+    }
   }
 
   newest = try @by_subject.get(subject)?.last()
-  @bundles[newest].rules.radius
+  @inherited.radius_of(newest, @bundles[newest])
 }
 
 // No bundle for that hour was released under a wider one.
 pub fn Archive.widest_radius(self, hour: Hour) -> Distance {
-  claim every _, bundle in @bundles {
-    if bundle.subject.hour == hour { bundle.rules.radius <= result }
+  claim every id, bundle in @bundles {
+    if bundle.subject.hour == hour { @inherited.radius_of(id, bundle) <= result }
   }
 
   @widest.get(hour) else 0

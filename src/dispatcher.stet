@@ -3,7 +3,7 @@ part proofs/dispatcher
 
 import bytes { Bytes }
 import server/state_machine
-import ./archive { Archive, BundleId, Flag, PastName }
+import ./archive { Archive, BundleId, Flag, Inherited, PastName }
 import ./backlog { Backlog }
 import ./bundles { Bundle, Rules, StationHour }
 import ./leases { Leases }
@@ -119,6 +119,9 @@ pub type Dispatcher {
   claim every method except [restore] {
     if (old self).rechecks_exclusions() { @rechecks_exclusions() }
   }
+
+  // A new bundle goes by its own radius, and nothing changes what an old one counts as.
+  claim every method except [restore] { @archive.inherited == old @archive.inherited }
 
   // **No late reading is overlooked,** whatever the rules have become. Saved data may have some
   // that an earlier build overlooked, but no command adds to those.
@@ -304,7 +307,9 @@ fn Dispatcher.schedule_near(edit self, source: StationHour) {
 fn Dispatcher.recheck_outdated_by(edit self, source: StationHour) {
   claim only_schedules(old self, self)
   claim every id, bundle in @archive.bundles {
-    if @is_standing(id, bundle) and @is_outdated(bundle, source) { @is_scheduled(bundle.subject) }
+    if @is_standing(id, bundle) and @is_outdated(id, bundle, source) {
+      @is_scheduled(bundle.subject)
+    }
   }
 
   may_reach = @has_wider_bundles(source.hour) and not @is_excluded(source)
@@ -313,7 +318,7 @@ fn Dispatcher.recheck_outdated_by(edit self, source: StationHour) {
     invariant every done, bundle in @archive.bundles {
       if bundle.subject.station < id
           and @is_standing(done, bundle)
-          and @is_outdated(bundle, source) {
+          and @is_outdated(done, bundle, source) {
         @is_scheduled(bundle.subject)
       }
     }
@@ -337,7 +342,7 @@ fn Dispatcher.reaches(self, subject: StationHour, station: StationId) -> Bool {
     if bundle.subject == subject and @archive.is_newest(id, bundle) {
       result
         == (station != subject.station
-          and @are_within(subject.station, station, bundle.rules.radius))
+          and @are_within(subject.station, station, @archive.inherited.radius_of(id, bundle)))
     }
   }
 
@@ -893,7 +898,7 @@ pub fn Dispatcher.awaits_recheck(self, subject: StationHour) -> Bool {
   // Nor does it lack a reading that its radius reaches, unless that has been overlooked.
   claim if not result and @archive.published(subject) is some(id) {
     every station: StationId {
-      if @lacks_reading(@archive.bundles[id], station) { @overlooks(id, station) }
+      if @lacks_reading(id, @archive.bundles[id], station) { @overlooks(id, station) }
     }
   }
 
@@ -934,6 +939,7 @@ pub type Row =
   | excluded(hour: Hour, stations: Excluded)
   | former_name(station: StationId, name: Name)
   | past_name(station: StationId, past: PastName)
+  | inherited(Inherited)
 
 pub Row is Bytes
 
@@ -944,6 +950,7 @@ pub Dispatcher is state_machine.InRows {
     save(:rules(@rules))
     save(:first_open_hour(@first_open_hour))
     save(:last_id(@archive.last_id))
+    save(:inherited(@archive.inherited))
     for station in @stations.all { save(:station(station)) }
     for hour, readings in @hours { save(:hour(hour, readings)) }
     for id, bundle in @archive.bundles { save(:bundle(id, bundle)) }
@@ -967,7 +974,13 @@ pub Dispatcher is state_machine.InRows {
     match row {
       :rules(rules) => @rules = rules
       :first_open_hour(hour) => @first_open_hour = hour
-      :last_id(id) => @archive.restore_last_id(id)
+      :last_id(id) => {
+        @archive.restore_last_id(id)
+
+        // The next row replaces this, unless the snapshot is from a build that had no such row.
+        @archive.restore_inherited(Inherited { last_bundle: id, radius: @rules.radius })
+      }
+      :inherited(inherited) => @archive.restore_inherited(inherited)
       :station(station) => @stations.add(station) catch _ { panic("it was accepted before") }
       :hour(hour, readings) => @hours[hour] = readings
       :bundle(id, bundle) => @archive.restore(id, bundle)
@@ -1053,18 +1066,18 @@ spec fn overlooks_no_more(before: Dispatcher, after: Dispatcher) -> Bool {
 spec fn Dispatcher.overlooks(self, id: BundleId, station: StationId) -> Bool {
   @archive.bundles.get(id) is some(bundle)
     and @archive.is_newest(id, bundle)
-    and @lacks_reading(bundle, station)
+    and @lacks_reading(id, bundle, station)
     and not @backlog.has(bundle.subject)
 }
 
 // Whether a bundle is without another station's reading that's within its radius and isn't
 // excluded.
-spec fn Dispatcher.lacks_reading(self, bundle: Bundle, station: StationId) -> Bool {
+spec fn Dispatcher.lacks_reading(self, id: BundleId, bundle: Bundle, station: StationId) -> Bool {
   source = StationHour { ..bundle.subject, station }
   source != bundle.subject
     and @reading_of(source) is not none
     and not @is_excluded(source)
-    and @are_within(bundle.subject.station, station, bundle.rules.radius)
+    and @are_within(bundle.subject.station, station, @archive.inherited.radius_of(id, bundle))
     and not has_neighbor(bundle, source)
 }
 

@@ -34,6 +34,7 @@ type Step =
   | forget_before(Shift)
   | drop_before(Shift, Reach, Needed)  // A start that drops, and has these rules.
   | reload
+  | inherit  // Loads the snapshot that an earlier build would have saved.
 
 type Key = (Int, Int)                                             // A post and an hour.
 data Order { post: Int, first: Int, last: Int?, excludes: Bool }  // An EXCLUDE or an INCLUDE.
@@ -60,6 +61,7 @@ type Model {
   has_news: Set<Key> = Set(),
   line: List<Key> = [],  // Those with news that are waiting for a worker, oldest first.
   last_id: Int = 0,
+  last_inherited: Int = 0,
   released: Map<Int, Released> = Map(),
   flags: Map<Int, Flag> = Map(),
   lent_at: Map<Int, Int> = Map(),
@@ -349,10 +351,20 @@ fn drop_in_both(
   expect real.has_forgotten_all_before(Hour(limit))
 }
 
-fn reloaded(saved: Dispatcher) -> Dispatcher {
+fn reloaded(saved: Dispatcher, keep: fn(Row) -> Bool) -> Dispatcher {
   var loaded = Dispatcher(rules_for(1, 1, 0))
-  saved.each_row(row => loaded.restore(bytes.try_decode<Row>(bytes.encode(row)) else panic("lost")))
+  saved.each_row(row => if keep(row) {
+    loaded.restore(bytes.try_decode<Row>(bytes.encode(row)) else panic("lost"))
+  })
+
   loaded
+}
+
+// Its bundles count as released under the radius that it last ran with.
+fn inherit_in_both(edit real: Dispatcher, edit model: Model) {
+  real = reloaded(real, row => row is not :inherited(_))
+  for _, edit bundle in model.released { bundle.reach = model.reach }
+  model.last_inherited = model.last_id
 }
 
 fn step_both(edit real: Dispatcher, edit model: Model, step: Step) {
@@ -381,7 +393,8 @@ fn step_both(edit real: Dispatcher, edit model: Model, step: Step) {
     :forget_before(shift) => forget_in_both(edit real, edit model, model.first_open_hour + shift)
     :drop_before(shift, reach, needed) =>
       drop_in_both(edit real, edit model, model.first_open_hour + shift, reach, needed)
-    :reload => real = reloaded(real)
+    :reload => real = reloaded(real, _ => true)
+    :inherit => inherit_in_both(edit real, edit model)
   }
 }
 
@@ -393,7 +406,7 @@ fn summary(real: Dispatcher, id: BundleId, bundle: Bundle) -> Released {
     key: key_of(bundle.subject),
     reading: bundle.reading.to_int(:down),
     neighbors: bundle.neighbors.map(other => (Int(other.station), other.reading.to_int(:down))),
-    reach: Int(bundle.rules.radius) / 1_200,
+    reach: Int(real.archive.inherited.radius_of(id, bundle)) / 1_200,
     tolerance: bundle.rules.tolerance.to_int(:down),
     names: reply.lines().map(line => Text(line.cut(' ').0)),
   }
@@ -438,6 +451,8 @@ fn expect_same_for(real: Dispatcher, model: Model, key: Key) {
       expect reading == model.readings[(post, key.1)] and not model.is_excluded((post, key.1))
     }
 
+    // An inherited one may have lacked some before it counted as having that radius.
+    if id <= model.last_inherited { return }
     for post in 0..5 {
       other = (post, key.1)
       if 1 <= (post - key.0).abs() <= settled.reach and not model.is_excluded(other) {
@@ -525,6 +540,24 @@ test "it still agrees once stations have been renamed between releases" (steps: 
     :rename(1, 1),
   ]
   run_both(opening + steps)
+}
+
+test "an earlier build's bundles count as released under the radius that it last ran with" {
+  released_under = each<Reach>(1, 2, 3)
+  last_ran_with = each<Reach>(1, 2, 3)
+  var real = Dispatcher(rules_for(released_under, 1, 1))
+  for post in 0..5 { real.add_station(station_at(post, post)) }
+  for post in 0..2 { real.report(subject_at((post, 0)), 0) }
+  while real.hand_out(Moment.epoch()) is some(id) { real.set_flag(id, :good) }
+  real.set_rules(rules_for(last_ran_with, 1, 1))
+
+  real = reloaded(real, row => row is not :inherited(_))
+  real.set_rules(rules_for(1, 1, 1))
+  real = reloaded(real, _ => true)
+  expect real.status().ready == 0
+  real.report(subject_at((3, 0)), 0)
+  expect real.awaits_recheck(subject_at((0, 0))) == (last_ran_with == 3)
+  expect real.awaits_recheck(subject_at((1, 0))) == (last_ran_with >= 2)
 }
 
 test "renaming back and forth takes no more room, unless bundles are released in between" {

@@ -21,11 +21,11 @@ spec fn only_adds_work(before: Dispatcher, after: Dispatcher) -> Bool {
 }
 
 // Whether `recheck_outdated_by` has to schedule a bundle's station-hour.
-spec fn Dispatcher.is_outdated(self, bundle: Bundle, source: StationHour) -> Bool {
+spec fn Dispatcher.is_outdated(self, id: BundleId, bundle: Bundle, source: StationHour) -> Bool {
   has_neighbor(bundle, source)
     or (bundle.subject.hour == source.hour
-      and bundle.rules.radius > @rules.radius
-      and @lacks_reading(bundle, source.station))
+      and @archive.inherited.radius_of(id, bundle) > @rules.radius
+      and @lacks_reading(id, bundle, source.station))
 }
 
 // One reading has been excluded or included, and that has only added work.
