@@ -3,7 +3,7 @@
 import shutil
 from datetime import datetime, timedelta
 
-from harness import Client, processor_time, send_all, server, stop
+from harness import Client, ask_all, processor_time, send_all, server, stop
 
 HOURS = [f"{datetime(2020, 1, 1) + timedelta(hours=i):%Y-%m-%dT%H}" for i in range(25_000)]
 ALL_READY = f"OK short=0 ready={4 * len(HOURS)} lent=0"
@@ -48,6 +48,23 @@ def an_exclusion_that_outgrows_the_memory_changes_nothing():
         assert Client().ask("STATUS") == ALL_READY
 
 
+def a_refused_exclusion_leaves_the_network_running():
+    hours = [f"{datetime(2010, 1, 1) + timedelta(hours=i):%Y-%m-%dT%H}" for i in range(90_000)]
+    with server("--data", "decade", megabytes=64) as process:
+        send_all([f"STATION s{i} 50 0.{i}" for i in range(4)])
+        assert set(ask_all([f"REPORT s{i} {hour} 10" for hour in hours for i in range(4)])) == {"OK"}
+        client = Client()
+        assert client.ask("EXCLUDE s0 1970-01-01T00") == "ERR unavailable"
+        assert client.ask("EXCLUDED") == "OK"
+        assert (reply := client.ask("REPORT s0 2026-01-01T00 10")) == "OK", reply
+        assert client.bundle("NEXT 0")[0][1] == "1"
+        assert client.ask("EXCLUDE s0 2010-01-02T00 2010-01-02T23") == "OK"
+        stop(process)
+
+    with server("--data", "decade", megabytes=256):
+        assert Client().ask("EXCLUDE s0 1970-01-01T00") == "OK"
+
+
 def thousands_of_spans_outlast_a_kill():
     with server("--data", "spans"):
         send_all(["STATION s0 50 0"])
@@ -58,4 +75,5 @@ def thousands_of_spans_outlast_a_kill():
 
 one_request_gets_through_a_backlog_faster_than_it_came_in()
 an_exclusion_that_outgrows_the_memory_changes_nothing()
+a_refused_exclusion_leaves_the_network_running()
 thousands_of_spans_outlast_a_kill()

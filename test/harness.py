@@ -67,3 +67,14 @@ def send_all(lines):
 
     with ThreadPoolExecutor(CLIENTS) as pool:
         list(pool.map(send, [lines[i::CLIENTS] for i in range(CLIENTS)]))
+
+
+def ask_all(lines):
+    """Sends the lines on many connections without waiting, and returns their one-line replies."""
+    clients, replies = [Client() for _ in range(CLIENTS)], []
+    for first in range(0, len(lines), 100 * CLIENTS):
+        some = lines[first:first + 100 * CLIENTS]
+        for at, client in enumerate(clients[:len(some)]):
+            client.send("\n".join(some[at::CLIENTS]))
+        replies += [clients[at % CLIENTS].file.readline().strip() for at in range(len(some))]
+    return replies
