@@ -13,7 +13,7 @@ CLIENTS = 50
 @contextmanager
 def server(*flags, megabytes=None):
     command = [os.environ["PROGRAM"], "--listen", f"127.0.0.1:{PORT}", *flags]
-    limit = {"STET_MEMORY": f"{megabytes}M"} if megabytes else {}
+    limit = {"STET_MEMORY": f"{int(megabytes * 1024)}K"} if megabytes else {}
     process = subprocess.Popen(command, stdout=subprocess.PIPE, env={**os.environ, **limit})
     try:
         assert process.stdout.readline().startswith(b"listening"), "the server didn't start"

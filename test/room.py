@@ -1,0 +1,67 @@
+#!/usr/bin/env python3
+"""Sends each kind of request that can take much memory at once, under lower and lower limits."""
+import shutil
+from datetime import datetime, timedelta
+
+from harness import Client, ask_all, server, stop
+
+FULL_TABLE = 131_072  # A table that has this many entries doubles with the next.
+LEAST_MEGABYTES = 16
+STATIONS = [f"STATION s{i} 50.{i} 0" for i in range(4)]
+
+
+def hour(number):
+    return f"{datetime(2000, 1, 1) + timedelta(hours=number):%Y-%m-%dT%H}"
+
+
+def reports(hours, stations=4):
+    return [f"REPORT s{i} {hour(number)} 10" for number in hours for i in range(stations)]
+
+
+def save(folder, *batches):
+    with server("--data", folder) as process:
+        for lines in [STATIONS, *batches]:
+            assert set(ask_all(lines)) == {"OK"}
+        stop(process)
+
+
+def copy_of(folder):
+    shutil.rmtree("copy", ignore_errors=True)
+    return shutil.copytree(folder, "copy")
+
+
+def limits_from(megabytes):
+    while megabytes >= LEAST_MEGABYTES:
+        yield megabytes
+        megabytes *= 0.975
+
+
+def abilities():
+    # The repeat adds nothing, but it's refused whenever requests that add data are.
+    return [Client().ask(line) for line in [STATIONS[0], "STATUS", "EXCLUDED"]]
+
+
+def a_refusal_takes_nothing_away(folder, request, *options, roomy):
+    tried = []
+    for megabytes in limits_from(roomy):
+        with server("--data", copy_of(folder), *options, megabytes=megabytes):
+            if (before := abilities())[0] != "OK":
+                break
+            tried.append((megabytes, Client().ask(request), before, abilities()))
+
+    # The last had so little room that it may have been full a moment later anyway.
+    refused = [each for each in tried[:-1] if each[1].startswith("ERR")]
+    for megabytes, reply, before, after in refused:
+        assert (reply, after) == ("ERR unavailable", before), (request, megabytes, reply, after)
+    assert refused and refused[0] != tried[0], (request, tried)
+
+
+# The last hour is one report short of making four more checks ready.
+save("queued", reports(range(FULL_TABLE // 4)), reports([FULL_TABLE // 4], stations=3))
+shutil.copytree("queued", "excluded")
+save("excluded", ["EXCLUDE s0 1970-01-01T00"])
+
+a_refusal_takes_nothing_away("queued", "EXCLUDE s0 1970-01-01T00", roomy=48)
+a_refusal_takes_nothing_away("excluded", "INCLUDE s0 1970-01-01T00", roomy=36)
+a_refusal_takes_nothing_away("queued", "NEXT 0", "--radius", "50", roomy=30)
+a_refusal_takes_nothing_away("queued", f"REPORT s3 {hour(FULL_TABLE // 4)} 10", roomy=30)
