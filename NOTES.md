@@ -19,6 +19,7 @@
 13. No name ever stands for two stations.
 14. A rename makes no work for a worker and takes none away, and the queue keeps its order.
 15. No result is published with `recheck=no` while its bundle lacks a late reading that isn't excluded and is within the radius that the bundle was released under. A recheck that an earlier build already missed is exempt.
+16. A request that's refused for lack of memory leaves the server able to do what it could before.
 
 Rules 4 and 6 end for an hour when the operator has the server forget or drop it.
 
@@ -49,4 +50,5 @@ Rules 4 and 6 end for an hour when the operator has the server forget or drop it
 - The count that `--drop-unfinished` logs is of the hours that the same start would have kept without it. So an hour whose only work is short of neighbors counts just if that start's options would make some of it ready.
 - A start that has new rules to save, or hours to forget, fails on a full disk. So neither `--forget-before` nor `--drop-unfinished` can make room on a disk that's already full.
 - After the rules get stricter, `STATUS` may count a station-hour as ready until a `NEXT` finds that it's short. But once an hour has had an excluded reading, nothing in it joins the queue without enough neighbors, and an exclusion at once takes out the checks that it bears on and leaves short.
+- When a `NEXT` has no room to set aside what stricter rules left short, each `NEXT` that would have to do the same is refused for ten times as long as it took to find that out.
 - A connection that's silent for five minutes is closed, unless it's waiting in `NEXT`. A worker that closes its sending side while it waits is taken to have gone.

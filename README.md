@@ -22,6 +22,11 @@ Don't register one sensor twice. Two names on one spot are two stations, and eac
 
 Everything is kept in memory as well as on disk, at about 1 KB for a bundle with 20 neighbors. Each recheck is another bundle, so allow for ten or more to a reading if reports trickle in. When memory runs short (`STET_MEMORY` sets the limit), `STATION`, `RENAME`, `REPORT`, `EXCLUDE`, `INCLUDE` and `NEXT` get `ERR unavailable`. Don't lower the limit to near what the data takes, or the server will listen but not answer. That can also happen if looser rules make a nearly full server's backlog ready all at once.
 
+The server is full once its data takes 70% of the limit. A request that could take it past that in one step gets `ERR unavailable` before it begins, and the server goes on taking the rest. The rule is cautious:
+- Each station-hour that could join the queue, or those that are short of neighbors, counts for 23 bytes. So does the doubling of either list, at 8 to 20 bytes for each new place.
+- A `REPORT`, `EXCLUDE` or `INCLUDE` is taken to move every station-hour in range of each reading that it changes. An `EXCLUDE` also needs about 35 bytes more for each, and 256 for each hour. If one is refused, send its span in parts.
+- After stricter rules, a `NEXT` needs room for all that's short of neighbors at the front of the queue.
+
 ### Getting a full server going again
 Stop it, and start it in one of these ways:
 - With more memory, which loses nothing.

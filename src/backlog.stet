@@ -1,12 +1,17 @@
 // The station-hours that need a bundle. Each is either short of neighbors, or in the queue for a
 // worker, where it has just one place however many reports ask for it.
 import ./bundles { StationHour }
+import ./memory
 import ./units { Hour }
 
 pub type Backlog {
   pub readonly short: Set<StationHour> = Set(),
   pub readonly queue: Deque<StationHour> = Deque(),
   queued: Set<StationHour> = Set(),  // What's in `queue`, to look up quickly.
+
+  // The most that each has had, since it keeps that much room.
+  most_short: Size = 0,
+  most_queued: Size = 0,
 }
   claim every subject in @queued {
     any at in 0..@queue.size { @queue[at] == subject }
@@ -30,12 +35,21 @@ pub fn Backlog.is_queued(self, subject: StationHour) -> Bool { @queued.has(subje
 pub fn Backlog.enqueue(edit self, subject: StationHour) {
   @short.swap_remove(subject)
   if @queued.add(subject) { @queue.push_back(subject) }
+  @most_queued = max(@most_queued, @queue.size)
 }
 
 pub fn Backlog.hold(edit self, subject: StationHour) {
   require not @is_queued(subject)
 
   @short.add(subject)
+  @most_short = max(@most_short, @short.size)
+}
+
+// About how many more bytes it would take, with that many more in each part.
+pub fn Backlog.growth(self, to_short: Size, to_queue: Size) -> Int {
+  memory.set_growth(@short.size, @most_short, to_short)
+    + memory.set_growth(@queue.size, @most_queued, to_queue)
+    + memory.queue_growth(@queue.size, @most_queued, to_queue)
 }
 
 // Sends some that are queued back to wait for neighbors. It goes through the whole queue.
@@ -49,6 +63,7 @@ pub fn Backlog.withdraw(edit self, subjects: Set<StationHour>) {
   @queue.retain(subject => not subjects.has(subject))
   @queued.retain(subject => not subjects.has(subject))
   @short.add_all(subjects)
+  @most_short = max(@most_short, @short.size)
   prove every subject in @queued { @queue.has(subject) } by { prove (old @queue).has(subject) }
 
   prove every at in 0..@queue.size { @queued.has(@queue[at]) } by {

@@ -1,5 +1,5 @@
 // All that the server knows, and the rules for changing it. Nothing here waits or reads a clock.
-part proofs/dispatcher
+part growth, proofs/dispatcher
 
 import bytes { Bytes }
 import server/state_machine
@@ -7,6 +7,7 @@ import ./archive { Archive, BundleId, Flag, Inherited, PastName }
 import ./backlog { Backlog }
 import ./bundles { Bundle, Rules, StationHour }
 import ./leases { Leases }
+import ./memory
 import ./neighbors { Excluded, Neighbor, Readings }
 import ./places
 import ./refusal { Refusal }

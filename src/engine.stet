@@ -1,10 +1,12 @@
 // Runs commands on the Dispatcher, one at a time, and saves each before its caller gets the reply.
 import bytes { Bytes }
 import error
+import server/slots
 import server/state_machine
 import ./archive { BundleId, Flag }
 import ./bundles { Rules, StationHour }
 import ./dispatcher { Dispatcher, Status }
+import ./memory
 import ./refusal { Refusal }
 import ./replies
 import ./spans { Span }
@@ -26,6 +28,19 @@ pub type Command =
 
 pub Command is Bytes
 
+// The engine undoes a command that outgrows the memory, and then refuses all others that add data
+// until a restart. So each comes with the room that it may take, and is refused if it needs more.
+pub data Order { command: Command, room: Size, may_take_long: Bool }
+
+// The log has just the command, which was found to fit before it was written.
+pub Order is StandIn {
+  fn stand_in(self) -> Command { @command }
+
+  fn from_stand_in(take command: Command) -> Order? {
+    Order { command, room: Size.max_items(), may_take_long: true }
+  }
+}
+
 pub type Query =
   | status
   | bundle(BundleId)
@@ -37,7 +52,7 @@ pub type Query =
 
 pub type Found = status(Status) | count(Int) | reply(Text) | refused(Refusal)
 
-pub shared port Engine = state_machine.Machine<Dispatcher, Command, Query, Text, Refusal, Found>
+pub shared port Engine = state_machine.Machine<Dispatcher, Order, Query, Text, Refusal, Found>
 
 // Loads what's saved in `folder`, and answers commands under `rules` for as long as `serve` runs.
 pub fn run(folder: Path, rules: Rules, forget_before: Hour?, serve: concurrent fn()) {
@@ -68,11 +83,14 @@ fn with_saved_state(folder: Path, rules: Rules, work: concurrent fn() fails erro
     Engine,
     folder,
     () => Dispatcher(rules),
-    state_machine.Config<Command> { may_grow: needs_room },
-    execute: (state, command) => apply(edit state, command),
+    state_machine.Config<Order> { may_grow: needs_room },
+    execute: (state, order) => apply(edit state, order.command),
     look_up: (state, query) => find(state, query) catch reason { Found.refused(reason) },
     serve: work,
-    precheck: (state, command) => refuse_idle(state, command),
+    precheck: (state, order) => {
+      refuse_idle(state, order.command)
+      if not (fits(state, order) catch _ { true }) { fail Refusal.no_room }
+    },
   )
 }
 
@@ -88,15 +106,15 @@ fn forget(command: Command) {
 // Returns the reply, once the command is on disk.
 pub fn execute(command: Command) -> Text {
   // **No report is from the future.** Its hour begins within an hour of what the clock says.
-  claim before state_machine.execute<Dispatcher, Command, Query, Text>(_, sent) {
-    if sent is :report(_, hour, _) {
+  claim before state_machine.execute<Dispatcher, Order, Query, Text>(_, sent) {
+    if sent.command is :report(_, hour, _) {
       last Clock.now() returned now and Int(hour) * 3600 <= now.seconds() + 3600
     }
   }
 
   // Nor is either hour of an exclusion or an inclusion.
-  claim before state_machine.execute<Dispatcher, Command, Query, Text>(_, sent) {
-    if sent is :exclude(_, first, end) | :include(_, first, end) {
+  claim before state_machine.execute<Dispatcher, Order, Query, Text>(_, sent) {
+    if sent.command is :exclude(_, first, end) | :include(_, first, end) {
       last Clock.now() returned now
         and Int(first) * 3600 <= now.seconds() + 3600
         and Int(end else first) * 3600 <= now.seconds() + 3600
@@ -108,8 +126,41 @@ pub fn execute(command: Command) -> Text {
     fail Refusal.future_hour
   }
 
-  state_machine.execute(Engine, command)
+  // Many commands may be on their way, each counting on the same room. So this offers just a share,
+  // which can't take a server that isn't full as far as the 80% at which the engine undoes one.
+  share = min(memory.room(), memory.limit() / 20)
+  order = Order { command, room: share, may_take_long: false }
+  state_machine.execute(Engine, order) catch Refusal(:no_room) { execute_large(command) }
 }
+
+// These run one at a time, so each can be offered all the room there is.
+fn execute_large(command: Command) -> Text {
+  slots.run_when_free("large commands", () => 1, forever, () => {
+    began = Clock.monotonic()
+    if command is :hand_out(_) and HandOuts.are_paused(began) { fail no_room() }
+
+    order = Order { command, room: memory.room(), may_take_long: true }
+    state_machine.execute(Engine, order) catch Refusal(:no_room) {
+      if command is :hand_out(_) {
+        HandOuts.pause_until(began + (Clock.monotonic() - began) * 10)
+      }
+
+      fail no_room()
+    }
+  }) else fail error.stopped("it was canceled while it waited for its turn")
+}
+
+fn no_room() -> error.Error { error.new(507, "it needs more memory than there is") }
+
+// Finding that a hand-out has no room can hold up every caller for seconds, and workers keep
+// asking. So that answer stands for ten times as long as it took.
+type Pause { until: MonotonicTime? = none }
+
+shared port HandOuts = Pause { are_paused, pause_until }
+default HandOuts = Pause {}
+
+fn Pause.are_paused(self, now: MonotonicTime) -> Bool { @until is some(end) and now < end }
+fn Pause.pause_until(edit self, end: MonotonicTime) { @until = end }
 
 // The latest hour that a client's command names.
 fn latest_hour_in(command: Command) -> Hour? {
@@ -143,16 +194,31 @@ pub fn status() -> Status {
 
 // When memory is short, these are refused. Workers can still flag what they hold, and the operator
 // can still make room.
-fn needs_room(command: Command) -> Bool {
+fn needs_room(order: Order) -> Bool {
   // **A full server isn't stuck.** It can start, finish the work that's out, and forget.
-  claim if command is :set_flag(_, _) | :set_rules(_) | :expire_leases(_, _) { not result }
-  claim if command is :forget_before(_) | :drop_before(_) { not result }
+  claim if order.command is :set_flag(_, _) | :set_rules(_) | :expire_leases(_, _) { not result }
+  claim if order.command is :forget_before(_) | :drop_before(_) { not result }
 
-  match command {
+  match order.command {
     :add_station(_) | :rename(_, _) | :report(_, _, _) | :hand_out(_) => true
     :exclude(_, _, _) | :include(_, _, _) => true
     :set_rules(_) | :expire_leases(_, _) | :set_flag(_, _) => false
     :forget_before(_) | :drop_before(_) => false
+  }
+}
+
+// This fails for a command that `apply` will refuse anyway.
+fn fits(state: Dispatcher, order: Order) -> Bool {
+  room = order.room
+  match order.command {
+    :report(name, hour, _) => state.has_room_to_report(subject_of(state, name, hour), room)
+    :exclude(name, first, last) =>
+      state.has_room_to_list(state.stations.id_of(name), span_of(first, last), true, room)
+    :include(name, first, last) =>
+      state.has_room_to_list(state.stations.id_of(name), span_of(first, last), false, room)
+    :hand_out(_) => state.has_room_to_hand_out(room, order.may_take_long)
+    :add_station(_) | :rename(_, _) | :set_flag(_, _) | :expire_leases(_, _) => true
+    :set_rules(_) | :forget_before(_) | :drop_before(_) => true
   }
 }
 

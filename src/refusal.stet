@@ -12,3 +12,4 @@ pub type Refusal =
   | forgotten        // The operator has had the server forget that hour.
   | future_hour      // The hour is later than the next one, by the server's clock.
   | nothing_to_do    // The server handles this itself, and no client sees it.
+  | no_room          // The same goes for this. A client gets `unavailable` if it stands.

@@ -56,12 +56,24 @@ def a_refusal_takes_nothing_away(folder, request, *options, roomy):
     assert refused and refused[0] != tried[0], (request, tried)
 
 
+def large_requests_at_once_dont_count_on_the_same_room():
+    lines = [f"EXCLUDE s0 {hour(first)} {hour(first + 8191)}" for first in range(0, 32_768, 8192)]
+    for megabytes in [26, 28]:
+        with server("--data", copy_of("queued"), megabytes=megabytes):
+            replies = ask_all(lines)
+            assert set(replies) == {"OK", "ERR unavailable"}, (megabytes, replies)
+            short = 3 + 3 * 8192 * replies.count("OK")
+            status = f"OK short={short} ready={FULL_TABLE + 3 - short} lent=0"
+            assert abilities() == ["OK", status, "OK s0"], megabytes
+
+
 # The last hour is one report short of making four more checks ready.
 save("queued", reports(range(FULL_TABLE // 4)), reports([FULL_TABLE // 4], stations=3))
 shutil.copytree("queued", "excluded")
 save("excluded", ["EXCLUDE s0 1970-01-01T00"])
 
-a_refusal_takes_nothing_away("queued", "EXCLUDE s0 1970-01-01T00", roomy=48)
-a_refusal_takes_nothing_away("excluded", "INCLUDE s0 1970-01-01T00", roomy=36)
-a_refusal_takes_nothing_away("queued", "NEXT 0", "--radius", "50", roomy=30)
+a_refusal_takes_nothing_away("queued", "EXCLUDE s0 1970-01-01T00", roomy=56)
+a_refusal_takes_nothing_away("excluded", "INCLUDE s0 1970-01-01T00", roomy=42)
+a_refusal_takes_nothing_away("queued", "NEXT 0", "--radius", "50", roomy=32)
 a_refusal_takes_nothing_away("queued", f"REPORT s3 {hour(FULL_TABLE // 4)} 10", roomy=30)
+large_requests_at_once_dont_count_on_the_same_room()
