@@ -4,7 +4,7 @@ import shutil
 from datetime import datetime, timedelta
 from pathlib import Path
 
-from harness import CLIENTS, Client, send_all, server, stop
+from harness import CLIENTS, Client, is_refused_for_memory, send_all, server, stop
 
 MEGABYTES = 16
 STATIONS = 400
@@ -124,6 +124,29 @@ def dropping_a_few_days_leaves_the_room_that_a_restart_would():
     assert at_once >= after_a_restart / 2 >= STATIONS, (at_once, after_a_restart)
 
 
+def looser_rules_wait_until_there_is_room_for_them():
+    def has_work(*options, megabytes):
+        with server(*options, megabytes=megabytes):
+            client = Client()
+            return client.ask("STATUS").startswith("OK short=0 ") and client.bundle("NEXT 0")
+
+    with server("--data", "mistyped", "--radius", "50", megabytes=MEGABYTES) as process:
+        register()
+        fill(0)
+        status = Client().ask("STATUS")
+        stop(process)
+    shutil.copytree("mistyped", "dropped")
+
+    assert is_refused_for_memory("--data", "mistyped", megabytes=MEGABYTES)
+    for options in [[], ["--tolerance", "3", "--min-neighbors", "4"]]:
+        with server("--data", "mistyped", "--radius", "50", *options, megabytes=MEGABYTES) as process:
+            assert Client().ask("STATUS") == status, options
+            stop(process)
+    assert has_work("--data", "mistyped", megabytes=128)
+    assert has_work("--data", "dropped", *dropping(9), megabytes=MEGABYTES)
+
+
 a_server_that_filled_with_no_worker_on_goes_again()
 it_goes_again_after_a_kill_whatever_filled_it()
 dropping_a_few_days_leaves_the_room_that_a_restart_would()
+looser_rules_wait_until_there_is_room_for_them()

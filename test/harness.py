@@ -3,6 +3,7 @@ import os
 import resource
 import socket
 import subprocess
+import tempfile
 from concurrent.futures import ThreadPoolExecutor
 from contextlib import contextmanager
 
@@ -10,17 +11,35 @@ PORT = int(os.environ["PORT"])
 CLIENTS = 50
 
 
+class NotStarted(Exception):
+    """The server exited with that code, and never said that it was listening."""
+
+
 @contextmanager
-def server(*flags, megabytes=None):
+def server(*flags, megabytes=None, log=None):
     command = [os.environ["PROGRAM"], "--listen", f"127.0.0.1:{PORT}", *flags]
     limit = {"STET_MEMORY": f"{int(megabytes * 1024)}K"} if megabytes else {}
-    process = subprocess.Popen(command, stdout=subprocess.PIPE, env={**os.environ, **limit})
+    process = subprocess.Popen(command, stdout=subprocess.PIPE, stderr=log,
+                               env={**os.environ, **limit})
     try:
-        assert process.stdout.readline().startswith(b"listening"), "the server didn't start"
+        if not process.stdout.readline().startswith(b"listening"):
+            raise NotStarted(process.wait(30))
         yield process
     finally:
         process.kill()
         process.wait()
+
+
+def is_refused_for_memory(*flags, megabytes):
+    """Tries a start, which has to listen or else say that its rules need more memory."""
+    with tempfile.TemporaryFile("w+") as log:
+        try:
+            with server(*flags, megabytes=megabytes, log=log):
+                return False
+        except NotStarted as failure:
+            log.seek(0)
+            assert failure.args == (1,) and "rules need more memory" in log.read(), failure
+            return True
 
 
 def stop(process):
