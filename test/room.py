@@ -1,9 +1,9 @@
 #!/usr/bin/env python3
-"""Sends each kind of request that can take much memory at once, under lower and lower limits."""
+"""Tries each request and start that can take much memory at once, under lower and lower limits."""
 import shutil
 from datetime import datetime, timedelta
 
-from harness import Client, ask_all, server, stop
+from harness import Client, ask_all, is_refused_for_memory, server, stop
 
 FULL_TABLE = 131_072  # A table that has this many entries doubles with the next.
 LEAST_MEGABYTES = 16
@@ -67,6 +67,24 @@ def large_requests_at_once_dont_count_on_the_same_room():
             assert abilities() == ["OK", status, "OK s0"], megabytes
 
 
+def a_start_works_or_changes_nothing(*options, hours_dropped=0):
+    looser = ["--min-neighbors", "1", "--forget-before", "2000-01-02", *options]
+    count = FULL_TABLE - 2 * hours_dropped
+    for megabytes in limits_from(36):
+        if is_refused_for_memory("--data", copy_of("short"), *looser, megabytes=megabytes):
+            break
+        with server("--data", copy_of("short"), *looser, megabytes=megabytes):
+            assert Client().ask("STATUS") == f"OK short=0 ready={count} lent=0", megabytes
+            assert (reply := Client().ask("NEXT 0")).startswith("BUNDLE 1 "), (megabytes, reply)
+    assert megabytes < 36
+
+    # Rules that make nothing ready are taken, even if the data alone fills the memory.
+    assert is_refused_for_memory("--data", "copy", *looser, megabytes=19)
+    with server("--data", "copy", "--min-neighbors", "2", "--radius", "90000", megabytes=19):
+        assert abilities() == ["ERR unavailable", f"OK short={count} ready=0 lent=0", "OK"]
+        assert Client().ask(f"HISTORY s0 {hour(hours_dropped)}") == "OK"
+
+
 # The last hour is one report short of making four more checks ready.
 save("queued", reports(range(FULL_TABLE // 4)), reports([FULL_TABLE // 4], stations=3))
 shutil.copytree("queued", "excluded")
@@ -77,3 +95,7 @@ a_refusal_takes_nothing_away("excluded", "INCLUDE s0 1970-01-01T00", roomy=42)
 a_refusal_takes_nothing_away("queued", "NEXT 0", "--radius", "50", roomy=32)
 a_refusal_takes_nothing_away("queued", f"REPORT s3 {hour(FULL_TABLE // 4)} 10", roomy=30)
 large_requests_at_once_dont_count_on_the_same_room()
+
+save("short", reports(range(FULL_TABLE // 2), stations=2))
+a_start_works_or_changes_nothing()
+a_start_works_or_changes_nothing("--drop-unfinished", hours_dropped=24)
