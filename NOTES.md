@@ -19,7 +19,7 @@
 13. No name ever stands for two stations.
 14. A rename makes no work for a worker and takes none away, and the queue keeps its order.
 15. No result is published with `recheck=no` while its bundle lacks a late reading that isn't excluded and is within the radius that the bundle was released under. A recheck that an earlier build already missed is exempt.
-16. A request that's refused for lack of memory leaves the server able to do what it could before.
+16. A request or a start that's refused for lack of memory leaves the server able to do what it could before. Rules that make nothing ready are never refused.
 
 Rules 4 and 6 end for an hour when the operator has the server forget or drop it.
 

@@ -20,12 +20,14 @@ There's no sign-in, so listen only where you trust every caller. Stop the server
 
 Don't register one sensor twice. Two names on one spot are two stations, and each is the other's nearest neighbor, so the sensor would pass its own check. To change a name, use `RENAME`.
 
-Everything is kept in memory as well as on disk, at about 1 KB for a bundle with 20 neighbors. Each recheck is another bundle, so allow for ten or more to a reading if reports trickle in. When memory runs short (`STET_MEMORY` sets the limit), `STATION`, `RENAME`, `REPORT`, `EXCLUDE`, `INCLUDE` and `NEXT` get `ERR unavailable`. Don't lower the limit to near what the data takes, or the server will listen but not answer. That can also happen if looser rules make a nearly full server's backlog ready all at once.
+Everything is kept in memory as well as on disk, at about 1 KB for a bundle with 20 neighbors. Each recheck is another bundle, so allow for ten or more to a reading if reports trickle in. When memory runs short (`STET_MEMORY` sets the limit), `STATION`, `RENAME`, `REPORT`, `EXCLUDE`, `INCLUDE` and `NEXT` get `ERR unavailable`. Don't lower the limit to near what the data takes, or the server will listen but not answer.
 
 The server is full once its data takes 70% of the limit. A request that could take it past that in one step gets `ERR unavailable` before it begins, and the server goes on taking the rest. The rule is cautious:
 - Each station-hour that could join the queue, or those that are short of neighbors, counts for 23 bytes. So does the doubling of either list, at 8 to 20 bytes for each new place.
 - A `REPORT`, `EXCLUDE` or `INCLUDE` is taken to move every station-hour in range of each reading that it changes. An `EXCLUDE` also needs about 35 bytes more for each, and 256 for each hour. If one is refused, send its span in parts.
 - After stricter rules, a `NEXT` needs room for all that's short of neighbors at the front of the queue.
+
+A start with looser rules needs room in the same way, to queue each reading that they make ready. Without it, the server exits with 1 before it listens, and says that the new rules need more memory. It has then saved no rules and forgotten nothing, though a drop comes first, and stands. Rules that make nothing ready are never refused.
 
 ### Getting a full server going again
 Stop it, and start it in one of these ways:

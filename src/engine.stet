@@ -55,6 +55,7 @@ pub type Found = status(Status) | count(Int) | reply(Text) | refused(Refusal)
 pub shared port Engine = state_machine.Machine<Dispatcher, Order, Query, Text, Refusal, Found>
 
 // Loads what's saved in `folder`, and answers commands under `rules` for as long as `serve` runs.
+// It fails before it forgets or serves anything if it has no room for the rules.
 pub fn run(folder: Path, rules: Rules, forget_before: Hour?, serve: concurrent fn()) {
   with_saved_state(folder, rules, () => {
     maintain(:set_rules(rules))
@@ -137,7 +138,7 @@ pub fn execute(command: Command) -> Text {
 fn execute_large(command: Command) -> Text {
   slots.run_when_free("large commands", () => 1, forever, () => {
     began = Clock.monotonic()
-    if command is :hand_out(_) and HandOuts.are_paused(began) { fail no_room() }
+    if command is :hand_out(_) and HandOuts.are_paused(began) { fail no_room(command) }
 
     order = Order { command, room: memory.room(), may_take_long: true }
     state_machine.execute(Engine, order) catch Refusal(:no_room) {
@@ -145,12 +146,18 @@ fn execute_large(command: Command) -> Text {
         HandOuts.pause_until(began + (Clock.monotonic() - began) * 10)
       }
 
-      fail no_room()
+      fail no_room(command)
     }
   }) else fail error.stopped("it was canceled while it waited for its turn")
 }
 
-fn no_room() -> error.Error { error.new(507, "it needs more memory than there is") }
+fn no_room(command: Command) -> error.Error {
+  if command is :set_rules(_) {
+    error.new(507, "the new rules need more memory, for all the readings that they make ready")
+  } else {
+    error.new(507, "it needs more memory than there is")
+  }
+}
 
 // Finding that a hand-out has no room can hold up every caller for seconds, and workers keep
 // asking. So that answer stands for ten times as long as it took.
@@ -172,7 +179,7 @@ fn latest_hour_in(command: Command) -> Hour? {
   }
 }
 
-// Runs one of the server's own commands, which are only refused when there's nothing to do.
+// Runs one of the server's own commands. It's no failure if there's nothing to do.
 pub fn maintain(command: Command) {
   _ = execute(command) catch Refusal(_) { return }
 }
@@ -217,8 +224,9 @@ fn fits(state: Dispatcher, order: Order) -> Bool {
     :include(name, first, last) =>
       state.has_room_to_list(state.stations.id_of(name), span_of(first, last), false, room)
     :hand_out(_) => state.has_room_to_hand_out(room, order.may_take_long)
+    :set_rules(rules) => state.has_room_for_rules(rules, room)
     :add_station(_) | :rename(_, _) | :set_flag(_, _) | :expire_leases(_, _) => true
-    :set_rules(_) | :forget_before(_) | :drop_before(_) => true
+    :forget_before(_) | :drop_before(_) => true
   }
 }
 

@@ -79,3 +79,12 @@ pub fn Dispatcher.has_room_to_hand_out(self, room: Size, may_take_long: Bool) ->
 
   true
 }
+
+pub fn Dispatcher.has_room_for_rules(self, rules: Rules, room: Size) -> Bool {
+  // Rules that make nothing ready are never refused.
+  claim result or any subject in @backlog.short { @has_enough_neighbors(subject, rules) }
+
+  if @backlog.growth(0, @backlog.short.size) <= room { return true }
+  freed = @backlog.short.count(subject => @has_enough_neighbors(subject, rules))
+  freed == 0 or @backlog.growth(0, freed) <= room
+}

@@ -79,8 +79,9 @@ def a_start_works_or_changes_nothing(*options, hours_dropped=0):
     assert megabytes < 36
 
     # Rules that make nothing ready are taken, even if the data alone fills the memory.
-    assert is_refused_for_memory("--data", "copy", *looser, megabytes=19)
-    with server("--data", "copy", "--min-neighbors", "2", "--radius", "90000", megabytes=19):
+    assert is_refused_for_memory("--data", "copy", *looser, megabytes=LEAST_MEGABYTES)
+    freeing_nothing = ["--min-neighbors", "2", "--radius", "90000"]
+    with server("--data", "copy", *freeing_nothing, megabytes=LEAST_MEGABYTES):
         assert abilities() == ["ERR unavailable", f"OK short={count} ready=0 lent=0", "OK"]
         assert Client().ask(f"HISTORY s0 {hour(hours_dropped)}") == "OK"
 
