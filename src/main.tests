@@ -527,6 +527,23 @@ test "an overdue bundle comes first and unchanged, unless its flag has turned up
   })
 }
 
+// Returns the reply to a NEXT, whenever it comes.
+fn wait_for_next(worker: Str) -> Text { write_bytes(worker, "NEXT 60\n", 90s).bytes().utf8_lossy() }
+
+test "a bundle that took longer than its lease to hand out doesn't go to the next worker too" {
+  with_network(() => {
+    start(flags + ["--lease", "3s"])
+    report(["ash 10", "birch 11", "cedar 12", "elm 13"])
+    set_disk_fault(:slow(4s))
+    expect wait_for_next("first").starts_with("BUNDLE 1 ")
+    set_disk_fault(:ok)
+    wait(1500ms)
+    expect wait_for_next("second").starts_with("BUNDLE 2 ")
+    wait(10s)
+    expect wait_for_next("second").starts_with("BUNDLE 1 ")
+  })
+}
+
 test "setting the clock back doesn't strand a bundle" {
   with_network(() => {
     abandon_first_bundle()
