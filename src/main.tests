@@ -544,6 +544,39 @@ test "a bundle that took longer than its lease to hand out doesn't go to the nex
   })
 }
 
+test "a lease runs from the hand-over, however long that took and whatever follows it" {
+  with_network(() => {
+    lease = each(1s, 3s, 20s)
+    delay = each(100ms, 400ms, 700ms, 2500ms, 6s)
+    start(flags + ["--lease={lease}", "--radius=12000", "--min-neighbors=2"])
+
+    // Just one bundle is ready, and it may be on offer for the second time.
+    report(["ash 10", "birch 11", "cedar 12"])
+    if each(false, true) {
+      expect wait_for_next("gone").starts_with("BUNDLE 1 ")
+      wait(lease + 2s)
+    }
+
+    // The disk recovers during the first write, or only once the worker has its bundle.
+    set_disk_fault(:slow(delay))
+    is_brief = each(true, false)
+    (bundle, _) = tasks.all(
+      () => wait_for_next("first"),
+      () => if is_brief {
+        wait(delay / 2)
+        set_disk_fault(:ok)
+      },
+    )
+    handed_over = Clock.now() - 100ms  // That's how long the reply is listened to.
+    set_disk_fault(:ok)
+    if is_brief and each(false, true) { restart(is_clean: false) }
+
+    expect bundle.starts_with("BUNDLE 1 ") and wait_for_next("second") == bundle
+    lasted = Clock.now() - 100ms - handed_over
+    expect lease - 1s < lasted <= max(lease, delay) + 1s + 50ms
+  })
+}
+
 test "setting the clock back doesn't strand a bundle" {
   with_network(() => {
     abandon_first_bundle()
