@@ -20,6 +20,7 @@
 14. A rename makes no work for a worker and takes none away, and the queue keeps its order.
 15. No result is published with `recheck=no` while its bundle lacks a late reading that isn't excluded and is within the radius that the bundle was released under. A recheck that an earlier build already missed is exempt.
 16. A request or a start that's refused for lack of memory leaves the server able to do what it could before. Rules that make nothing ready are never refused.
+17. No bundle is offered again while its worker's lease still runs.
 
 Rules 4 and 6 end for an hour when the operator has the server forget or drop it.
 
@@ -38,6 +39,7 @@ Rules 4 and 6 end for an hour when the operator has the server forget or drop it
 - Weights are whole billionths, so equally distant neighbors can differ by one. An estimate is rounded to a hundredth, with a half going up. A reading exactly `--tolerance` away doesn't stray.
 - First checks and rechecks share one queue, in the order that they became ready. A report queues its own station first, and then its neighbors in the order that they registered. What one `EXCLUDE` or `INCLUDE` makes ready joins earliest hour first, and then in the order that the stations registered, except that an `INCLUDE` puts each hour's neighbors before those that are out of range. What's queued and still ready keeps its place, and what an exclusion leaves short loses it. Those that new options free join in no set order. Overdue bundles go before both, oldest first.
 - Any connection may flag a bundle, even after its lease has run out. The first flag stands.
+- A lease runs from when its bundle is handed over, to within a second. While a `NEXT` has been at work for longer than a lease, no lease is ended. If its bundle was found late and the later start can't be saved, it gets `ERR unconfirmed`, and the bundle is offered again.
 - A lease isn't ended by a disconnect or a restart. It's ended early if the clock is set back to a whole lease or more before it began.
 - New `--radius`, `--min-neighbors` and `--tolerance` values apply to bundles that are released from then on. They don't queue rechecks by themselves.
 - A late report rechecks the neighbors within today's radius, and each other station-hour whose newest bundle was released under a radius that reaches it. A correction also rechecks each one whose newest bundle used the old reading. Those that are out of today's range join the queue after the neighbors, in the order that they registered, and are released under the rules then in force.

@@ -688,6 +688,16 @@ pub fn Dispatcher.set_flag(edit self, id: BundleId, flag: Flag) {
   @leases.end(id)
 }
 
+// Has a lease begin again, unless the bundle is no longer lent.
+pub fn Dispatcher.renew_lease(edit self, id: BundleId, now: Moment) {
+  claim identical(self, Dispatcher { ..old self, leases: @leases })
+  claim every other, start in (old @leases).lent_at {
+    @leases.lent_at.get(other) == if other == id { now } else { start }
+  }
+
+  if @leases.lent_at.has(id) { @leases.lend(id, now) }
+}
+
 pub fn Dispatcher.expire_leases(edit self, now: Moment, length: Duration) {
   claim every id, start in (old @leases).lent_at {
     if now - start >= length { @leases.overdue.has(id) }

@@ -28,6 +28,7 @@ type Step =
   | hand_out_all
   | flag(pick: u8, Flag)
   | flag_all(Flag)
+  | renew_lease(pick: u8)
   | tick
   | let_leases_run_out
   | configure(Reach, Needed, tolerance: Level)
@@ -299,6 +300,11 @@ fn flag_in_both(edit real: Dispatcher, edit model: Model, id: Int, flag: Flag) {
   expect refusal_of_flag(edit real, id, flag) == model.set_flag(id, flag)
 }
 
+fn renew_in_both(edit real: Dispatcher, edit model: Model, id: Int) {
+  real.renew_lease(BundleId(id), Moment.from_seconds(model.now))
+  if model.lent_at.has(id) { model.lent_at[id] = model.now }
+}
+
 fn wait_in_both(edit real: Dispatcher, edit model: Model, ticks: Int) {
   model.now += ticks
   model.lent_at.retain((_, start) => model.now < start + lease_ticks)
@@ -386,6 +392,7 @@ fn step_both(edit real: Dispatcher, edit model: Model, step: Step) {
     :hand_out_all => while hand_out_in_both(edit real, edit model) {}
     :flag(pick, flag) => flag_in_both(edit real, edit model, pick % (model.last_id + 2), flag)
     :flag_all(flag) => for id in 1..=model.last_id { flag_in_both(edit real, edit model, id, flag) }
+    :renew_lease(pick) => renew_in_both(edit real, edit model, pick % (model.last_id + 2))
     :tick => wait_in_both(edit real, edit model, 1)
     :let_leases_run_out => wait_in_both(edit real, edit model, lease_ticks)
     :configure(reach, needed, tolerance) =>

@@ -25,6 +25,7 @@ pub type Command =
   | exclude(name: Name, first: Hour, last: Hour?)
   | include(name: Name, first: Hour, last: Hour?)
   | rename(from: Name, to: Name)
+  | renew_lease(id: BundleId, now: Moment)
 
 pub Command is Bytes
 
@@ -52,7 +53,10 @@ pub type Query =
 
 pub type Found = status(Status) | count(Int) | reply(Text) | refused(Refusal)
 
-pub shared port Engine = state_machine.Machine<Dispatcher, Order, Query, Text, Refusal, Found>
+// The answer to a hand-out. No other command has more to say than that it was done.
+pub data Loan { id: BundleId, reply: Text }
+
+pub shared port Engine = state_machine.Machine<Dispatcher, Order, Query, Loan?, Refusal, Found>
 
 // Loads what's saved in `folder`, and answers commands under `rules` for as long as `serve` runs.
 // It fails before it forgets or serves anything if it has no room for the rules.
@@ -104,17 +108,17 @@ fn forget(command: Command) {
   }
 }
 
-// Returns the reply, once the command is on disk.
-pub fn execute(command: Command) -> Text {
+// Returns once the command is on disk.
+pub fn execute(command: Command) -> ignorable Loan? {
   // **No report is from the future.** Its hour begins within an hour of what the clock says.
-  claim before state_machine.execute<Dispatcher, Order, Query, Text>(_, sent) {
+  claim before state_machine.execute<Dispatcher, Order, Query, Loan?>(_, sent) {
     if sent.command is :report(_, hour, _) {
       last Clock.now() returned now and Int(hour) * 3600 <= now.seconds() + 3600
     }
   }
 
   // Nor is either hour of an exclusion or an inclusion.
-  claim before state_machine.execute<Dispatcher, Order, Query, Text>(_, sent) {
+  claim before state_machine.execute<Dispatcher, Order, Query, Loan?>(_, sent) {
     if sent.command is :exclude(_, first, end) | :include(_, first, end) {
       last Clock.now() returned now
         and Int(first) * 3600 <= now.seconds() + 3600
@@ -135,7 +139,7 @@ pub fn execute(command: Command) -> Text {
 }
 
 // These run one at a time, so each can be offered all the room there is.
-fn execute_large(command: Command) -> Text {
+fn execute_large(command: Command) -> Loan? {
   slots.run_when_free("large commands", () => 1, forever, () => {
     began = Clock.monotonic()
     if command is :hand_out(_) and HandOuts.are_paused(began) { fail no_room(command) }
@@ -174,14 +178,14 @@ fn latest_hour_in(command: Command) -> Hour? {
   match command {
     :report(_, hour, _) => hour
     :exclude(_, first, last) | :include(_, first, last) => max(first, last else first)
-    :add_station(_) | :rename(_, _) | :hand_out(_) | :set_flag(_, _) => none
+    :add_station(_) | :rename(_, _) | :hand_out(_) | :set_flag(_, _) | :renew_lease(_, _) => none
     :set_rules(_) | :expire_leases(_, _) | :forget_before(_) | :drop_before(_) => none
   }
 }
 
 // Runs one of the server's own commands. It's no failure if there's nothing to do.
 pub fn maintain(command: Command) {
-  _ = execute(command) catch Refusal(_) { return }
+  execute(command) catch Refusal(_) { return }
 }
 
 // Returns the reply, which shows nothing that a crash could undo.
@@ -204,13 +208,13 @@ pub fn status() -> Status {
 fn needs_room(order: Order) -> Bool {
   // **A full server isn't stuck.** It can start, finish the work that's out, and forget.
   claim if order.command is :set_flag(_, _) | :set_rules(_) | :expire_leases(_, _) { not result }
-  claim if order.command is :forget_before(_) | :drop_before(_) { not result }
+  claim if order.command is :forget_before(_) | :drop_before(_) | :renew_lease(_, _) { not result }
 
   match order.command {
     :add_station(_) | :rename(_, _) | :report(_, _, _) | :hand_out(_) => true
     :exclude(_, _, _) | :include(_, _, _) => true
     :set_rules(_) | :expire_leases(_, _) | :set_flag(_, _) => false
-    :forget_before(_) | :drop_before(_) => false
+    :forget_before(_) | :drop_before(_) | :renew_lease(_, _) => false
   }
 }
 
@@ -226,7 +230,7 @@ fn fits(state: Dispatcher, order: Order) -> Bool {
     :hand_out(_) => state.has_room_to_hand_out(room, order.may_take_long)
     :set_rules(rules) => state.has_room_for_rules(rules, room)
     :add_station(_) | :rename(_, _) | :set_flag(_, _) | :expire_leases(_, _) => true
-    :forget_before(_) | :drop_before(_) => true
+    :forget_before(_) | :drop_before(_) | :renew_lease(_, _) => true
   }
 }
 
@@ -239,13 +243,13 @@ fn refuse_idle(state: Dispatcher, command: Command) {
     :hand_out(_) => state.status().ready == 0
     :expire_leases(now, length) => state.leases.expired(now, length).is_empty()
     :add_station(_) | :rename(_, _) | :report(_, _, _) | :set_flag(_, _) => false
-    :exclude(_, _, _) | :include(_, _, _) => false
+    :exclude(_, _, _) | :include(_, _, _) | :renew_lease(_, _) => false
   }
 
   if is_idle { fail Refusal.nothing_to_do }
 }
 
-fn apply(edit state: Dispatcher, command: Command) -> Text {
+fn apply(edit state: Dispatcher, command: Command) -> Loan? {
   // No other command drops unfinished work, and this one drops no more than it says.
   claim before Dispatcher.drop_before(_, limit) { command == :drop_before(limit) }
 
@@ -258,15 +262,16 @@ fn apply(edit state: Dispatcher, command: Command) -> Text {
     :report(name, hour, reading) => state.report(subject_of(state, name, hour), reading)
     :hand_out(now) => {
       id = state.hand_out(now) else fail Refusal.nothing_to_do
-      return replies.bundle(state.archive, state.stations, id)
+      return Loan { id, reply: replies.bundle(state.archive, state.stations, id) }
     }
     :expire_leases(now, length) => state.expire_leases(now, length)
+    :renew_lease(id, now) => state.renew_lease(id, now)
     :set_flag(id, flag) => state.set_flag(id, flag)
     :exclude(name, first, last) => state.exclude(state.stations.id_of(name), span_of(first, last))
     :include(name, first, last) => state.include(state.stations.id_of(name), span_of(first, last))
   }
 
-  "OK"
+  none
 }
 
 fn find(state: Dispatcher, query: Query) -> Found {

@@ -1,5 +1,6 @@
-// Words the replies that have more to say than OK. README.md describes them.
+// Words the replies that have more to say than OK, and sends them all. README.md describes them.
 import error
+import server/listener
 import ./archive { Archive, BundleId }
 import ./bundles { StationHour }
 import ./dispatcher { Dispatcher, Status }
@@ -8,6 +9,11 @@ import ./spans
 import ./stations { StationId, Stations }
 
 type Billionths = Decimal(9)
+
+pub fn send(edit connection: listener.Connection, reply: Str) {
+  connection.send("{reply}\n")
+  connection.flush()  // The next request may wait a long time.
+}
 
 // A released bundle has to read the same for good, so this isn't given today's rules or reports.
 pub fn bundle(released: Archive, network: Stations, id: BundleId) -> Text {

@@ -20,26 +20,28 @@ pub fn handle_connection(edit connection: listener.Connection) {
   loop {
     connection.mark_idle()  // A shutdown doesn't wait for a connection that is between requests.
     line = connection.read_line(max_line_size)
-    reply = respond(edit connection, line) catch e {
-      match e {
+    respond(edit connection, line) catch e {
+      reply = match e {
         // The client may be speaking another protocol, so its later lines mustn't run as commands.
         Refusal(:unknown_command) => return connection.send("ERR unknown_command\n")
         Refusal(reason) => "ERR {reason.name}"
         error.Error(failure) => replies.failure(failure)
         listener.EndReason(reason) => fail reason
       }
-    }
 
-    connection.send("{reply}\n")
-    connection.flush()  // The next request may wait a long time.
+      replies.send(edit connection, reply)
+    }
   }
 }
 
-fn respond(edit connection: listener.Connection, line: [u8]) -> Text {
+fn respond(edit connection: listener.Connection, line: [u8]) {
   match requests.parse(line) {
-    :command(command) => engine.execute(command)
-    :query(query) => engine.look_up(query)
-    :next(timeout) => workers.wait_for_bundle(edit connection, timeout)
+    :command(command) => {
+      engine.execute(command)
+      replies.send(edit connection, "OK")
+    }
+    :query(query) => replies.send(edit connection, engine.look_up(query))
+    :next(timeout) => workers.answer_next(edit connection, timeout)
   }
 }
 

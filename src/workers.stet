@@ -4,16 +4,39 @@ import tasks
 import server/listener
 import server/state_machine
 import server/waiters { Waiters }
-import ./engine
+import ./archive { BundleId }
+import ./engine { Loan }
 import ./refusal { Refusal }
 import ./replies
 
 const line_key = "bundles"  // Any worker can take any bundle, so there's one line.
 
-// `ready` follows the engine's count, a moment behind. It only decides whom to wake.
-pub type Line { waiting: Waiters = Waiters(), ready: Size = 0 }
+// How far a lease's start may be from its bundle's hand-over before it's worth saving another.
+const lease_slack = 250ms
 
-pub shared port Workers = Line { set_ready, is_empty, answer_waiter }
+pub type Line {
+  waiting: Waiters = Waiters(),
+  // It follows the engine's count, a moment behind, and only decides whom to wake.
+  ready: Size = 0,
+
+  // When each hand-out that's under way began, by its number.
+  under_way: Map<Int, Moment> = Map(),
+  last_number: Int = 0,
+}
+
+pub shared port Workers = Line {
+  set_ready,
+  is_empty,
+  answer_waiter,
+  begin_hand_out,
+  end_hand_out,
+  has_slow_hand_out,
+}
+
+// A hand-out is under way until its lease is known to run from when the worker got the bundle.
+unique type HandOut { number: Int, began: Moment } cleanup Workers.end_hand_out(number)
+
+type Outcome = lent(HandOut, Loan) | failed(error.Error)
 
 pub fn Line.new() -> Line { Line {} }
 
@@ -29,11 +52,56 @@ fn Line.answer_waiter(edit self, query: waiters.Query) -> waiters.Reply {
   @waiting.answer(query, _ => ready)
 }
 
-// Returns the reply to NEXT.
-pub fn wait_for_bundle(edit connection: listener.Connection, timeout: Duration) -> Text {
+fn Line.begin_hand_out(edit self, now: Moment) -> HandOut {
+  @last_number += 1
+  @under_way[@last_number] = now
+  HandOut { number: @last_number, began: now }
+}
+
+fn Line.end_hand_out(edit self, number: Int) { @under_way.swap_remove(number) }
+
+// Whether a bundle that's still on its way to a worker could seem to be overdue.
+fn Line.has_slow_hand_out(self, now: Moment, lease: Duration) -> Bool {
+  @under_way.any((_, began) => (now - began).abs() >= lease)
+}
+
+pub fn answer_next(edit connection: listener.Connection, timeout: Duration) {
+  match wait_for_bundle(edit connection, timeout) {
+    some(:lent(hand_out, loan)) => hand_over(edit connection, hand_out, loan)
+    some(:failed(failure)) => fail failure
+    none => replies.send(edit connection, "NONE")
+  }
+}
+
+// The lease that was saved began with the hand-out. If that was a while ago, a new one is saved
+// before the bundle is sent. On a slow disk that's late too, so another is saved as it's sent.
+fn hand_over(edit connection: listener.Connection, hand_out: HandOut, loan: Loan) {
+  start = renew_if_stale(loan.id, hand_out.began) catch failure { fail failure.as_partly_done() }
+  number = hand_out.number
+  _ = tasks.all(
+    () => replies.send(edit connection, loan.reply),
+    () => {
+      _ = renew_if_stale(loan.id, start) catch failure {
+        if not tasks.is_canceled() { Log.line("can't renew a lease: {failure}") }
+      }
+
+      Workers.end_hand_out(number)  // The sending takes as long as the worker likes.
+    },
+  )
+}
+
+// Returns when the lease now begins.
+fn renew_if_stale(id: BundleId, start: Moment) -> Moment {
+  now = Clock.now()
+  if (now - start).abs() <= lease_slack { return start }
+  engine.maintain(:renew_lease(id, now))
+  now
+}
+
+fn wait_for_bundle(edit connection: listener.Connection, timeout: Duration) -> Outcome? {
   // The engine may have bundles that `ready` doesn't show yet. With nobody ahead, ask it for one.
   // Otherwise ask how many it has, since there may be more than those ahead can take.
-  if Workers.is_empty() and take_bundle() is some(reply) { return reply }
+  if Workers.is_empty() and take_bundle() is some(outcome) { return outcome }
   if not Workers.is_empty() { count_ready() }
 
   waiters.wait_in_queue(
@@ -43,17 +111,20 @@ pub fn wait_for_bundle(edit connection: listener.Connection, timeout: Duration) 
     waiters.WaitOptions {},
     query => Workers.answer_waiter(query),
     _ => take_bundle(),
-  ) else "NONE"
+  )
 }
 
-// A failure is a reply too, since returning none would have the waiter try again at once.
-fn take_bundle() -> Text? {
-  engine.execute(:hand_out(Clock.now())) catch e {
+// A failure is an outcome too, since returning none would have the waiter try again at once.
+fn take_bundle() -> Outcome? {
+  hand_out = Workers.begin_hand_out(Clock.now())
+  loan = engine.execute(:hand_out(hand_out.began)) catch e {
     match e {
       Refusal(_) => return none
-      error.Error(failure) => replies.failure(failure)
+      error.Error(failure) => return :failed(failure)
     }
   }
+
+  :lent(hand_out, loan else panic("that's how it's answered"))
 }
 
 fn count_ready() { Workers.set_ready(engine.status().ready) }
@@ -65,7 +136,9 @@ pub fn keep_supplied(lease: Duration) {
 
 fn expire_leases(lease: Duration) {
   while tasks.sleep(1s) is :woke {
-    engine.maintain(:expire_leases(Clock.now(), lease)) catch failure {
+    now = Clock.now()
+    if Workers.has_slow_hand_out(now, lease) { continue }
+    engine.maintain(:expire_leases(now, lease)) catch failure {
       if not tasks.is_canceled() { Log.line("can't take back overdue bundles: {failure}") }
     }
   }
