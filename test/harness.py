@@ -64,6 +64,12 @@ class Client:
         self.send(line)
         return self.file.readline().strip()
 
+    def reply(self, line):
+        """Returns all the lines of any reply."""
+        head = self.ask(line)
+        count = int(field(head.split(), "neighbors")) if head.startswith("BUNDLE ") else 0
+        return "\n".join([head] + [self.file.readline().strip() for _ in range(count)])
+
     def bundle(self, line):
         """Returns a bundle's lines, each split into words, or None."""
         head = self.ask(line)
