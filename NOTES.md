@@ -39,7 +39,8 @@ Rules 4 and 6 end for an hour when the operator has the server forget or drop it
 - Weights are whole billionths, so equally distant neighbors can differ by one. An estimate is rounded to a hundredth, with a half going up. A reading exactly `--tolerance` away doesn't stray.
 - First checks and rechecks share one queue, in the order that they became ready. A report queues its own station first, and then its neighbors in the order that they registered. What one `EXCLUDE` or `INCLUDE` makes ready joins earliest hour first, and then in the order that the stations registered, except that an `INCLUDE` puts each hour's neighbors before those that are out of range. What's queued and still ready keeps its place, and what an exclusion leaves short loses it. Those that new options free join in no set order. Overdue bundles go before both, oldest first.
 - Any connection may flag a bundle, even after its lease has run out. The first flag stands.
-- A lease runs from when its bundle is handed over, to within a second. While a `NEXT` has been at work for longer than a lease, no lease is ended. If its bundle was found late and the later start can't be saved, it gets `ERR unconfirmed`, and the bundle is offered again.
+- A lease runs from when its bundle is handed over, to within a second. While a `NEXT` has been at work for longer than a lease, no lease is ended.
+- A `NEXT` that took a bundle gets `ERR unconfirmed` if there's then no memory to send it, or the disk refuses a later start for its lease. The bundle is offered again when the lease runs out.
 - A lease isn't ended by a disconnect or a restart. It's ended early if the clock is set back to a whole lease or more before it began.
 - New `--radius`, `--min-neighbors` and `--tolerance` values apply to bundles that are released from then on. They don't queue rechecks by themselves.
 - A late report rechecks the neighbors within today's radius, and each other station-hour whose newest bundle was released under a radius that reaches it. A correction also rechecks each one whose newest bundle used the old reading. Those that are out of today's range join the queue after the neighbors, in the order that they registered, and are released under the rules then in force.

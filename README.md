@@ -29,6 +29,8 @@ The server is full once its data takes 70% of the limit. A request that could ta
 
 A start with looser rules needs room in the same way, to queue each reading that they make ready. Without it, the server exits with 1 before it listens, and says that the new rules need more memory. It has then saved no rules and forgotten nothing, though a drop comes first, and stands. Rules that make nothing ready are never refused.
 
+A question always gets its whole reply or `ERR unavailable`, and its connection stays open. Long replies share a sixteenth of the limit, and wait up to 10 seconds for their turn. They count as data until they've been sent.
+
 ### Getting a full server going again
 Stop it, and start it in one of these ways:
 - With more memory, which loses nothing.

@@ -1,6 +1,8 @@
 // Runs commands on the Dispatcher, one at a time, and saves each before its caller gets the reply.
 import bytes { Bytes }
 import error
+import runtime
+import server/listener
 import server/slots
 import server/state_machine
 import ./archive { BundleId, Flag }
@@ -51,12 +53,18 @@ pub type Query =
   | excluded_stations
   | count_unfinished(limit: Hour, rules: Rules)
 
-pub type Found = status(Status) | count(Int) | reply(Text) | refused(Refusal)
+pub data Question { query: Query, max_reply_size: Size }
+
+// A reply is only worded if it can't be longer than was allowed. It's frozen so that its connection
+// needs no copy.
+pub type Reply = worded(Frozen<Text>) | too_long(size: Size)
+
+pub type Found = status(Status) | count(Int) | reply(Reply) | refused(Refusal)
 
 // The answer to a hand-out. No other command has more to say than that it was done.
-pub data Loan { id: BundleId, reply: Text }
+pub data Loan { id: BundleId, reply: Reply }
 
-pub shared port Engine = state_machine.Machine<Dispatcher, Order, Query, Loan?, Refusal, Found>
+pub shared port Engine = state_machine.Machine<Dispatcher, Order, Question, Loan?, Refusal, Found>
 
 // Loads what's saved in `folder`, and answers commands under `rules` for as long as `serve` runs.
 // It fails before it forgets or serves anything if it has no room for the rules.
@@ -74,8 +82,8 @@ pub fn run(folder: Path, rules: Rules, forget_before: Hour?, serve: concurrent f
 pub fn drop_unfinished(folder: Path, rules: Rules, limit: Hour) {
   with Engine = state_machine.new() {
     with_saved_state(folder, rules, () => {
-      found = state_machine.look_up(Engine, :count_unfinished(limit, rules))
-      :count(unfinished) = found else panic("that's how it's answered")
+      :count(unfinished) =
+        ask(:count_unfinished(limit, rules)) else panic("that's how it's answered")
       forget(:drop_before(limit))
       Log.line("unfinished hours dropped: {unfinished}")
     })
@@ -84,13 +92,14 @@ pub fn drop_unfinished(folder: Path, rules: Rules, limit: Hour) {
 
 // `rules` are only for a new folder.
 fn with_saved_state(folder: Path, rules: Rules, work: concurrent fn() fails error.Error) {
+  max_reply_size = short_reply_size()
   state_machine.run(
     Engine,
     folder,
     () => Dispatcher(rules),
     state_machine.Config<Order> { may_grow: needs_room },
-    execute: (state, order) => apply(edit state, order.command),
-    look_up: (state, query) => find(state, query) catch reason { Found.refused(reason) },
+    execute: (state, order) => apply(edit state, order.command, max_reply_size),
+    look_up: (state, question) => find(state, question) catch reason { Found.refused(reason) },
     serve: work,
     precheck: (state, order) => {
       refuse_idle(state, order.command)
@@ -111,14 +120,14 @@ fn forget(command: Command) {
 // Returns once the command is on disk.
 pub fn execute(command: Command) -> ignorable Loan? {
   // **No report is from the future.** Its hour begins within an hour of what the clock says.
-  claim before state_machine.execute<Dispatcher, Order, Query, Loan?>(_, sent) {
+  claim before state_machine.execute<Dispatcher, Order, Question, Loan?>(_, sent) {
     if sent.command is :report(_, hour, _) {
       last Clock.now() returned now and Int(hour) * 3600 <= now.seconds() + 3600
     }
   }
 
   // Nor is either hour of an exclusion or an inclusion.
-  claim before state_machine.execute<Dispatcher, Order, Query, Loan?>(_, sent) {
+  claim before state_machine.execute<Dispatcher, Order, Question, Loan?>(_, sent) {
     if sent.command is :exclude(_, first, end) | :include(_, first, end) {
       last Clock.now() returned now
         and Int(first) * 3600 <= now.seconds() + 3600
@@ -188,19 +197,52 @@ pub fn maintain(command: Command) {
   execute(command) catch Refusal(_) { return }
 }
 
-// Returns the reply, which shows nothing that a crash could undo.
-pub fn look_up(query: Query) -> Text {
-  match state_machine.look_up(Engine, query) {
-    :status(counts) => replies.status(counts)
+// Passes the reply to `send`. It shows nothing that a crash could undo.
+pub fn look_up(query: Query, send: fn(Str) fails listener.EndReason | error.Error) {
+  with_text(query, reply_to(query, short_reply_size()), send)
+}
+
+// A reply of up to this size needs no turn, since hundreds of them fit on a full server.
+fn short_reply_size() -> Size { memory.limit() / 2048 }
+
+// Passes the text of a query's reply to `send`. One that was too long waits its turn for memory.
+pub fn with_text(query: Query, reply: Reply, send: fn(Str) fails listener.EndReason | error.Error) {
+  match reply {
+    :worded(text) => send(text)
+    :too_long(size) => slots.run_when_free_by_size(
+      "long replies",
+      size,
+      memory.limit() / 16,
+      10s,
+      () => send(long_reply(query, size)),
+    ) else fail error.unavailable("other long replies are taking the memory")
+  }
+}
+
+// It allows for a list that has grown a little since it was measured.
+fn long_reply(query: Query, size: Size) -> Frozen<Text> {
+  allowed = size + short_reply_size()
+  _reservation = runtime.reserve(allowed) else fail error.new(507, "there's no room for its reply")
+  :worded(text) = reply_to(query, allowed) else fail error.unavailable("its reply kept growing")
+  text
+}
+
+fn reply_to(query: Query, max_size: Size) -> Reply {
+  match ask(query, max_size) {
+    :status(counts) => :worded(Frozen.of(replies.status(counts)))
     :count(_) => panic("no client can ask for that")
-    :reply(text) => text
+    :reply(reply) => reply
     :refused(reason) => fail reason
   }
 }
 
 pub fn status() -> Status {
-  :status(counts) = state_machine.look_up(Engine, :status) else panic("that's how it's answered")
+  :status(counts) = ask(:status) else panic("that's how it's answered")
   counts
+}
+
+fn ask(query: Query, max_reply_size: Size = 0) -> Found {
+  state_machine.look_up(Engine, Question { query, max_reply_size })
 }
 
 // When memory is short, these are refused. Workers can still flag what they hold, and the operator
@@ -249,7 +291,7 @@ fn refuse_idle(state: Dispatcher, command: Command) {
   if is_idle { fail Refusal.nothing_to_do }
 }
 
-fn apply(edit state: Dispatcher, command: Command) -> Loan? {
+fn apply(edit state: Dispatcher, command: Command, max_reply_size: Size) -> Loan? {
   // No other command drops unfinished work, and this one drops no more than it says.
   claim before Dispatcher.drop_before(_, limit) { command == :drop_before(limit) }
 
@@ -262,7 +304,7 @@ fn apply(edit state: Dispatcher, command: Command) -> Loan? {
     :report(name, hour, reading) => state.report(subject_of(state, name, hour), reading)
     :hand_out(now) => {
       id = state.hand_out(now) else fail Refusal.nothing_to_do
-      return Loan { id, reply: replies.bundle(state.archive, state.stations, id) }
+      return Loan { id, reply: bundle_reply(state, id, max_reply_size) }
     }
     :expire_leases(now, length) => state.expire_leases(now, length)
     :renew_lease(id, now) => state.renew_lease(id, now)
@@ -274,16 +316,38 @@ fn apply(edit state: Dispatcher, command: Command) -> Loan? {
   none
 }
 
-fn find(state: Dispatcher, query: Query) -> Found {
-  match query {
+fn find(state: Dispatcher, question: Question) -> Found {
+  max_size = question.max_reply_size
+  match question.query {
     :status => :status(state.status())
     :count_unfinished(limit, rules) => :count(state.count_unfinished(limit, rules))
-    :bundle(id) => :reply(replies.bundle(state.archive, state.stations, id))
-    :history(name, hour) => :reply(replies.history(state, subject_of(state, name, hour)))
-    :published(name, hour) => :reply(replies.published(state, subject_of(state, name, hour)))
-    :excluded_spans(name) => :reply(replies.excluded_spans(state, state.stations.id_of(name)))
-    :excluded_stations => :reply(replies.excluded_stations(state))
+    :bundle(id) => :reply(bundle_reply(state, id, max_size))
+    :published(name, hour) =>
+      :reply(:worded(Frozen.of(replies.published(state, subject_of(state, name, hour)))))
+    :history(name, hour) => {
+      subject = subject_of(state, name, hour)
+      size = replies.history_size(state, subject)
+      :reply(word_if_short(size, max_size, () => replies.history(state, subject)))
+    }
+    :excluded_spans(name) => {
+      station = state.stations.id_of(name)
+      size = replies.excluded_spans_size(state, station)
+      :reply(word_if_short(size, max_size, () => replies.excluded_spans(state, station)))
+    }
+    :excluded_stations => {
+      size = replies.excluded_stations_size(state)
+      :reply(word_if_short(size, max_size, () => replies.excluded_stations(state)))
+    }
   }
+}
+
+fn bundle_reply(state: Dispatcher, id: BundleId, max_size: Size) -> Reply {
+  size = replies.bundle_size(state.archive, id)
+  word_if_short(size, max_size, () => replies.bundle(state.archive, state.stations, id))
+}
+
+fn word_if_short(size: Size, max_size: Size, word: fn() -> Text fails Refusal) -> Reply {
+  if size <= max_size { :worded(Frozen.of(word())) } else { :too_long(size) }
 }
 
 fn subject_of(state: Dispatcher, name: Name, hour: Hour) -> StationHour {

@@ -10,9 +10,24 @@ import ./stations { StationId, Stations }
 
 type Billionths = Decimal(9)
 
+const piece_size = 16_384
+
+// A long reply goes in pieces, since a connection that holds much memory is ended if that's short.
 pub fn send(edit connection: listener.Connection, reply: Str) {
-  connection.send("{reply}\n")
+  var rest = reply.bytes
+  while rest.size > piece_size {
+    connection.send(rest[..piece_size])
+    connection.flush()
+    rest = rest[piece_size..]
+  }
+
+  connection.send(concat([rest, "\n"]))
   connection.flush()  // The next request may wait a long time.
+}
+
+// Each reply that can be long has a function like this, for the most bytes that it can take.
+pub fn bundle_size(released: Archive, id: BundleId) -> Size {
+  256 + 88 * (released.bundles.get(id)?.neighbors.size else 0)
 }
 
 // A released bundle has to read the same for good, so this isn't given today's rules or reports.
@@ -21,7 +36,8 @@ pub fn bundle(released: Archive, network: Stations, id: BundleId) -> Text {
   subject = found.subject
   earlier_checks = released.history(subject).count(other => other < id)
 
-  var reply = "BUNDLE {id} {name_in(released, network, id, subject.station)} {subject.hour.text()}"
+  var reply = reserved("BUNDLE", bundle_size(released, id))
+  reply.add(" {id} {name_in(released, network, id, subject.station)} {subject.hour.text()}")
   reply.add(" check={earlier_checks + 1} reading={found.reading} estimate={found.estimate}")
   reply.add(" tolerance={found.rules.tolerance} strays={yes_or_no(found.strays())}")
   reply.add(" neighbors={found.neighbors.size}")
@@ -48,8 +64,12 @@ pub fn published(state: Dispatcher, subject: StationHour) -> Text {
   "OK reading={reading} flag={state.archive.flags[id].name} bundle={id} recheck={recheck}"
 }
 
+pub fn history_size(state: Dispatcher, subject: StationHour) -> Size {
+  2 + 28 * state.archive.history(subject).size
+}
+
 pub fn history(state: Dispatcher, subject: StationHour) -> Text {
-  var reply = "OK"
+  var reply = reserved("OK", history_size(state, subject))
   for id in state.archive.history(subject) {
     reply.add(" {id}={state.archive.flags.get(id)?.name else "none"}")
   }
@@ -57,8 +77,12 @@ pub fn history(state: Dispatcher, subject: StationHour) -> Text {
   reply
 }
 
+pub fn excluded_spans_size(state: Dispatcher, station: StationId) -> Size {
+  2 + 29 * (state.reject_list.by_station.get(station)?.all.size else 0)
+}
+
 pub fn excluded_spans(state: Dispatcher, station: StationId) -> Text {
-  var reply = "OK"
+  var reply = reserved("OK", excluded_spans_size(state, station))
   for span in state.reject_list.spans_of(station) {
     reply.add(" {span.first.text()}..")
     if span.last != spans.no_end { reply.add(span.last.text()) }
@@ -67,8 +91,12 @@ pub fn excluded_spans(state: Dispatcher, station: StationId) -> Text {
   reply
 }
 
+pub fn excluded_stations_size(state: Dispatcher) -> Size {
+  2 + 33 * state.reject_list.by_station.size
+}
+
 pub fn excluded_stations(state: Dispatcher) -> Text {
-  var reply = "OK"
+  var reply = reserved("OK", excluded_stations_size(state))
   for station in state.reject_list.stations() { reply.add(" {state.stations.name_of(station)}") }
 
   reply
@@ -82,6 +110,14 @@ pub fn status(counts: Status) -> Text {
 pub fn failure(cause: error.Error) -> Text {
   Log.line("can't carry out a request: {cause}")
   if cause.had_no_effect() { "ERR unavailable" } else { "ERR unconfirmed" }
+}
+
+// Begins a reply that won't have to grow, which could take twice its size.
+fn reserved(first_word: Str, size: Size) -> Text {
+  var reply = ""
+  reply.reserve(size)
+  reply.add(first_word)
+  reply
 }
 
 fn yes_or_no(answer: Bool) -> Str {

@@ -40,7 +40,7 @@ fn respond(edit connection: listener.Connection, line: [u8]) {
       engine.execute(command)
       replies.send(edit connection, "OK")
     }
-    :query(query) => replies.send(edit connection, engine.look_up(query))
+    :query(query) => engine.look_up(query, reply => replies.send(edit connection, reply))
     :next(timeout) => workers.answer_next(edit connection, timeout)
   }
 }

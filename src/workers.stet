@@ -66,22 +66,28 @@ fn Line.has_slow_hand_out(self, now: Moment, lease: Duration) -> Bool {
 }
 
 pub fn answer_next(edit connection: listener.Connection, timeout: Duration) {
-  match wait_for_bundle(edit connection, timeout) {
-    some(:lent(hand_out, loan)) => hand_over(edit connection, hand_out, loan)
+  (hand_out, loan) = match wait_for_bundle(edit connection, timeout) {
+    some(:lent(hand_out, loan)) => (hand_out, loan)
     some(:failed(failure)) => fail failure
-    none => replies.send(edit connection, "NONE")
+    none => return replies.send(edit connection, "NONE")
+  }
+
+  engine.with_text(:bundle(loan.id), loan.reply, reply => {
+    hand_over(edit connection, hand_out, loan.id, reply)
+  }) catch error.Error(failure) {
+    fail failure.as_partly_done()  // The bundle stays lent until its lease runs out.
   }
 }
 
 // The lease that was saved began with the hand-out. If that was a while ago, a new one is saved
 // before the bundle is sent. On a slow disk that's late too, so another is saved as it's sent.
-fn hand_over(edit connection: listener.Connection, hand_out: HandOut, loan: Loan) {
-  start = renew_if_stale(loan.id, hand_out.began) catch failure { fail failure.as_partly_done() }
+fn hand_over(edit connection: listener.Connection, hand_out: HandOut, id: BundleId, reply: Str) {
+  start = renew_if_stale(id, hand_out.began)
   number = hand_out.number
   _ = tasks.all(
-    () => replies.send(edit connection, loan.reply),
+    () => replies.send(edit connection, reply),
     () => {
-      _ = renew_if_stale(loan.id, start) catch failure {
+      _ = renew_if_stale(id, start) catch failure {
         if not tasks.is_canceled() { Log.line("can't renew a lease: {failure}") }
       }
 
