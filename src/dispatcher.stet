@@ -127,7 +127,7 @@ pub type Dispatcher {
   // **No late reading is overlooked,** whatever the rules have become. Saved data may have some
   // that an earlier build overlooked, but no command adds to those.
   claim every method except [restore] {
-    if (old self).tracks_every_reading() and (old self).rechecks_exclusions() {
+    if (old self).strands_nothing() and (old self).rechecks_exclusions() {
       overlooks_no_more(old self, self)
     }
   }
@@ -256,8 +256,8 @@ pub fn Dispatcher.report(edit self, subject: StationHour, reading: Reading) {
     keeps_rechecks(old self, self)
   }
 
-  if @is_excluded(subject) { return }
-  @schedule_near(subject)
+  if not @is_excluded(subject) { @spread_news(subject, is_correction: replaced is not none) }
+  prove only_adds_work(old self, self)
   prove if (old self).strands_nothing() { @tracks_every_reading() }
   prove every other in @backlog.short {
     if (old self).strands_nothing() { @lacks_neighbors(other) }
@@ -267,7 +267,40 @@ pub fn Dispatcher.report(edit self, subject: StationHour, reading: Reading) {
     prove @is_scheduled(other) or recorded.backlog.short.has(other)
   }
 
-  if replaced is not none or @has_wider_bundles(subject.hour) { @recheck_outdated_by(subject) }
+  prove if (old self).rechecks_exclusions() { overlooks_no_more(old self, self) } by {
+    overlooks_only_source(old self, self, subject)
+  }
+}
+
+// Schedules each other station-hour that a late reading bears on, with today's neighbors first.
+fn Dispatcher.spread_news(edit self, source: StationHour, is_correction: Bool) {
+  claim only_schedules(old self, self) and source.station < @stations.all.size
+  claim every other: StationHour {
+    if @is_affected(other, source) { @is_scheduled(other) }
+  }
+
+  claim @has_told_of(source)
+  claim every id, bundle in @archive.bundles {
+    if is_correction and @is_standing(id, bundle) and has_neighbor(bundle, source) {
+      @is_scheduled(bundle.subject)
+    }
+  }
+
+  @schedule_near(source)
+  prove every id, bundle in @archive.bundles {
+    if bundle.subject.hour == source.hour
+        and @is_standing(id, bundle)
+        and @lacks_reading(id, bundle, source.station) {
+      @is_affected(bundle.subject, source) or @is_outdated(id, bundle, source)
+    }
+  } by {
+    center = @stations.all[bundle.subject.station].place
+    late = @stations.all[source.station].place
+    places.wider_reaches_more(center, late, @archive.inherited.radius_of(id, bundle), @rules.radius)
+    places.is_same_both_ways(center, late, @rules.radius)
+  }
+
+  if is_correction or @has_wider_bundles(source.hour) { @recheck_outdated_by(source) }
 }
 
 // Schedules each station-hour that has `source` as a neighbor, even one that's excluded itself.
@@ -526,6 +559,10 @@ pub fn Dispatcher.include(edit self, station: StationId, span: Span) {
   spec listed = self
   for at, hour in hours {
     invariant has_caught_up(listed, self, station, hours[..at], false)
+    invariant if listed.strands_nothing() and listed.rechecks_exclusions() {
+      overlooks_no_more(listed, self)
+    }
+
     invariant every other: StationHour {
       spec source = StationHour { ..other, station }
       if listed.is_excluded(source)
@@ -553,8 +590,19 @@ fn Dispatcher.include_reading(edit self, source: StationHour) {
     helps_only_neighbors(old self, self, source, other)
   }
 
-  @schedule_near(source)
-  if @has_wider_bundles(source.hour) { @recheck_outdated_by(source) }
+  spec included = self
+  @spread_news(source, is_correction: false)
+  prove every other in @backlog.short {
+    if (old self).strands_nothing() { @lacks_neighbors(other) }
+  } by {
+    prove @is_affected(other, source) == included.is_affected(other, source)
+    prove @lacks_neighbors(other) == included.lacks_neighbors(other)
+    prove @is_scheduled(other) or included.backlog.short.has(other)
+  }
+
+  prove if (old self).rechecks_exclusions() { overlooks_no_more(old self, self) } by {
+    overlooks_only_source(old self, self, source)
+  }
 }
 
 // Earliest first.

@@ -28,6 +28,17 @@ spec fn Dispatcher.is_outdated(self, id: BundleId, bundle: Bundle, source: Stati
       and @lacks_reading(id, bundle, source.station))
 }
 
+// Each newest bundle that lacks that reading has a recheck pending.
+spec fn Dispatcher.has_told_of(self, source: StationHour) -> Bool {
+  every id, bundle in @archive.bundles {
+    if bundle.subject.hour == source.hour
+        and @is_standing(id, bundle)
+        and @lacks_reading(id, bundle, source.station) {
+      @backlog.has(bundle.subject)
+    }
+  }
+}
+
 // One reading has been excluded or included, and that has only added work.
 spec fn changes_one(
   before: Dispatcher,
@@ -165,4 +176,19 @@ proof fn keeps_rechecks(before: Dispatcher, after: Dispatcher) {
   prove every _, bundle in after.archive.bundles {
     if after.has_excluded_neighbor(bundle) { before.has_excluded_neighbor(bundle) }
   }
+}
+
+// A change to one reading can only leave that one overlooked.
+proof fn overlooks_only_source(before: Dispatcher, after: Dispatcher, source: StationHour) {
+  require identical(after.stations, before.stations) and identical(after.archive, before.archive)
+  require before.rechecks_exclusions() and only_adds_work(before, after)
+  require every each: StationHour {
+    each == source
+      or (after.reading_of(each) == before.reading_of(each)
+        and after.is_excluded(each) == before.is_excluded(each))
+  }
+
+  require after.is_excluded(source) or after.has_told_of(source)
+
+  claim overlooks_no_more(before, after)
 }
