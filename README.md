@@ -12,18 +12,25 @@ Weather stations send hourly readings to this server over TCP. Once enough of a 
 | `--radius` | 50000 | How far to look for neighbors, in meters |
 | `--min-neighbors` | 3 | How many other stations in that radius have to report |
 | `--tolerance` | 5 | How far a reading may be from its estimate before it *strays* |
-| `--lease` | 60s | How long a worker has to flag a bundle before it's offered again |
+| `--lease` | 60s | How long a worker has to flag a bundle, from when it's handed over, before it's offered again |
 | `--forget-before` | | A date, such as 2026-12-01. Earlier hours are deleted and closed to reports, for good. One that workers haven't finished is kept until a later start with this option |
 | `--drop-unfinished` | | Takes no value, and needs `--forget-before`. That start deletes every hour before the date, even one that workers haven't finished |
 
-There's no sign-in, so listen only where you trust every caller. Stop the server with SIGTERM before you start a new build on its data. Once `EXCLUDE` or `RENAME` has been used, a build from before that request may refuse the data.
+There's no sign-in, so listen only where you trust every caller. Stop the server with SIGTERM before you start a new build on its data. An earlier build may refuse data that this one has run on.
+
+New options queue no rechecks by themselves. But a late report rechecks each result whose bundle was released under a radius that reaches it, as well as those within today's. So a start with a mistyped `--radius` loses no recheck. A bundle from a build before this rule counts as released under the radius that its data last ran with.
+
+Some things may surprise you:
+- A start that can't listen has still done its forgetting or dropping.
+- A `--min-neighbors` in the hundreds makes reports slow in a dense network.
+- The first `NEXT` after stricter rules may hold up other callers.
 
 Don't register one sensor twice. Two names on one spot are two stations, and each is the other's nearest neighbor, so the sensor would pass its own check. To change a name, use `RENAME`.
 
 Everything is kept in memory as well as on disk, at about 1 KB for a bundle with 20 neighbors. Each recheck is another bundle, so allow for ten or more to a reading if reports trickle in. When memory runs short (`STET_MEMORY` sets the limit), `STATION`, `RENAME`, `REPORT`, `EXCLUDE`, `INCLUDE` and `NEXT` get `ERR unavailable`. Don't lower the limit to near what the data takes, or the server will listen but not answer.
 
 The server is full once its data takes 70% of the limit. A request that could take it past that in one step gets `ERR unavailable` before it begins, and the server goes on taking the rest. The rule is cautious:
-- Each station-hour that could join the queue, or those that are short of neighbors, counts for 23 bytes. So does the doubling of either list, at 8 to 20 bytes for each new place.
+- Each station-hour that could join the queue, or the list of those that are short of neighbors, counts for 23 bytes. If either would have to double in size, each new place counts for 20 bytes in the queue, and 8 in the list.
 - A `REPORT`, `EXCLUDE` or `INCLUDE` is taken to move every station-hour in range of each reading that it changes. An `EXCLUDE` also needs about 35 bytes more for each, and 256 for each hour. If one is refused, send its span in parts.
 - After stricter rules, a `NEXT` needs room for all that's short of neighbors at the front of the queue.
 
@@ -32,7 +39,7 @@ A start with looser rules needs room in the same way, to queue each reading that
 A question always gets its whole reply or `ERR unavailable`, and its connection stays open. Long replies share a sixteenth of the limit, and wait up to 10 seconds for their turn. They count as data until they've been sent.
 
 ### Getting a full server going again
-Stop it, and start it in one of these ways:
+A plain restart is the first thing to try. It loses nothing, and the data often takes less room once it's loaded again. If that isn't enough, stop it, and start it in one of these ways:
 - With more memory, which loses nothing.
 - With `--forget-before DATE`, which frees the earlier hours that workers have finished. If the workers were away, there may be none.
 - With `--forget-before DATE --drop-unfinished`, which gives up the backlog before that date too. Its readings are never checked, and the results that those hours already had go with them.
@@ -113,11 +120,12 @@ Bundles:
 Checks and rechecks:
 - Every reading is queued, has had a bundle, or is waiting because it really has too few neighbors.
 - A new or corrected report queues a recheck for its own station and each of its neighbors, where they've had a bundle for that hour. A correction also queues one wherever the newest bundle used the old reading, even if the radius has shrunk since. That `PUBLISHED` then says `recheck=yes` is only tested.
-- Exclusions make two exceptions to that. An excluded reading queues only its own check. And once an hour has had an excluded reading, a recheck that has too few neighbors waits for them.
+- No command leaves a published result without a pending recheck while its bundle lacks a reading that isn't excluded and is within the radius that the bundle was released under. Only what was already missed in the saved data is exempt. Which radius an earlier build's bundles count as having is only tested.
+- Exclusions make two exceptions to the rule for reports. An excluded reading queues only its own check. And once an hour has had an excluded reading, a recheck that has too few neighbors waits for them.
 - A check or a recheck stays queued until its bundle is released or its hour is dropped. But if stricter rules or an exclusion leave it short of neighbors, it waits until it has enough again, or until its hour is forgotten.
 
 Workers and flags:
-- Every bundle that has no flag is lent to a worker or is on offer again. Each time that the leases are looked at, all that have run out are taken back. That none is taken back early is only tested.
+- Every bundle that has no flag is lent to a worker or is on offer again. Each time that the leases are looked at, all that have run out are taken back. That none is taken back early, and that a lease runs from its hand-over, are only tested.
 - A bundle that's handed out gets a lease, and is never one that's flagged or still lent. A hand-out only comes up empty if nothing is on offer and nothing in the queue has enough neighbors. The line in which `NEXT` waits for its hand-out is only tested.
 - Only `FLAG` gives a bundle a flag, and a reading that strays never has the flag `good`.
 - A station-hour is published as soon as one of its own bundles has a flag, and with the newest that has one.
@@ -145,9 +153,12 @@ Old and future hours:
 - The order of the queue, that a lease doesn't end early, which old hours are forgotten, the count that a drop logs, the rest of `recheck=`, `STATUS`, that an exclusion takes what it leaves short out of the queue at once and queues nothing needless, which refusal a rename gets, that a bundle's reply has the right names, and that a snapshot loads as it was saved. These are compared with a plain model, which also covers releasing, flagging and publishing.
 - That confirmed changes survive kills, power cuts and a failing disk. That simulation also checks at every step that no worker holds a bundle that's short of neighbors. Others have an exclusion, an inclusion or a rename race with reports and workers.
 - That a released bundle reads the same, and is judged by its own tolerance, after a restart with new options. That renames, former names and a bundle's names outlast a restart.
+- That a lease runs from its hand-over, on a slow disk and through a power cut. [slow/leases.py](slow/leases.py), which the gate doesn't run, does the same for a `NEXT` that takes seconds to find its bundle.
 - Parsing, the options, the order of refusals, the wording of replies and the lists that `EXCLUDED` gives, that waiting workers are woken in order, that `NEXT` gets a bundle if there's one to spare, and that the leases are checked as time passes.
 - The built server, with 10,000 stations in one bundle, with all of those renamed, with 50 workers at once, and with new rules for a backlog of 10,000 readings. Also with one exclusion for 25,000 hours, which changes nothing if it outgrows the memory.
 - The built server when memory is short. It still starts with new rules, takes back overdue bundles, accepts flags and forgets old hours.
+- That a request or a start that's refused for memory leaves the server able to do what it could before, under each limit from roomy to full. The sizes in the rule for that were measured.
+- That each long reply arrives whole or is refused, on a full server with 20 callers at once.
 - That a full server goes again on the same memory with `--drop-unfinished`, whether it filled with queued checks, readings that are short of neighbors or unflagged bundles. A crash during a drop leaves all of it done or none.
 - That a confirmed report outlasts a restart with the clock set back.
 - That forgotten and dropped hours leave the disk.

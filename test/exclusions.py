@@ -52,7 +52,8 @@ def a_refused_exclusion_leaves_the_network_running():
     hours = [f"{datetime(2010, 1, 1) + timedelta(hours=i):%Y-%m-%dT%H}" for i in range(90_000)]
     with server("--data", "decade", megabytes=64) as process:
         send_all([f"STATION s{i} 50 0.{i}" for i in range(4)])
-        assert set(ask_all([f"REPORT s{i} {hour} 10" for hour in hours for i in range(4)])) == {"OK"}
+        reports = [f"REPORT s{i} {hour} 10" for hour in hours for i in range(4)]
+        assert set(ask_all(reports)) == {"OK"}
         client = Client()
         assert client.ask("EXCLUDE s0 1970-01-01T00") == "ERR unavailable"
         assert client.ask("EXCLUDED") == "OK"

@@ -138,8 +138,9 @@ def looser_rules_wait_until_there_is_room_for_them():
     shutil.copytree("mistyped", "dropped")
 
     assert is_refused_for_memory("--data", "mistyped", megabytes=MEGABYTES)
-    for options in [[], ["--tolerance", "3", "--min-neighbors", "4"]]:
-        with server("--data", "mistyped", "--radius", "50", *options, megabytes=MEGABYTES) as process:
+    for stricter in [[], ["--tolerance", "3", "--min-neighbors", "4"]]:
+        options = ["--radius", "50", *stricter]
+        with server("--data", "mistyped", *options, megabytes=MEGABYTES) as process:
             assert Client().ask("STATUS") == status, options
             stop(process)
     assert has_work("--data", "mistyped", megabytes=128)
