@@ -132,7 +132,12 @@ def looser_rules_wait_until_there_is_room_for_them():
 
     with server("--data", "mistyped", "--radius", "50", megabytes=MEGABYTES) as process:
         register()
-        fill(0)
+        accepted, _ = fill(0)
+        stop(process)
+
+    # The last hour's reports raced, so some may have no neighbor that got in. This completes it.
+    with server("--data", "mistyped", "--radius", "50") as process:
+        assert report(connect(), accepted // STATIONS) == STATIONS
         status = Client().ask("STATUS")
         stop(process)
     shutil.copytree("mistyped", "dropped")
