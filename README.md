@@ -18,7 +18,9 @@ Weather stations send hourly readings to this server over TCP. Once enough of a 
 
 There's no sign-in, so listen only where you trust every caller. Stop the server with SIGTERM before you start a new build on its data. An earlier build may refuse data that this one has run on.
 
-New options queue no rechecks by themselves. But a late report rechecks each result whose bundle was released under a radius that reaches it, as well as those within today's. So a start with a mistyped `--radius` loses no recheck. A bundle from a build before this rule counts as released under the radius that its data last ran with.
+New options apply to the bundles that are released from then on, and queue no rechecks by themselves. But a late report rechecks each result whose bundle was released under a radius that reaches it, as well as those within today's. So a start with a mistyped `--radius` loses no recheck.
+
+Earlier builds rechecked by the day's radius alone. Their bundles all count, for good, as released under the radius that their data last ran with. So before you upgrade from such a build, start it once with the right `--radius`, and stop it with SIGTERM.
 
 Some things may surprise you:
 - A start that can't listen has still done its forgetting or dropping.
