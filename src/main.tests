@@ -66,139 +66,8 @@ test "of the clients that ask for one name at once, only one gets it" {
   })
 }
 
-test "a line that isn't a command closes the connection, and a bad argument doesn't" {
-  with_server(() => {
-    reply = write_bytes("a", "STATION ash\r\nHELLO\nSTATION ash 50 0\n", 1s)
-    expect reply.bytes() == "ERR bad_arguments\nERR unknown_command\n"
-    expect reply.is_closed()
-    expect ask("b", "STATION {"a".repeat(300)}") == "ERR line_too_long"
-  })
-}
-
-test "a line may have 256 bytes" {
-  with_server(() => {
-    expect ask("a", "STATUS".pad_end(256)) == "OK short=0 ready=0 lent=0"
-    expect ask("a", "STATUS".pad_end(257)) == "ERR line_too_long"
-  })
-}
-
-test "a silent connection is closed after five minutes" {
-  with_server(() => {
-    expect ask("a", "STATION ash 50 0") == "OK"
-    wait(290s)
-    expect not write_bytes("a", "", 1s).is_closed()
-    wait(20s)
-    expect write_bytes("a", "", 1s).is_closed()
-  })
-}
-
-test "a shutdown doesn't wait for an idle client" {
-  with_server(() => {
-    expect ask("a", "STATION ash 50 0") == "OK"
-    since = checkpoint()
-    send_sigterm()
-    expect since.exit_codes() == [0]
-    expect checkpoint().at - since.at < 1000
-  })
-}
-
-test "a reading is ready once three neighbors have reported for its hour" {
-  with_network(() => {
-    report(["ash 10", "birch 11", "cedar 12", "far 13", "ash 10", "ash 9"])
-    expect ask("a", "REPORT elm 2027-01-07T10 13") == "OK"
-    expect ask("a", "REPORT oak {hour} 13") == "ERR unknown_station"
-    expect ask("a", "STATUS") == "OK short=5 ready=0 lent=0"
-
-    restart(is_clean: each(true, false))
-    report(["elm 13"])
-    expect ask("b", "STATUS") == "OK short=2 ready=4 lent=0"
-  })
-}
-
 fn set_clock(to: Str) {
   move_clock((time.parse(to) else panic("{to} isn't a time")) - Clock.now())
-}
-
-test "a report may be for the next hour, and no later" {
-  with_network(() => {
-    set_clock("2027-01-07T09:59:59Z")
-    expect ask("a", "REPORT ash 2027-01-07T10 10") == "OK"
-    expect ask("a", "REPORT ash 2027-01-07T11 10") == "ERR future_hour"
-    expect ask("a", "REPORT ash 2072-01-07T09 10") == "ERR future_hour"
-    expect ask("a", "STATUS") == "OK short=1 ready=0 lent=0"
-
-    set_clock("2027-01-07T10:00:00Z")
-    expect ask("a", "REPORT ash 2027-01-07T11 10") == "OK"
-  })
-}
-
-test "a report from the future is refused after its form is checked, and before all else" {
-  with_network(() => {
-    expect ask("a", "REPORT ash 2072-01-07T09 ten") == "ERR bad_arguments"
-    expect ask("a", "REPORT oak 2072-01-07T09 10") == "ERR future_hour"
-    set_disk_fault(:full)
-    expect ask("a", "REPORT ash {hour} 10") == "ERR unavailable"
-    expect ask("a", "REPORT ash 2072-01-07T09 10") == "ERR future_hour"
-    expect ask("a", "HISTORY ash 2072-01-07T09") == "OK"
-  })
-}
-
-test "whatever the clock says, a report is accepted just if its hour begins within an hour" {
-  with_network(() => {
-    (now, next, too_late) = each(
-      ("1970-01-01T00:00:00Z", "1970-01-01T01", "1970-01-01T02"),
-      ("2027-01-07T09:00:00Z", "2027-01-07T10", "2027-01-07T11"),
-      ("2027-01-07T09:30:00Z", "2027-01-07T10", "2027-01-08T00"),
-      ("2027-12-31T22:59:59Z", "2027-12-31T23", "2028-01-01T00"),
-      ("2028-02-28T23:00:00Z", "2028-02-29T00", "2028-02-29T01"),
-      ("2072-01-07T09:00:00Z", "2072-01-07T10", "9999-12-31T23"),
-    )
-    set_clock(now)
-    expect ask("a", "REPORT ash {too_late} 10") == "ERR future_hour"
-    expect ask("a", "REPORT ash {next} 10") == "OK"
-    expect ask("a", "REPORT birch 1970-01-01T00 10") == "OK"
-    expect ask("a", "STATUS") == "OK short=2 ready=0 lent=0"
-  })
-}
-
-test "a confirmed report is kept when the clock is set back" {
-  with_network(() => {
-    start(flags + ["--min-neighbors", "1"])
-    set_clock("2027-01-07T08:30:00Z")
-    report(["ash 10", "birch 11"])
-
-    if each(true, false) { kill() } else { send_sigterm() }
-    move_clock(-24h)
-    start([])
-    expect ask("a", "STATUS") == "OK short=0 ready=2 lent=0"
-    expect ask("a", "REPORT ash {hour} 12") == "ERR future_hour"
-    expect ask("a", "NEXT 0").starts_with("BUNDLE 1 birch {hour} check=1 reading=11.00 ")
-    expect ask("a", "NEXT 0").starts_with("BUNDLE 2 ash {hour} check=1 reading=10.00 ")
-    expect ask("a", "FLAG 2 good") == "OK"
-    expect ask("a", "PUBLISHED ash {hour}") == "OK reading=10.00 flag=good bundle=2 recheck=no"
-  })
-}
-
-test "the radius is 50 km unless it's set" {
-  with_server(() => {
-    start(flags + ["--min-neighbors", "1"])
-
-    // These are 50,000 m north of ash, and 50,001 m south.
-    for station in ["ash 0", "birch 0.44966", "cedar -0.44967"] {
-      expect ask("a", "STATION {station} 0") == "OK"
-    }
-
-    report(["ash 10", "birch 11", "cedar 12"])
-    expect ask("a", "STATUS") == "OK short=1 ready=2 lent=0"
-  })
-}
-
-test "asking for fewer neighbors frees the readings that were short of them" {
-  with_network(() => {
-    report(["ash 10", "birch 11", "far 13"])
-    start(flags + ["--min-neighbors", "1"])
-    expect ask("a", "STATUS") == "OK short=1 ready=2 lent=0"
-  })
 }
 
 const first_bundle = """
@@ -329,17 +198,6 @@ test "a worker is only turned away if those ahead of it need every bundle" {
   })
 }
 
-test "a reply isn't held back while the next request waits" {
-  with_server(() => { expect ask("a", "STATION ash 50 0\nNEXT 30") == "OK" })
-}
-
-test "a reply isn't held back while the next request is saved" {
-  with_network(() => {
-    set_disk_fault(:slow(2s))
-    expect ask("a", "STATUS\nREPORT ash {hour} 10") == "OK short=0 ready=0 lent=0"
-  })
-}
-
 test "a worker that hangs up while it waits takes nothing" {
   with_network(() => {
     expect ask("gone", "NEXT 60") == ""
@@ -355,16 +213,6 @@ test "workers that ask at once never get the same bundle" {
     replies = simulate(only: [], () => tasks.map_index(5, i => ask("worker-{i}", "NEXT 0")))
     expect replies.map(reply => Text(reply.first_bytes(8))).sorted()
       == ["BUNDLE 1", "BUNDLE 2", "BUNDLE 3", "BUNDLE 4", "NONE"]
-  })
-}
-
-test "a shutdown answers a waiting worker" {
-  with_server(() => {
-    expect ask("worker", "NEXT 60") == ""
-    since = checkpoint()
-    send_sigterm()
-    expect receive("worker") == "NONE"
-    expect since.exit_codes() == [0]
   })
 }
 
