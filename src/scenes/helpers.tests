@@ -106,3 +106,14 @@ pub fn with_network(scene: fn()) {
     scene()
   })
 }
+
+// Makes four readings ready, in the order elm, ash, birch, cedar.
+pub fn report_four_stations() { report(["ash 10", "birch 11", "cedar 12", "elm 13"]) }
+
+// The first bundle for those reports.
+pub const first_bundle = """
+  BUNDLE 1 elm T09 check=1 reading=13.00 estimate=10.91 tolerance=5.00 strays=no neighbors=3
+  ash reading=10.00 meters=22239 weight=0.272734704
+  birch reading=11.00 meters=11120 weight=0.545444886
+  cedar reading=12.00 meters=33359 weight=0.181820410
+  """
