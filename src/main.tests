@@ -77,104 +77,6 @@ const first_bundle = """
   cedar reading=12.00 meters=33359 weight=0.181820410
   """
 
-test "a bundle has the neighbors, their weights and the estimate, and outlasts a restart" {
-  with_network(() => {
-    report(["ash 10", "birch 11", "cedar 12"])
-    expect ask("a", "NEXT 0") == "NONE"
-    expect ask("a", "SHOW 1") == "ERR unknown_bundle"
-    report(["elm 13"])
-    expect ask("a", "NEXT 0") == first_bundle
-
-    restart(is_clean: each(true, false))
-    expect ask("b", "SHOW 1") == first_bundle
-    expect ask("b", "NEXT 0").starts_with("BUNDLE 2 ash ")
-  })
-}
-
-test "stricter rules hold back the readings that were ready" {
-  with_network(() => {
-    report(["ash 10", "birch 11", "cedar 12", "elm 13"])
-    start(flags + ["--radius", "25000"])
-    expect ask("a", "NEXT 0").starts_with("BUNDLE 1 ash ")
-    expect ask("a", "NEXT 0").starts_with("BUNDLE 2 birch ")
-    expect ask("a", "NEXT 0") == "NONE"
-    expect ask("a", "STATUS") == "OK short=2 ready=0 lent=2"
-  })
-}
-
-test "new options leave a released bundle as it was, and apply to the next one" {
-  with_network(() => {
-    report(["ash 10", "birch 11", "cedar 12", "elm 13"])
-    expect ask("a", "NEXT 0") == first_bundle
-
-    if each(true, false) { power_loss() }
-    start(flags + ["--tolerance", "0.5", "--radius", "12000", "--min-neighbors", "2"])
-    expect ask("b", "STATION oak 50.2 0") == "OK"
-    expect ask("b", "SHOW 1") == first_bundle
-    second_bundle = """
-      BUNDLE 2 ash {hour} check=1 reading=10.00 estimate=11.50 tolerance=0.50 strays=yes neighbors=2
-      birch reading=11.00 meters=11120 weight=0.500000000
-      cedar reading=12.00 meters=11120 weight=0.500000000
-      """
-    expect ask("b", "NEXT 0") == second_bundle
-
-    // The first would stray under the new tolerance, but it's offered and judged under its own.
-    wait(62s)
-    expect ask("b", "NEXT 0") == first_bundle
-    expect ask("b", "FLAG 1 good") == "OK"
-
-    // Nor does a wider tolerance excuse the second.
-    start(flags)
-    expect ask("c", "SHOW 2") == second_bundle
-    expect ask("c", "FLAG 2 good") == "ERR strays"
-  })
-}
-
-test "a new tolerance applies even if it's the only option that changed" {
-  with_network(() => {
-    report(["ash 10", "birch 11", "cedar 12", "elm 13"])
-    start(flags + ["--tolerance", "2"])
-    expect ask("a", "NEXT 0").contains(" estimate=10.91 tolerance=2.00 strays=yes ")
-  })
-}
-
-test "a reading is published once it's flagged, and its flag is final" {
-  with_network(() => {
-    report(["ash 10", "birch 11", "cedar 12", "elm 13"])
-    expect ask("a", "FLAG 1 good") == "ERR unknown_bundle"
-    expect ask("a", "NEXT 0") == first_bundle
-    expect ask("a", "PUBLISHED elm {hour}") == "ERR unchecked"
-    expect ask("a", "FLAG 1 good") == "OK"
-
-    restart(is_clean: each(true, false))
-    expect ask("b", "FLAG 1 bad") == "ERR already_flagged"
-    expect ask("b", "FLAG 1 good") == "OK"
-    expect ask("b", "PUBLISHED elm {hour}") == "OK reading=13.00 flag=good bundle=1 recheck=no"
-  })
-}
-
-test "a reading that strays can't be passed as good" {
-  with_network(() => {
-    report(["ash 10", "birch 11", "cedar 12", "elm 31"])
-    expect ask("a", "NEXT 0").contains(" reading=31.00 estimate=10.91 tolerance=5.00 strays=yes ")
-    expect ask("a", "FLAG 1 good") == "ERR strays"
-    expect ask("a", "FLAG 1 suspect") == "OK"
-    expect ask("a", "PUBLISHED elm {hour}") == "OK reading=31.00 flag=suspect bundle=1 recheck=no"
-  })
-}
-
-test "of the workers that flag one bundle at once, only one is heard" {
-  with_network(() => {
-    report(["ash 10", "birch 11", "cedar 12", "elm 13"])
-    expect ask("a", "NEXT 0") == first_bundle
-    choices = ["good", "suspect", "bad"]
-    replies = simulate(only: [], () => tasks.map(choices, flag => ask(flag, "FLAG 1 {flag}")))
-    expect replies.sorted() == ["ERR already_flagged", "ERR already_flagged", "OK"]
-    expect replies.find("OK") is some(winner)
-      and ask("a", "PUBLISHED elm {hour}").contains(" flag={choices[winner]} ")
-  })
-}
-
 // Has four stations report, and flags their bundles as good. Bundle 1 is elm's.
 fn check_four_stations() {
   report(["ash 10", "birch 11", "cedar 12", "elm 13"])

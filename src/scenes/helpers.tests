@@ -117,3 +117,12 @@ pub const first_bundle = """
   birch reading=11.00 meters=11120 weight=0.545444886
   cedar reading=12.00 meters=33359 weight=0.181820410
   """
+
+// Has those four report, and flags their bundles, which are 1 to 4, as good.
+pub fn check_four_stations() {
+  report_four_stations()
+  for id in 1..=4 {
+    take_next("{id}")
+    send(["FLAG {id} good"])
+  }
+}
