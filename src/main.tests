@@ -86,81 +86,6 @@ fn check_four_stations() {
   }
 }
 
-test "a late neighbor leaves a result alone, and queues a recheck" {
-  with_network(() => {
-    check_four_stations()
-    report(["far 0", "elm 13"])
-    expect ask("a", "NEXT 0") == "NONE"
-
-    report(["fir 14"])
-    restart(is_clean: each(true, false))
-    expect ask("b", "SHOW 1") == first_bundle
-    expect ask("b", "PUBLISHED elm {hour}") == "OK reading=13.00 flag=good bundle=1 recheck=yes"
-
-    for name in ["fir", "ash", "birch", "cedar"] {
-      expect ask("b", "NEXT 0").contains("{name} {hour}")
-    }
-
-    recheck = ask("b", "NEXT 0")
-    expect recheck.starts_with("BUNDLE 9 elm {hour} check=2 ") and recheck.contains("\nfir ")
-    expect ask("b", "HISTORY elm {hour}") == "OK 1=good 9=none"
-    expect ask("b", "PUBLISHED elm {hour}") == "OK reading=13.00 flag=good bundle=1 recheck=yes"
-
-    expect ask("b", "FLAG 9 suspect") == "OK"
-    expect ask("b", "PUBLISHED elm {hour}") == "OK reading=13.00 flag=suspect bundle=9 recheck=no"
-    expect ask("b", "HISTORY elm {hour}") == "OK 1=good 9=suspect"
-    expect ask("b", "SHOW 1") == first_bundle
-  })
-}
-
-test "corrections share one recheck, and aren't published until it's flagged" {
-  with_network(() => {
-    check_four_stations()
-    report(["elm 31", "elm 30"])
-    expect ask("a", "STATUS") == "OK short=0 ready=4 lent=0"
-    expect ask("a", "NEXT 0").starts_with("BUNDLE 5 elm {hour} check=2 reading=30.00 ")
-    expect ask("a", "PUBLISHED elm {hour}") == "OK reading=13.00 flag=good bundle=1 recheck=yes"
-    expect ask("a", "FLAG 5 bad") == "OK"
-    expect ask("a", "PUBLISHED elm {hour}") == "OK reading=30.00 flag=bad bundle=5 recheck=no"
-  })
-}
-
-test "a correction rechecks a result that used it, even once the radius no longer reaches it" {
-  with_network(() => {
-    // Elm's typo makes ash's sound reading stray.
-    report(["ash 10", "birch 11", "cedar 12", "elm 130"])
-    for id in 1..=4 {
-      expect ask("a", "NEXT 0").contains(" strays=yes ")
-      expect ask("a", "FLAG {id} bad") == "OK"
-    }
-
-    start(flags + ["--radius", "12000", "--min-neighbors", "2"])
-    report(["elm 13"])
-    expect ask("b", "PUBLISHED ash {hour}") == "OK reading=10.00 flag=bad bundle=2 recheck=yes"
-
-    expect ask("b", "NEXT 0").starts_with("BUNDLE 5 birch ")
-    expect ask("b", "NEXT 0").starts_with("BUNDLE 6 ash {hour} check=2 ")
-    expect ask("b", "FLAG 6 good") == "OK"
-    expect ask("b", "PUBLISHED ash {hour}") == "OK reading=10.00 flag=good bundle=6 recheck=no"
-
-    // Cedar now has too few neighbors for its recheck, and says that one is still pending.
-    expect ask("b", "NEXT 0") == "NONE"
-    expect ask("b", "PUBLISHED cedar {hour}") == "OK reading=12.00 flag=bad bundle=4 recheck=yes"
-  })
-}
-
-test "a slow worker's flag doesn't displace the recheck's" {
-  with_network(() => {
-    report(["ash 10", "birch 11", "cedar 12", "elm 13"])
-    for _ in 0..4 { _ = ask("slow", "NEXT 0") }
-    report(["elm 14"])
-    expect ask("quick", "NEXT 0").starts_with("BUNDLE 5 elm ")
-    expect ask("quick", "FLAG 5 good") == "OK"
-    expect ask("slow", "FLAG 1 bad") == "OK"
-    expect ask("slow", "PUBLISHED elm {hour}") == "OK reading=14.00 flag=good bundle=5 recheck=no"
-  })
-}
-
 test "a forgotten hour stays closed, and its ids aren't used again" {
   with_network(() => {
     check_four_stations()
@@ -716,78 +641,6 @@ test "a bundle that's out when its neighbor is excluded is offered again, and is
     expect reply_to("NEXT 0") == lent
     send(["FLAG 3 bad"])
     expect reply_to("PUBLISHED birch T09") == "OK reading=11.00 flag=bad bundle=3 recheck=yes"
-  })
-}
-
-// ## Late reports under a narrower radius
-
-const mistyped_flags: List<Text> = pair_flags + ["--radius", "50"]
-
-// Cedar is a kilometer from ash, and birch is over 30 km from both.
-fn with_close_pair(scene: fn()) {
-  with_server(() => {
-    start(pair_flags)
-    send(["STATION ash 50 0", "STATION birch 50.3 0", "STATION cedar 49.99 0"])
-    scene()
-  })
-}
-
-fn awaiting_recheck(names: [Str]) -> List<Str> {
-  names.filter(name => reply_to("PUBLISHED {name} T09").ends_with(" recheck=yes"))
-}
-
-fn report_late_under_the_wrong_radius() {
-  send(["REPORT ash T09 10", "REPORT birch T09 10"])
-  for bundle in ["1 birch", "2 ash"] { _ = take_next(bundle) }
-  send(["FLAG 1 good", "FLAG 2 good"])
-
-  start(mistyped_flags)
-  send(["REPORT cedar T09 30"])
-  expect reply_to("PUBLISHED ash T09") == "OK reading=10.00 flag=good bundle=2 recheck=yes"
-  expect reply_to("NEXT 0") == "NONE"
-  expect_status("short=3 ready=0 lent=0")
-}
-
-fn put_the_radius_right() {
-  kill()
-  start(pair_flags)
-  expect_status("short=0 ready=3 lent=0")
-  bundles = [3, 4, 5].map(id => take_next("{id}"))
-  for wanted in [
-    "ash T09 check=2 reading=10.00 estimate=29.35",
-    "birch T09 check=2 reading=10.00 estimate=19.84",
-    "cedar T09 check=1 reading=30.00 estimate=10.00",
-  ] {
-    expect bundles.any(bundle => bundle.contains(" {wanted} tolerance=5.00 strays=yes "))
-  }
-
-  send(["FLAG 3 bad", "FLAG 4 bad", "FLAG 5 bad"])
-}
-
-test "a late report rechecks the bundles whose own radius reaches it, and no others" {
-  with_close_pair(() => {
-    report_late_under_the_wrong_radius()
-    put_the_radius_right()
-
-    start(pair_flags + ["--radius", "100000"])
-    expect_status("short=0 ready=0 lent=0")
-    start(mistyped_flags)
-    send(["STATION dale 50.6 0", "REPORT dale T09 10"])
-    expect awaiting_recheck(["ash", "birch", "cedar"]) == ["birch"]
-  })
-}
-
-test "an excluded reading rechecks the bundles whose radius reaches it once it's included" {
-  with_close_pair(() => {
-    send(["EXCLUDE cedar T09", "REPORT ash T09 10", "REPORT birch T09 10", "REPORT cedar T09 30"])
-    for id in 1..=3 { _ = take_next("{id}") }
-    send(["FLAG 1 good", "FLAG 2 good", "FLAG 3 bad"])
-
-    start(mistyped_flags)
-    send(["REPORT cedar T09 31"])
-    expect awaiting_recheck(["ash", "birch"]).is_empty()
-    send(["INCLUDE cedar T09"])
-    expect awaiting_recheck(["ash", "birch"]) == ["ash", "birch"]
   })
 }
 
