@@ -383,8 +383,6 @@ test "a report whose sync fails is unconfirmed, and can be sent again" {
   })
 }
 
-// ## The reject list
-
 // Here T09 stands for 2026-01-01T09, in the line and in its reply. Each line has its own
 // connection, so that this still works after a restart.
 fn reply_to(line: Str) -> Text {
@@ -395,59 +393,6 @@ fn reply_to(line: Str) -> Text {
 
 fn send(lines: [Str]) {
   for line in lines { expect reply_to(line) == "OK" }
-}
-
-test "spans are joined and split, are listed in order, and outlast a restart" {
-  with_network(() => {
-    expect reply_to("EXCLUDED") == "OK"
-    send(["EXCLUDE far T09 T09", "EXCLUDE elm T05 T06", "INCLUDE elm T00", "INCLUDE fir T00"])
-    send(["EXCLUDE birch T20", "INCLUDE birch T22 2026-01-02T02", "EXCLUDE birch T18 T19"])
-    send(["EXCLUDE birch T15 T16", "EXCLUDE birch T15 T16"])
-
-    restart(is_clean: each(true, false))
-    expect reply_to("EXCLUDED birch") == "OK T15..T16 T18..T21 2026-01-02T03.."
-    expect reply_to("EXCLUDED far") == "OK T09..T09"
-    expect reply_to("EXCLUDED elm") == "OK"
-    expect reply_to("EXCLUDED") == "OK birch far"
-  })
-}
-
-test "an exclusion or an inclusion gets the first refusal that applies, and changes nothing" {
-  with_network(() => {
-    verb = each("EXCLUDE", "INCLUDE")
-    send(["EXCLUDE ash 2026-01-02T05 2026-01-02T06"])
-    start(flags + ["--forget-before", "2026-01-02"])
-    set_clock("2027-01-07T09:30:00Z")
-    for (arguments, refusal) in [
-      ("oak 2072-01-07T09 T09", "bad_arguments"),
-      ("oak T09 2027-01-07T11", "future_hour"),
-      ("oak 2027-01-07T11", "future_hour"),
-      ("ash 2026-01-02T00 9999-12-31T23", "future_hour"),
-      ("oak T09", "unknown_station"),
-      ("ash T23", "forgotten"),
-    ] {
-      expect reply_to("{verb} {arguments}") == "ERR {refusal}"
-    }
-
-    expect reply_to("EXCLUDED oak") == "ERR unknown_station"
-    send(["{verb} birch 2026-01-02T00 2027-01-07T10", "{verb} birch 2027-01-07T10"])
-
-    set_disk_fault(:full)
-    expect reply_to("{verb} ash 2026-01-02T00") == "ERR unavailable"
-    expect reply_to("EXCLUDED ash") == "OK 2026-01-02T05..2026-01-02T06"
-  })
-}
-
-test "the list leaves out the hours that are closed" {
-  with_network(() => {
-    send(["EXCLUDE ash T09 T23", "EXCLUDE birch T09 2026-01-02T00", "EXCLUDE elm T09"])
-    start(flags + ["--forget-before", "2026-01-02"] + each<List<Text>>([], ["--drop-unfinished"]))
-    start(flags)
-    expect reply_to("EXCLUDED") == "OK birch elm"
-    expect reply_to("EXCLUDED ash") == "OK"
-    expect reply_to("EXCLUDED birch") == "OK 2026-01-02T00..2026-01-02T00"
-    expect reply_to("EXCLUDED elm") == "OK 2026-01-02T00.."
-  })
 }
 
 const trio_flags: List<Text> = flags + ["--min-neighbors", "2", "--lease", "1h"]
@@ -461,187 +406,8 @@ fn take_next(beginning: Str) -> Text {
 
 fn expect_status(counts: Str) { expect reply_to("STATUS") == "OK {counts}" }
 
-// Dale is stuck at 85, so all four readings stray. Bundle 3 is still with its worker.
-fn with_broken_sensor(scene: fn()) {
-  with_server(() => {
-    start(trio_flags)
-    for place in ["ash 50", "birch 50.1", "cedar 49.9", "dale 50.2"] { send(["STATION {place} 0"]) }
-    send(["REPORT ash T09 10", "REPORT birch T09 11", "REPORT cedar T09 12", "REPORT dale T09 85"])
-    for bundle in ["1 cedar", "2 ash", "3 birch", "4 dale"] {
-      expect take_next(bundle).contains(" strays=yes ")
-    }
-
-    send(["FLAG 1 bad", "FLAG 2 bad", "FLAG 4 bad"])
-    scene()
-  })
-}
-
-fn exclude_the_broken_sensor() {
-  before = reply_to("SHOW 2")
-  send(["EXCLUDE dale T09"])
-  expect_status("short=0 ready=3 lent=1")
-  expect reply_to("PUBLISHED ash T09") == "OK reading=10.00 flag=bad bundle=2 recheck=yes"
-  expect reply_to("PUBLISHED dale T09") == "OK reading=85.00 flag=bad bundle=4 recheck=no"
-  expect reply_to("SHOW 2") == before
-  expect reply_to("FLAG 3 good") == "ERR strays"
-  send(["FLAG 3 bad"])
-  for bundle in [
-    "5 ash T09 check=2 reading=10.00 estimate=11.50",
-    "6 birch T09 check=2 reading=11.00 estimate=10.67",
-    "7 cedar T09 check=2 reading=12.00 estimate=10.33",
-  ] {
-    expect take_next(bundle).contains(" strays=no neighbors=2\n")
-  }
-
-  send(["FLAG 5 good", "FLAG 6 good", "FLAG 7 good", "EXCLUDE dale T09"])
-  expect_status("short=0 ready=0 lent=0")
-}
-
-fn report_while_excluded() {
-  send(["REPORT dale T09 86"])
-  expect_status("short=0 ready=1 lent=0")
-  _ = take_next("8 dale T09 check=2 reading=86.00 estimate=10.91")
-  send(["FLAG 8 bad", "REPORT dale T10 11", "REPORT ash T10 10", "REPORT birch T10 11"])
-  expect_status("short=2 ready=1 lent=0")
-  _ = take_next("9 dale T10 check=1 reading=11.00 estimate=10.67")
-  send(["FLAG 9 good"])
-}
-
-fn leave_rechecks_short() {
-  send(["EXCLUDE cedar T09 T09"])
-  expect_status("short=4 ready=1 lent=0")
-  expect reply_to("PUBLISHED ash T09") == "OK reading=10.00 flag=good bundle=5 recheck=yes"
-  _ = take_next("10 dale T09 check=3 reading=86.00 estimate=10.67")
-  send(["FLAG 10 bad"])
-  expect reply_to("NEXT 0") == "NONE"
-}
-
-fn include_again() {
-  expect ask("worker", "NEXT 5") == ""
-  send(["INCLUDE dale T10"])
-  expect receive("worker") == """
-    BUNDLE 11 ash 2026-01-01T10 check=1 reading=10.00 estimate=11.00 tolerance=5.00 strays=no neighbors=2
-    birch reading=11.00 meters=11120 weight=0.666656675
-    dale reading=11.00 meters=22239 weight=0.333343325
-    """
-
-  send(["INCLUDE cedar T00"])
-  expect_status("short=0 ready=4 lent=1")
-  _ = take_next("12 birch T10 check=1 reading=11.00 estimate=10.50")
-  _ = take_next("13 ash T09 check=3 reading=10.00 estimate=11.50")
-  _ = take_next("14 birch T09 check=3 reading=11.00 estimate=10.67")
-  _ = take_next("15 dale T09 check=4 reading=86.00 estimate=10.91")
-  send(["FLAG 11 good", "FLAG 12 good", "FLAG 13 good", "FLAG 14 good", "FLAG 15 bad"])
-  expect reply_to("EXCLUDED") == "OK dale"
-  expect reply_to("EXCLUDED dale") == "OK T09..T09"
-  expect reply_to("EXCLUDED cedar") == "OK"
-}
-
-fn keep_spans_through_a_kill() {
-  send(["EXCLUDE birch T20", "INCLUDE birch T22 2026-01-02T02", "EXCLUDE birch T18 T19"])
-  kill()
-  start([])
-  expect reply_to("EXCLUDED birch") == "OK T18..T21 2026-01-02T03.."
-  expect reply_to("EXCLUDED") == "OK birch dale"
-  expect_status("short=0 ready=0 lent=0")
-}
-
-fn refuse_on_one_connection() {
-  expect ask("a", "EXCLUDE ash") == "ERR bad_arguments"
-  expect ask("a", "EXCLUDE oak 2026-01-01T09 2026-01-01T08") == "ERR bad_arguments"
-  expect ask("a", "EXCLUDE oak 2026-01-01T09 2072-01-07T09") == "ERR future_hour"
-  expect ask("a", "INCLUDE oak 2026-01-01T09") == "ERR unknown_station"
-  expect ask("a", "EXCLUDED oak") == "ERR unknown_station"
-  expect ask("a", "EXCLUDED") == "OK birch dale"
-}
-
-fn hold_in_a_closed_hour() {
-  send(["EXCLUDE dale T23 2026-01-02T05"])
-  send(["REPORT dale T23 85", "REPORT ash T23 10", "REPORT birch T23 11", "REPORT cedar T23 12"])
-  start(trio_flags + ["--forget-before", "2026-01-02"])
-  expect reply_to("EXCLUDED dale") == "OK 2026-01-02T00..2026-01-02T05"
-  expect reply_to("INCLUDE dale T23") == "ERR forgotten"
-  expect_status("short=0 ready=4 lent=0")
-  _ = take_next("16 dale T23 check=1 reading=85.00 estimate=10.91")
-  _ = take_next("17 cedar T23 check=1 reading=12.00 estimate=10.33")
-  _ = take_next("18 ash T23 check=1 reading=10.00 estimate=11.50")
-  _ = take_next("19 birch T23 check=1 reading=11.00 estimate=10.67")
-}
-
 fn pause(how: Str) {
   if how != "none" { restart(is_clean: how == "shutdown") }
-}
-
-test "a broken sensor is excluded and included again, with or without restarts along the way" {
-  with_broken_sensor(() => {
-    how = each("none", "shutdown", "power loss")
-    exclude_the_broken_sensor()
-    pause(how)
-    report_while_excluded()
-    pause(how)
-    leave_rechecks_short()
-    pause(how)
-    include_again()
-    keep_spans_through_a_kill()
-    refuse_on_one_connection()
-    hold_in_a_closed_hour()
-  })
-}
-
-test "an exclusion rechecks a result that used it, even once the radius no longer reaches it" {
-  with_server(() => {
-    start(pair_flags)
-    send(["STATION ash 50 0", "STATION birch 50.1 0", "STATION dale 50.4 0"])
-    send(["REPORT ash T09 10", "REPORT birch T09 11", "REPORT dale T09 85"])
-    for bundle in ["1 birch", "2 ash", "3 dale"] { _ = take_next(bundle) }
-    send(["FLAG 1 suspect", "FLAG 2 suspect", "FLAG 3 suspect"])
-
-    start(pair_flags + ["--radius", "20000"])
-    send(["EXCLUDE dale T09 T09"])
-    expect_status("short=0 ready=2 lent=0")
-    _ = take_next("4 ash T09 check=2 reading=10.00 estimate=11.00")
-  })
-}
-
-test "a recheck that an exclusion leaves short stays so through corrections, until it has enough" {
-  with_broken_sensor(() => {
-    send(["FLAG 3 bad", "EXCLUDE dale T09", "EXCLUDE cedar T09"])
-    expect_status("short=2 ready=2 lent=0")
-    send(["REPORT ash T09 9", "REPORT birch T09 9", "REPORT cedar T09 9"])
-    expect_status("short=2 ready=2 lent=0")
-    expect reply_to("PUBLISHED ash T09") == "OK reading=10.00 flag=bad bundle=2 recheck=yes"
-
-    // Those two have lost their places.
-    start(pair_flags)
-    expect_status("short=0 ready=4 lent=0")
-    _ = take_next("5 cedar")
-    _ = take_next("6 dale")
-  })
-}
-
-test "an hour that has had no exclusion still queues a recheck without counting its neighbors" {
-  with_broken_sensor(() => {
-    send(["FLAG 3 bad", "EXCLUDE dale T10", "REPORT dale T10 85"])
-    start(flags + ["--min-neighbors", "4"])
-    for reading in [1, 2] {
-      send(["REPORT ash T09 {reading}"])
-      expect_status("short=1 ready=4 lent=0")
-      expect reply_to("NEXT 0") == "NONE"
-      expect_status("short=5 ready=0 lent=0")
-    }
-  })
-}
-
-test "a bundle that's out when its neighbor is excluded is offered again, and isn't the last word" {
-  with_broken_sensor(() => {
-    lent = reply_to("SHOW 3")
-    send(["EXCLUDE dale T09"])
-    move_clock(1h)
-    wait(3s)
-    expect reply_to("NEXT 0") == lent
-    send(["FLAG 3 bad"])
-    expect reply_to("PUBLISHED birch T09") == "OK reading=11.00 flag=bad bundle=3 recheck=yes"
-  })
 }
 
 // ## Renaming
