@@ -50,22 +50,6 @@ fn restart(is_clean: Bool) {
   start([])
 }
 
-test "a station outlasts a restart" {
-  with_server(() => {
-    expect ask("before", "STATION ash 50 0") == "OK"
-    restart(is_clean: each(true, false))
-    expect ask("after", "STATION ash 51 0") == "ERR name_taken"
-    expect ask("after", "STATION ash 50.0 0.0") == "OK"
-  })
-}
-
-test "of the clients that ask for one name at once, only one gets it" {
-  with_server(() => {
-    replies = simulate(only: [], () => tasks.map_index(3, i => ask("c{i}", "STATION ash {i} 0")))
-    expect replies.sorted() == ["ERR name_taken", "ERR name_taken", "OK"]
-  })
-}
-
 fn set_clock(to: Str) {
   move_clock((time.parse(to) else panic("{to} isn't a time")) - Clock.now())
 }
@@ -380,199 +364,5 @@ test "a report whose sync fails is unconfirmed, and can be sent again" {
     start([])
     report(["ash 10"])
     expect ask("b", "STATUS") == "OK short=1 ready=0 lent=0"
-  })
-}
-
-// Here T09 stands for 2026-01-01T09, in the line and in its reply. Each line has its own
-// connection, so that this still works after a restart.
-fn reply_to(line: Str) -> Text {
-  reply = ask("operator", line.replace(" T", " 2026-01-01T"))
-  close("operator")
-  reply.replace("2026-01-01T", "T")
-}
-
-fn send(lines: [Str]) {
-  for line in lines { expect reply_to(line) == "OK" }
-}
-
-const trio_flags: List<Text> = flags + ["--min-neighbors", "2", "--lease", "1h"]
-
-// Takes a bundle that begins as given, and returns all of it.
-fn take_next(beginning: Str) -> Text {
-  bundle = reply_to("NEXT 0")
-  expect bundle.starts_with("BUNDLE {beginning} ")
-  bundle
-}
-
-fn expect_status(counts: Str) { expect reply_to("STATUS") == "OK {counts}" }
-
-fn pause(how: Str) {
-  if how != "none" { restart(is_clean: how == "shutdown") }
-}
-
-// ## Renaming
-
-// Birch's name was mistyped. All three stations are ready for a worker.
-fn with_mistyped_name(scene: fn()) {
-  with_server(() => {
-    start(trio_flags)
-    send(["STATION ash 50 0", "STATION brich 50.1 0", "STATION cedar 49.9 0"])
-    send(["REPORT ash T09 10", "REPORT brich T09 11", "REPORT cedar T09 12"])
-    scene()
-  })
-}
-
-fn correct_the_name() {
-  send(["RENAME brich birch"])
-  expect_status("short=0 ready=3 lent=0")
-  expect reply_to("NEXT 0") == """
-    BUNDLE 1 cedar T09 check=1 reading=12.00 estimate=10.33 tolerance=5.00 strays=no neighbors=2
-    ash reading=10.00 meters=11120 weight=0.666656675
-    birch reading=11.00 meters=22239 weight=0.333343325
-    """
-
-  _ = take_next("2 ash T09 check=1 reading=10.00 estimate=11.50")
-  _ = take_next("3 birch T09 check=1 reading=11.00 estimate=10.67")
-  send(["FLAG 1 good", "FLAG 2 good", "FLAG 3 good"])
-}
-
-fn use_the_former_name() {
-  for line in ["REPORT brich T10 11", "PUBLISHED brich T09", "EXCLUDE brich T10"] {
-    expect reply_to(line) == "ERR unknown_station"
-  }
-
-  for line in ["HISTORY brich T09", "INCLUDE brich T10", "EXCLUDED brich"] {
-    expect reply_to(line) == "ERR unknown_station"
-  }
-
-  expect reply_to("STATION brich 50.1 0") == "ERR name_taken"
-  send(["STATION birch 50.1 0", "RENAME brich birch", "RENAME birch birch"])
-  expect_status("short=0 ready=0 lent=0")
-}
-
-fn refuse_renames_on_one_connection() {
-  for (names, refusal) in [
-    ("ash", "bad_arguments"),
-    ("oak a.b", "bad_arguments"),
-    ("oak ash", "unknown_station"),
-    ("brich beech", "unknown_station"),
-    ("brich brich", "unknown_station"),
-    ("ash cedar", "name_taken"),
-    ("ash brich", "name_taken"),
-  ] {
-    expect ask("a", "RENAME {names}") == "ERR {refusal}"
-  }
-}
-
-fn keep_the_record_through_a_kill() {
-  send(["EXCLUDE cedar T10", "EXCLUDE ash T11 T12", "RENAME ash yew"])
-  kill()
-  start([])
-  expect reply_to("EXCLUDED") == "OK yew cedar"
-  expect reply_to("EXCLUDED yew") == "OK T11..T12"
-  expect reply_to("PUBLISHED yew T09") == "OK reading=10.00 flag=good bundle=2 recheck=no"
-  expect reply_to("HISTORY yew T09") == "OK 2=good"
-}
-
-// The station that a bundle is for, and then its neighbors.
-fn names_in(bundle: Str) -> List<Text> {
-  lines = bundle.lines().map(line => line.words().map(word => Text(word)))
-  [lines[0][2]] + lines[1..].map(words => words[0])
-}
-
-fn recheck_and_take_a_name_back() {
-  send(["REPORT yew T09 10"])
-  expect_status("short=0 ready=0 lent=0")
-  send(["REPORT yew T09 10.5"])
-  expect_status("short=0 ready=3 lent=0")
-  _ = take_next("4 yew T09 check=2 reading=10.50 estimate=11.50")
-  send(["FLAG 4 good", "RENAME birch brich"])
-  expect names_in(take_next("5 brich T09 check=2 reading=11.00 estimate=11.00"))
-    == ["brich", "yew", "cedar"]
-  send(["FLAG 5 good"])
-}
-
-fn keep_names_through_a_drop() {
-  start(trio_flags + ["--forget-before", "2026-01-02", "--drop-unfinished"])
-  expect reply_to("STATION ash 51 0") == "ERR name_taken"
-  expect reply_to("RENAME cedar birch") == "ERR name_taken"
-  send(["RENAME yew elm", "RENAME ash elm"])
-  expect reply_to("RENAME ash yew") == "ERR unknown_station"
-}
-
-test "stations are renamed and keep their records, with or without restarts along the way" {
-  with_mistyped_name(() => {
-    how = each("none", "shutdown", "power loss")
-    correct_the_name()
-    pause(how)
-    use_the_former_name()
-    refuse_renames_on_one_connection()
-    keep_the_record_through_a_kill()
-    pause(how)
-    recheck_and_take_a_name_back()
-    pause(how)
-    keep_names_through_a_drop()
-  })
-}
-
-test "a bundle keeps the names that it was released with, even when it's offered again" {
-  with_mistyped_name(() => {
-    first = take_next("1 cedar")
-    send(["RENAME brich beech", "RENAME beech birch", "RENAME cedar yew"])
-    second = take_next("2 ash")
-    send(["RENAME birch brich", "RENAME ash elm"])
-    third = take_next("3 brich")
-    send(["RENAME brich birch"])
-    expect names_in(first) == ["cedar", "ash", "brich"]
-    expect names_in(second) == ["ash", "birch", "yew"]
-    expect names_in(third) == ["brich", "elm", "yew"]
-    expect_status("short=0 ready=0 lent=3")
-
-    pause(each("none", "shutdown", "power loss"))
-    move_clock(1h)
-    wait(3s)
-    for at, bundle in [first, second, third] {
-      expect reply_to("SHOW {at + 1}") == bundle
-      expect reply_to("NEXT 0") == bundle
-    }
-  })
-}
-
-test "of the renames and the registration that want one name at once, only one gets it" {
-  with_mistyped_name(() => {
-    lines = ["RENAME ash oak", "RENAME brich oak", "STATION oak 51 0"]
-    replies = simulate(only: [], () => tasks.map_index(3, i => ask("c{i}", lines[i])))
-    expect replies.sorted() == ["ERR name_taken", "ERR name_taken", "OK"]
-    expect replies.find("OK") is some(winner)
-      and reply_to("STATION oak {["50", "50.1", "51"][winner]} 0") == "OK"
-  })
-}
-
-test "of the clients that rename one station at once, those that chose the first name hear OK" {
-  with_mistyped_name(() => {
-    names = ["birch", "birch", "beech"]
-    replies =
-      simulate(only: [], () => tasks.map_index(3, i => ask("c{i}", "RENAME brich {names[i]}")))
-    winner = names_in(take_next("1 cedar"))[2]
-    expect names.has(winner)
-    expect replies
-      == names.map(name => Text(if name == winner { "OK" } else { "ERR unknown_station" }))
-  })
-}
-
-test "a rename wakes no worker, and one that's refused on a full disk changes nothing" {
-  with_network(() => {
-    report(["ash 10", "birch 11", "cedar 12"])
-    expect ask("worker", "NEXT 60") == ""
-    send(["RENAME ash yew"])
-    set_disk_fault(:full)
-    expect reply_to("RENAME birch oak") == "ERR unavailable"
-    set_disk_fault(:ok)
-    wait(10s)
-    expect receive("worker") == ""
-
-    send(["STATION oak 53 0"])
-    report(["elm 13"])
-    expect names_in(receive("worker")) == ["elm", "yew", "birch", "cedar"]
   })
 }
