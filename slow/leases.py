@@ -9,7 +9,7 @@ import time
 from pathlib import Path
 
 sys.path.append(str(Path(__file__).parent.parent / "test"))
-from harness import Client, ask_all, server, stop
+from harness import Client, hour, reports, send_all, server, stop
 
 SPREAD_OUT = 9996
 
@@ -23,12 +23,10 @@ with server("--data", "data", "--lease", "1s") as process:
     client = Client()
     spread = [f"STATION s{i} {48 + i // 100 * 0.04:.2f} {i % 100 * 0.06:.2f}"
               for i in range(SPREAD_OUT)]
-    assert set(ask_all(spread)) == {"OK"}
+    send_all(spread)
     assert all(client.ask(f"STATION t{i} 60 0.000{i}") == "OK" for i in range(4))
-    reports = [f"REPORT s{i} 2026-01-01T{hour:02} 10"
-               for hour in range(24) for i in range(SPREAD_OUT)]
-    assert set(ask_all(reports)) == {"OK"}
-    assert all(client.ask(f"REPORT t{i} 2026-01-01T00 10") == "OK" for i in range(4))
+    send_all(reports(SPREAD_OUT, range(24)))
+    assert all(client.ask(f"REPORT t{i} {hour(0)} 10") == "OK" for i in range(4))
     stop(process)
 
 with server("--data", "data", "--lease", "1s", "--radius", "50"):

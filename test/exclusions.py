@@ -1,11 +1,10 @@
 #!/usr/bin/env python3
 """Excludes a station from years of readings on the built server, with room to spare and without."""
 import shutil
-from datetime import datetime, timedelta
 
-from harness import Client, ask_all, processor_time, send_all, server, stop
+from harness import FOUR_STATIONS, Client, hour, processor_time, reports, send_all, server, stop
 
-HOURS = [f"{datetime(2020, 1, 1) + timedelta(hours=i):%Y-%m-%dT%H}" for i in range(25_000)]
+HOURS = range(25_000)
 ALL_READY = f"OK short=0 ready={4 * len(HOURS)} lent=0"
 LEFT_SHORT = f"OK short={3 * len(HOURS)} ready={len(HOURS)} lent=0"
 
@@ -13,8 +12,8 @@ LEFT_SHORT = f"OK short={3 * len(HOURS)} ready={len(HOURS)} lent=0"
 def one_request_gets_through_a_backlog_faster_than_it_came_in():
     before = processor_time()
     with server("--data", "backlog") as process:
-        send_all([f"STATION s{i} 50.{i} 0" for i in range(4)])
-        send_all([f"REPORT s{i} {hour} 10" for hour in HOURS for i in range(4)])
+        send_all(FOUR_STATIONS)
+        send_all(reports(4, HOURS))
         stop(process)
     intake = processor_time() - before
     shutil.copytree("backlog", "roomy")
@@ -49,17 +48,15 @@ def an_exclusion_that_outgrows_the_memory_changes_nothing():
 
 
 def a_refused_exclusion_leaves_the_network_running():
-    hours = [f"{datetime(2010, 1, 1) + timedelta(hours=i):%Y-%m-%dT%H}" for i in range(90_000)]
     with server("--data", "decade", megabytes=64) as process:
-        send_all([f"STATION s{i} 50 0.{i}" for i in range(4)])
-        reports = [f"REPORT s{i} {hour} 10" for hour in hours for i in range(4)]
-        assert set(ask_all(reports)) == {"OK"}
+        send_all(FOUR_STATIONS)
+        send_all(reports(4, range(90_000)))
         client = Client()
         assert client.ask("EXCLUDE s0 1970-01-01T00") == "ERR unavailable"
         assert client.ask("EXCLUDED") == "OK"
-        assert (reply := client.ask("REPORT s0 2026-01-01T00 10")) == "OK", reply
+        assert (reply := client.ask(f"REPORT s0 {hour(100_000)} 10")) == "OK", reply
         assert client.bundle("NEXT 0")[0][1] == "1"
-        assert client.ask("EXCLUDE s0 2010-01-02T00 2010-01-02T23") == "OK"
+        assert client.ask(f"EXCLUDE s0 {hour(24)} {hour(47)}") == "OK"
         stop(process)
 
     with server("--data", "decade", megabytes=256):
@@ -67,11 +64,12 @@ def a_refused_exclusion_leaves_the_network_running():
 
 
 def thousands_of_spans_outlast_a_kill():
+    hours = [hour(number) for number in HOURS[::2]]
     with server("--data", "spans"):
         send_all(["STATION s0 50 0"])
-        send_all([f"EXCLUDE s0 {hour} {hour}" for hour in HOURS[::2]])
+        send_all([f"EXCLUDE s0 {each} {each}" for each in hours])
     with server("--data", "spans"):
-        assert Client().ask("EXCLUDED s0").split()[1:] == [f"{hour}..{hour}" for hour in HOURS[::2]]
+        assert Client().ask("EXCLUDED s0").split()[1:] == [f"{each}..{each}" for each in hours]
 
 
 one_request_gets_through_a_backlog_faster_than_it_came_in()

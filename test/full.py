@@ -1,65 +1,44 @@
 #!/usr/bin/env python3
 """Fills the built server's memory with old hours, and gets it going again on the same memory."""
 import shutil
-from datetime import datetime, timedelta
-from pathlib import Path
 
-from harness import CLIENTS, Client, is_refused_for_memory, send_all, server, stop
+from harness import (Client, ask_all, connect, date, hour, is_refused_for_memory, reports,
+                     send_all, server, size_of, stop)
 
 MEGABYTES = 16
 STATIONS = 400
 EMPTY = "OK short=0 ready=0 lent=0"
 
 
-def hour(number):
-    return f"{datetime(2026, 1, 1) + timedelta(hours=number):%Y-%m-%dT%H}"
-
-
 def dropping(days):
-    return ["--forget-before", hour(24 * days)[:10], "--drop-unfinished"]
+    return ["--forget-before", date(days), "--drop-unfinished"]
 
 
 def register():
     send_all([f"STATION s{i} {50 + i // 20 * 0.2:.1f} {i % 20 * 0.3:.1f}" for i in range(STATIONS)])
 
 
-def connect():
-    return [Client() for _ in range(CLIENTS)]
-
-
-def report(clients, number):
-    """Has every station report for an hour, all at once. Returns how many were accepted."""
-    lines = [f"REPORT s{i} {hour(number)} 10" for i in range(STATIONS)]
-    for at, client in enumerate(clients):
-        client.send("\n".join(lines[at::CLIENTS]))
-    replies = [clients[i % CLIENTS].file.readline().strip() for i in range(STATIONS)]
-    assert set(replies) <= {"OK", "ERR unavailable"}, set(replies)
-    return replies.count("OK")
-
-
 def fill(first_hour, each_hour=lambda: None):
     """Reports until one is refused. Returns how many were accepted, and the days that they span."""
     clients, total = connect(), 0
     for number in range(first_hour, first_hour + 1000):
-        total += (accepted := report(clients, number))
-        if accepted < STATIONS:
+        replies = ask_all(reports(STATIONS, [number]), clients)
+        assert set(replies) <= {"OK", "ERR unavailable"}, set(replies)
+        total += replies.count("OK")
+        if "ERR unavailable" in replies:
             return total, number // 24 + 1
         each_hour()
     raise AssertionError("the memory never filled")
 
 
 def check_an_hour(number):
-    assert report(connect(), number) == STATIONS
+    send_all(reports(STATIONS, [number]))
     worker = Client()
     for _ in range(STATIONS):
         head, *_ = worker.bundle("NEXT 0")
         assert head[3] == hour(number), head
         assert worker.ask(f"FLAG {head[1]} good") == "OK"
     assert worker.ask("STATUS") == EMPTY
-
-
-def size_of(folder):
-    return sum(path.stat().st_size for path in Path(folder).rglob("*") if path.is_file())
 
 
 def a_server_that_filled_with_no_worker_on_goes_again():
@@ -78,10 +57,7 @@ def a_server_that_filled_with_no_worker_on_goes_again():
 
 
 def take_without_flagging():
-    worker = Client()
-    worker.send("\n".join(["NEXT 0"] * STATIONS + ["STATUS"]))
-    while not (line := worker.file.readline()).startswith("OK short="):
-        assert line, "the server hung up"
+    ask_all(["NEXT 0"] * STATIONS, [Client()])
 
 
 def peak_kilobytes(process):
@@ -137,7 +113,7 @@ def looser_rules_wait_until_there_is_room_for_them():
 
     # The last hour's reports raced, so some may have no neighbor that got in. This completes it.
     with server("--data", "mistyped", "--radius", "50") as process:
-        assert report(connect(), accepted // STATIONS) == STATIONS
+        send_all(reports(STATIONS, [accepted // STATIONS]))
         status = Client().ask("STATUS")
         stop(process)
     shutil.copytree("mistyped", "dropped")

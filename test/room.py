@@ -1,27 +1,18 @@
 #!/usr/bin/env python3
 """Tries each request and start that can take much memory at once, under lower and lower limits."""
 import shutil
-from datetime import datetime, timedelta
 
-from harness import Client, ask_all, is_refused_for_memory, server, stop
+from harness import (FOUR_STATIONS, Client, ask_all, date, hour, is_refused_for_memory, reports,
+                     send_all, server, stop)
 
 FULL_TABLE = 131_072  # A table that has this many entries doubles with the next.
 LEAST_MEGABYTES = 16
-STATIONS = [f"STATION s{i} 50.{i} 0" for i in range(4)]
-
-
-def hour(number):
-    return f"{datetime(2000, 1, 1) + timedelta(hours=number):%Y-%m-%dT%H}"
-
-
-def reports(hours, stations=4):
-    return [f"REPORT s{i} {hour(number)} 10" for number in hours for i in range(stations)]
 
 
 def save(folder, *batches):
     with server("--data", folder) as process:
-        for lines in [STATIONS, *batches]:
-            assert set(ask_all(lines)) == {"OK"}
+        for lines in [FOUR_STATIONS, *batches]:
+            send_all(lines)
         stop(process)
 
 
@@ -38,7 +29,7 @@ def limits_from(megabytes):
 
 def abilities():
     # The repeat adds nothing, but it's refused whenever requests that add data are.
-    return [Client().ask(line) for line in [STATIONS[0], "STATUS", "EXCLUDED"]]
+    return [Client().ask(line) for line in [FOUR_STATIONS[0], "STATUS", "EXCLUDED"]]
 
 
 def a_refusal_takes_nothing_away(folder, request, *options, roomy):
@@ -68,7 +59,7 @@ def large_requests_at_once_dont_count_on_the_same_room():
 
 
 def a_start_works_or_changes_nothing(*options, hours_dropped=0):
-    looser = ["--min-neighbors", "1", "--forget-before", "2000-01-02", *options]
+    looser = ["--min-neighbors", "1", "--forget-before", date(1), *options]
     count = FULL_TABLE - 2 * hours_dropped
     for megabytes in limits_from(36):
         if is_refused_for_memory("--data", copy_of("short"), *looser, megabytes=megabytes):
@@ -87,7 +78,7 @@ def a_start_works_or_changes_nothing(*options, hours_dropped=0):
 
 
 # The last hour is one report short of making four more checks ready.
-save("queued", reports(range(FULL_TABLE // 4)), reports([FULL_TABLE // 4], stations=3))
+save("queued", reports(4, range(FULL_TABLE // 4)), reports(3, [FULL_TABLE // 4]))
 shutil.copytree("queued", "excluded")
 save("excluded", ["EXCLUDE s0 1970-01-01T00"])
 
@@ -97,6 +88,6 @@ a_refusal_takes_nothing_away("queued", "NEXT 0", "--radius", "50", roomy=32)
 a_refusal_takes_nothing_away("queued", f"REPORT s3 {hour(FULL_TABLE // 4)} 10", roomy=30)
 large_requests_at_once_dont_count_on_the_same_room()
 
-save("short", reports(range(FULL_TABLE // 2), stations=2))
+save("short", reports(2, range(FULL_TABLE // 2)))
 a_start_works_or_changes_nothing()
 a_start_works_or_changes_nothing("--drop-unfinished", hours_dropped=24)

@@ -1,14 +1,14 @@
 #!/usr/bin/env python3
 """Runs the built server on real sockets and a real disk, at its largest sizes and out of memory."""
 import math
-import os
 import time
 from concurrent.futures import ThreadPoolExecutor
 from decimal import Decimal
 
-from harness import CLIENTS, Client, field, processor_time, send_all, server, stop
+from harness import (CLIENTS, Client, date, field, files_in, grid, hour, long_name,
+                     processor_time, send_all, server, size_of, stop)
 
-HOUR = "2021-01-07T09"
+HOUR = hour(9)
 MAX_STATIONS = 10_000
 
 
@@ -21,17 +21,8 @@ def check_estimate(bundle):
     assert abs(float(field(head, "estimate")) - exact) < 0.006, head
 
 
-def files_in(top):
-    return [os.path.join(folder, name) for folder, _, names in os.walk(top) for name in names]
-
-
-def grid(side, degrees):
-    return [f"STATION {i:032} {40 + i // side * degrees:.6f} {i % side * degrees:.6f}"
-            for i in range(side * side)]
-
-
-def reports(count, hour=HOUR):
-    return [f"REPORT {i:032} {hour} {i * 7 % 300 / 10}" for i in range(count)]
+def varied_reports(count):
+    return [f"REPORT {long_name(i)} {HOUR} {i * 7 % 300 / 10}" for i in range(count)]
 
 
 def largest_bundle_survives_a_kill_and_a_shutdown():
@@ -39,7 +30,7 @@ def largest_bundle_survives_a_kill_and_a_shutdown():
         send_all(grid(100, 0.002))
         client = Client()
         assert client.ask("STATION extra 0 0") == "ERR too_many_stations"
-        send_all(reports(MAX_STATIONS))
+        send_all(varied_reports(MAX_STATIONS))
         bundle = client.bundle("NEXT 0")
         assert len(bundle) == MAX_STATIONS
         check_estimate(bundle)
@@ -61,7 +52,7 @@ def largest_bundle_survives_a_kill_and_a_shutdown():
 
     # Every station of the full network is renamed, and only the next bundle has the new names.
     with server("--data", "dense", "--lease", "1h") as process:
-        send_all([f"RENAME {i:032} n{i:031}" for i in range(MAX_STATIONS)])
+        send_all([f"RENAME {long_name(i)} n{i:031}" for i in range(MAX_STATIONS)])
         head, *neighbors = renamed = Client().bundle("NEXT 0")
         assert head[2].startswith("n") and all(words[0].startswith("n") for words in neighbors)
         stop(process)
@@ -74,7 +65,7 @@ def largest_bundle_survives_a_kill_and_a_shutdown():
 
     # No other user of this machine can read what's saved.
     saved = files_in("dense")
-    assert saved and all(os.stat(path).st_mode & 0o077 == 0 for path in saved), saved
+    assert saved and all(path.stat().st_mode & 0o077 == 0 for path in saved), saved
 
 
 def workers_check_every_reading_as_reports_arrive():
@@ -96,7 +87,7 @@ def workers_check_every_reading_as_reports_arrive():
         send_all(grid(30, 0.2))
         workers = [pool.submit(work) for _ in range(CLIENTS)]
         try:
-            send_all(reports(900))
+            send_all(varied_reports(900))
         finally:
             is_reporting = False
         ids = sorted(id for worker in workers for id in worker.result())
@@ -105,12 +96,12 @@ def workers_check_every_reading_as_reports_arrive():
         client = Client()
         assert client.ask("STATUS") == "OK short=0 ready=0 lent=0"
         for i in range(900):
-            assert client.ask(f"PUBLISHED {i:032} {HOUR}").endswith(" recheck=no")
+            assert client.ask(f"PUBLISHED {long_name(i)} {HOUR}").endswith(" recheck=no")
 
 
 def a_worker_gets_a_spare_bundle_while_another_waits():
     with server("--data", "spare"), ThreadPoolExecutor(1) as pool:
-        *earlier, last = reports(4)
+        *earlier, last = varied_reports(4)
         send_all(grid(2, 0.1))
         send_all(earlier)
         waiting = pool.submit(Client().bundle, "NEXT 60")
@@ -119,7 +110,7 @@ def a_worker_gets_a_spare_bundle_while_another_waits():
         # The last report makes four bundles ready, and NEXT arrives right behind it.
         client = Client()
         assert client.ask(f"{last}\nNEXT 0") == "OK"
-        assert (reply := client.file.readline()).startswith("BUNDLE "), reply
+        assert (reply := client.receive()).startswith("BUNDLE "), reply
         assert waiting.result()
 
 
@@ -128,7 +119,7 @@ def new_rules_get_through_a_backlog_about_as_fast_as_it_came_in():
     before = processor_time()
     with server("--data", "backlog", "--radius", "50") as process:
         send_all(grid(100, 0.002))
-        send_all(reports(MAX_STATIONS))
+        send_all(varied_reports(MAX_STATIONS))
         stop(process)
     intake = processor_time() - before
 
@@ -152,38 +143,34 @@ def new_rules_get_through_a_backlog_about_as_fast_as_it_came_in():
 
 
 def forgotten_hours_leave_the_disk():
-    def size():
-        return sum(os.path.getsize(path) for path in files_in("old"))
-
     with server("--data", "old") as process:
         send_all(grid(15, 0.002))
-        send_all(reports(225, "2020-02-01T00"))
+        send_all(varied_reports(225))
         client = Client()
         while bundle := client.bundle("NEXT 0"):
             assert client.ask(f"FLAG {bundle[0][1]} bad") == "OK"
         stop(process)
 
-    before = size()
-    with server("--data", "old", "--forget-before", "2020-02-02"):
-        assert size() < before / 2, f"{before} bytes became {size()}"
+    before = size_of("old")
+    with server("--data", "old", "--forget-before", date(1)):
+        assert (after := size_of("old")) < before / 2, f"{before} bytes became {after}"
 
 
 def fill_memory(client, stations):
     """Checks an hour of each day until a request is refused. Returns the last bundle, unflagged."""
     held = None
-    for day in range(1, 29):
+    for day in range(28):
         for i in range(stations):
-            if (reply := client.ask(f"REPORT {i:032} 2020-02-{day:02}T00 5")) != "OK":
+            if (reply := client.ask(f"REPORT {long_name(i)} {hour(24 * day)} 5")) != "OK":
                 assert reply == "ERR unavailable", reply
                 return held
         for _ in range(stations):
-            if (head := client.ask("NEXT 0")) == "ERR unavailable":
+            if (bundle := client.ask("NEXT 0")) == "ERR unavailable":
                 return held
-            for _ in range(int(field(head.split(), "neighbors"))):
-                client.file.readline()
+            assert bundle.startswith("BUNDLE "), bundle
             if held:
                 assert client.ask(f"FLAG {held} good") == "OK"
-            held = head.split()[1]
+            held = bundle.split()[1]
     raise AssertionError("the memory never filled")
 
 
@@ -194,6 +181,8 @@ def a_full_server_takes_flags_and_can_forget():
         return reply != "OK"
 
     stations, megabytes = grid(20, 0.002), 32
+    name = long_name(0)
+    later_report = f"REPORT {name} {hour(24 * 365)} 5"
     with server("--data", "full", "--lease", "1h", megabytes=megabytes) as process:
         send_all(stations)
         client = Client()
@@ -219,9 +208,8 @@ def a_full_server_takes_flags_and_can_forget():
         while not client.ask("STATUS").endswith(" lent=0"):
             assert time.monotonic() < deadline, "the lease never ran out"
             time.sleep(0.1)
-        for line in ["STATION extra 0 0", f"REPORT {0:032} {HOUR} 5", "NEXT 0",
-                     f"RENAME {0:032} extra",
-                     f"EXCLUDE {0:032} 2020-02-01T00", f"INCLUDE {0:032} 2020-02-01T00"]:
+        for line in ["STATION extra 0 0", later_report, "NEXT 0", f"RENAME {name} extra",
+                     f"EXCLUDE {name} {hour(0)}", f"INCLUDE {name} {hour(0)}"]:
             assert (reply := client.ask(line)) == "ERR unavailable", f"{line}: {reply}"
         assert client.ask("EXCLUDED") == "OK"
         assert client.ask(f"FLAG {held} suspect") == "OK"
@@ -229,11 +217,11 @@ def a_full_server_takes_flags_and_can_forget():
         assert is_full()
         stop(process)
 
-    with server("--data", "full", "--forget-before", "2020-02-02", megabytes=megabytes):
+    with server("--data", "full", "--forget-before", date(1), megabytes=megabytes):
         client = Client()
         assert client.ask("SHOW 1") == "ERR unknown_bundle"
         assert client.ask(f"FLAG {held} good") == "ERR already_flagged"
-        assert client.ask(f"REPORT {0:032} {HOUR} 5") == "OK"
+        assert client.ask(later_report) == "OK"
 
 
 largest_bundle_survives_a_kill_and_a_shutdown()
