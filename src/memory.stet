@@ -2,7 +2,7 @@
 import runtime
 
 // In bytes, for each entry of a set of station-hours and for each slot of its index. They were
-// measured, and test/room.py fails if they're far too low.
+// measured, and test/memory_room.py fails if they're far too low.
 const set_entry_size = 23
 const index_slot_size = 8
 const queue_slot_size = 12

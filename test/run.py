@@ -1,5 +1,5 @@
 #!/usr/bin/env python3
-"""Runs the built server on real sockets and a real disk, at its largest sizes and out of memory."""
+"""Runs the built server on real sockets and a real disk, at its largest sizes."""
 import math
 import time
 from concurrent.futures import ThreadPoolExecutor
@@ -156,77 +156,8 @@ def forgotten_hours_leave_the_disk():
         assert (after := size_of("old")) < before / 2, f"{before} bytes became {after}"
 
 
-def fill_memory(client, stations):
-    """Checks an hour of each day until a request is refused. Returns the last bundle, unflagged."""
-    held = None
-    for day in range(28):
-        for i in range(stations):
-            if (reply := client.ask(f"REPORT {long_name(i)} {hour(24 * day)} 5")) != "OK":
-                assert reply == "ERR unavailable", reply
-                return held
-        for _ in range(stations):
-            if (bundle := client.ask("NEXT 0")) == "ERR unavailable":
-                return held
-            assert bundle.startswith("BUNDLE "), bundle
-            if held:
-                assert client.ask(f"FLAG {held} good") == "OK"
-            held = bundle.split()[1]
-    raise AssertionError("the memory never filled")
-
-
-def a_full_server_takes_flags_and_can_forget():
-    def is_full():
-        reply = Client().ask(stations[0])  # A repeat, so it adds nothing if it's accepted.
-        assert reply in ("OK", "ERR unavailable"), reply
-        return reply != "OK"
-
-    stations, megabytes = grid(20, 0.002), 32
-    name = long_name(0)
-    later_report = f"REPORT {name} {hour(24 * 365)} 5"
-    with server("--data", "full", "--lease", "1h", megabytes=megabytes) as process:
-        send_all(stations)
-        client = Client()
-        held = fill_memory(client, len(stations))
-        first = client.bundle("SHOW 1")
-        assert client.ask(f"FLAG {int(held) - 1} good") == "OK"
-        stop(process)
-
-    # What's loaded takes less room than it did, so lower the limit until the server starts full.
-    # The last step is a margin, which keeps the later starts full too.
-    was_full = False
-    while not was_full:
-        with server("--data", "full", "--lease", "1h", megabytes=megabytes) as process:
-            was_full = is_full()
-            stop(process)
-        megabytes -= 1
-
-    # It takes new rules, takes back an overdue bundle and accepts its flag, but adds nothing.
-    new_options = ["--lease", "1s", "--tolerance", "1"]
-    with server("--data", "full", *new_options, megabytes=megabytes) as process:
-        client = Client()
-        deadline = time.monotonic() + 60
-        while not client.ask("STATUS").endswith(" lent=0"):
-            assert time.monotonic() < deadline, "the lease never ran out"
-            time.sleep(0.1)
-        for line in ["STATION extra 0 0", later_report, "NEXT 0", f"RENAME {name} extra",
-                     f"EXCLUDE {name} {hour(0)}", f"INCLUDE {name} {hour(0)}"]:
-            assert (reply := client.ask(line)) == "ERR unavailable", f"{line}: {reply}"
-        assert client.ask("EXCLUDED") == "OK"
-        assert client.ask(f"FLAG {held} suspect") == "OK"
-        assert client.bundle("SHOW 1") == first
-        assert is_full()
-        stop(process)
-
-    with server("--data", "full", "--forget-before", date(1), megabytes=megabytes):
-        client = Client()
-        assert client.ask("SHOW 1") == "ERR unknown_bundle"
-        assert client.ask(f"FLAG {held} good") == "ERR already_flagged"
-        assert client.ask(later_report) == "OK"
-
-
 largest_bundle_survives_a_kill_and_a_shutdown()
 workers_check_every_reading_as_reports_arrive()
 a_worker_gets_a_spare_bundle_while_another_waits()
 new_rules_get_through_a_backlog_about_as_fast_as_it_came_in()
 forgotten_hours_leave_the_disk()
-a_full_server_takes_flags_and_can_forget()

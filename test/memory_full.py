@@ -1,9 +1,10 @@
 #!/usr/bin/env python3
 """Fills the built server's memory with old hours, and gets it going again on the same memory."""
 import shutil
+import time
 
-from harness import (Client, ask_all, connect, date, hour, is_refused_for_memory, reports,
-                     send_all, server, size_of, stop)
+from harness import (Client, ask_all, connect, date, grid, hour, is_refused_for_memory, long_name,
+                     reports, send_all, server, size_of, stop)
 
 MEGABYTES = 16
 STATIONS = 400
@@ -39,6 +40,74 @@ def check_an_hour(number):
         assert head[3] == hour(number), head
         assert worker.ask(f"FLAG {head[1]} good") == "OK"
     assert worker.ask("STATUS") == EMPTY
+
+
+def fill_with_results(client, stations):
+    """Checks an hour of each day until a request is refused. Returns the last bundle, unflagged."""
+    held = None
+    for day in range(28):
+        for i in range(stations):
+            if (reply := client.ask(f"REPORT {long_name(i)} {hour(24 * day)} 5")) != "OK":
+                assert reply == "ERR unavailable", reply
+                return held
+        for _ in range(stations):
+            if (bundle := client.ask("NEXT 0")) == "ERR unavailable":
+                return held
+            assert bundle.startswith("BUNDLE "), bundle
+            if held:
+                assert client.ask(f"FLAG {held} good") == "OK"
+            held = bundle.split()[1]
+    raise AssertionError("the memory never filled")
+
+
+def a_full_server_takes_flags_and_can_forget():
+    def is_full():
+        reply = Client().ask(stations[0])  # A repeat, so it adds nothing if it's accepted.
+        assert reply in ("OK", "ERR unavailable"), reply
+        return reply != "OK"
+
+    stations, megabytes = grid(20, 0.002), 32
+    name = long_name(0)
+    later_report = f"REPORT {name} {hour(24 * 365)} 5"
+    with server("--data", "full", "--lease", "1h", megabytes=megabytes) as process:
+        send_all(stations)
+        client = Client()
+        held = fill_with_results(client, len(stations))
+        first = client.bundle("SHOW 1")
+        assert client.ask(f"FLAG {int(held) - 1} good") == "OK"
+        stop(process)
+
+    # What's loaded takes less room than it did, so lower the limit until the server starts full.
+    # The last step is a margin, which keeps the later starts full too.
+    was_full = False
+    while not was_full:
+        with server("--data", "full", "--lease", "1h", megabytes=megabytes) as process:
+            was_full = is_full()
+            stop(process)
+        megabytes -= 1
+
+    # It takes new rules, takes back an overdue bundle and accepts its flag, but adds nothing.
+    new_options = ["--lease", "1s", "--tolerance", "1"]
+    with server("--data", "full", *new_options, megabytes=megabytes) as process:
+        client = Client()
+        deadline = time.monotonic() + 60
+        while not client.ask("STATUS").endswith(" lent=0"):
+            assert time.monotonic() < deadline, "the lease never ran out"
+            time.sleep(0.1)
+        for line in ["STATION extra 0 0", later_report, "NEXT 0", f"RENAME {name} extra",
+                     f"EXCLUDE {name} {hour(0)}", f"INCLUDE {name} {hour(0)}"]:
+            assert (reply := client.ask(line)) == "ERR unavailable", f"{line}: {reply}"
+        assert client.ask("EXCLUDED") == "OK"
+        assert client.ask(f"FLAG {held} suspect") == "OK"
+        assert client.bundle("SHOW 1") == first
+        assert is_full()
+        stop(process)
+
+    with server("--data", "full", "--forget-before", date(1), megabytes=megabytes):
+        client = Client()
+        assert client.ask("SHOW 1") == "ERR unknown_bundle"
+        assert client.ask(f"FLAG {held} good") == "ERR already_flagged"
+        assert client.ask(later_report) == "OK"
 
 
 def a_server_that_filled_with_no_worker_on_goes_again():
@@ -128,6 +197,7 @@ def looser_rules_wait_until_there_is_room_for_them():
     assert has_work("--data", "dropped", *dropping(9), megabytes=MEGABYTES)
 
 
+a_full_server_takes_flags_and_can_forget()
 a_server_that_filled_with_no_worker_on_goes_again()
 it_goes_again_after_a_kill_whatever_filled_it()
 dropping_a_few_days_leaves_the_room_that_a_restart_would()
