@@ -923,7 +923,7 @@ pub fn Dispatcher.drop_before(edit self, limit: Hour) {
 
 // How many of the hours before `limit` would be kept by `forget_before`, once `rules` were set.
 // Really setting them could queue more than a full server has room for.
-pub fn Dispatcher.count_unfinished(self, limit: Hour, rules: Rules) -> Int {
+pub fn Dispatcher.count_unfinished(self, limit: Hour, rules: Rules) -> Size {
   var finished = @finished_before(limit)
   if rules != @rules {
     for subject in @backlog.short {
@@ -945,6 +945,12 @@ pub fn Dispatcher.has_forgotten_all_before(self, limit: Hour) -> Bool {
 }
 
 // ## Queries
+
+// The station-hour that a request names.
+pub fn Dispatcher.subject_of(self, name: Name, hour: Hour) -> StationHour {
+  if @has_forgotten(hour) { fail Refusal.forgotten }
+  StationHour { station: @stations.id_of(name), hour }
+}
 
 // Whether a report, an exclusion or an inclusion has come in since the station-hour's published
 // bundle was released.

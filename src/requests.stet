@@ -1,7 +1,8 @@
 // Parses a line into a request. README.md describes the protocol.
 import ./archive { BundleId, Flag }
-import ./engine { Command, Query }
+import ./commands { Command }
 import ./places { Degrees, Latitude, Longitude, Place }
+import ./queries { Query }
 import ./refusal { Refusal }
 import ./stations { Name, Station }
 import ./units { Hour, Hundredths, Reading }

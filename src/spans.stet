@@ -8,6 +8,8 @@ pub const no_end: Hour = 24 * 2_932_897 - 1
 pub data Span { first: Hour, last: Hour } where first <= last
 pub Span is Bytes
 
+pub fn Span.between(first: Hour, last: Hour?) -> Span { Span { first, last: last else no_end } }
+
 pub fn Span.has(self, hour: Hour) -> Bool { @first <= hour <= @last }
 
 pub type Spans { pub readonly all: List<Span> = [] }

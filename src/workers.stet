@@ -5,7 +5,8 @@ import server/listener
 import server/state_machine
 import server/waiters { Waiters }
 import ./archive { BundleId }
-import ./engine { Loan }
+import ./commands { Loan }
+import ./engine
 import ./refusal { Refusal }
 import ./replies
 
@@ -133,7 +134,7 @@ fn take_bundle() -> Outcome? {
   :lent(hand_out, loan else panic("that's how it's answered"))
 }
 
-fn count_ready() { Workers.set_ready(engine.status().ready) }
+fn count_ready() { Workers.set_ready(engine.count(:ready)) }
 
 // Runs until the server stops. `lease` is how long a worker has to flag its bundle.
 pub fn keep_supplied(lease: Duration) {
