@@ -1,7 +1,6 @@
 // The station-hours that need a bundle. Each is either short of neighbors, or in the queue for a
 // worker, where it has just one place however many reports ask for it.
 import ./bundles { StationHour }
-import ./memory
 import ./units { Hour }
 
 pub type Backlog {
@@ -10,8 +9,8 @@ pub type Backlog {
   queued: Set<StationHour> = Set(),  // What's in `queue`, to look up quickly.
 
   // The most that each has had, since it keeps that much room.
-  most_short: Size = 0,
-  most_queued: Size = 0,
+  pub readonly most_short: Size = 0,
+  pub readonly most_queued: Size = 0,
 }
   claim every subject in @queued {
     any at in 0..@queue.size { @queue[at] == subject }
@@ -43,13 +42,6 @@ pub fn Backlog.hold(edit self, subject: StationHour) {
 
   @short.add(subject)
   @most_short = max(@most_short, @short.size)
-}
-
-// About how many more bytes it would take, with that many more in each part.
-pub fn Backlog.growth(self, to_short: Size, to_queue: Size) -> Int {
-  memory.set_growth(@short.size, @most_short, to_short)
-    + memory.set_growth(@queue.size, @most_queued, to_queue)
-    + memory.queue_growth(@queue.size, @most_queued, to_queue)
 }
 
 // Sends some that are queued back to wait for neighbors. It goes through the whole queue.

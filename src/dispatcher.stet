@@ -1,5 +1,5 @@
 // All that the server knows, and the rules for changing it. Nothing here waits or reads a clock.
-part growth, proofs/dispatcher
+part proofs/dispatcher
 
 import bytes { Bytes }
 import server/state_machine
@@ -7,7 +7,6 @@ import ./archive { Archive, BundleId, Flag, Inherited, PastName }
 import ./backlog { Backlog }
 import ./bundles { Bundle, Rules, StationHour }
 import ./leases { Leases }
-import ./memory
 import ./neighbors { Excluded, Neighbor, Readings }
 import ./places
 import ./refusal { Refusal }
@@ -21,8 +20,8 @@ pub type Dispatcher {
   pub readonly stations: Stations = Stations(),
   pub readonly archive: Archive = Archive(),
   pub readonly first_open_hour: Hour = 0,  // Earlier hours take no more reports.
-  hours: Map<Hour, Readings> = Map(),
-  backlog: Backlog = Backlog(),
+  pub readonly hours: Map<Hour, Readings> = Map(),
+  pub readonly backlog: Backlog = Backlog(),
   pub readonly leases: Leases = Leases(),
   pub readonly reject_list: RejectList = RejectList(),  // It has just the hours that are open.
 
@@ -450,7 +449,7 @@ spec fn Dispatcher.is_affected(self, other: StationHour, subject: StationHour) -
     )
 }
 
-fn Dispatcher.has_enough_neighbors(self, subject: StationHour, rules: Rules) -> Bool {
+pub fn Dispatcher.has_enough_neighbors(self, subject: StationHour, rules: Rules) -> Bool {
   claim if rules == @rules { result == not @lacks_neighbors(subject) }
 
   readings = @hours[subject.hour]
@@ -631,7 +630,7 @@ fn Dispatcher.left_short_by(self, source: StationHour) -> List<StationHour> {
   found
 }
 
-fn Dispatcher.is_excluded(self, subject: StationHour) -> Bool {
+pub fn Dispatcher.is_excluded(self, subject: StationHour) -> Bool {
   @excluded_at(subject.hour).has(subject.station)
 }
 

@@ -7,24 +7,10 @@ import server/state_machine
 import ./bundles { Rules }
 import ./commands { Command, Loan }
 import ./dispatcher { Dispatcher }
-import ./memory
+import ./memory { BudgetedCommand }
 import ./queries { Query, Reply }
 import ./refusal { Refusal }
-import ./spans { Span }
 import ./units { Hour }
-
-// The engine undoes a command that outgrows the memory, and then refuses all others that add data
-// until a restart. So each comes with the room that it may take, and is refused if it needs more.
-pub data Order { command: Command, room: Size, may_take_long: Bool }
-
-// The log has just the command, which was found to fit before it was written.
-pub Order is StandIn {
-  fn stand_in(self) -> Command { @command }
-
-  fn from_stand_in(take command: Command) -> Order? {
-    Order { command, room: Size.max_items(), may_take_long: true }
-  }
-}
 
 // What the server counts for its own use.
 pub type Count = ready | unfinished_hours(limit: Hour, rules: Rules)
@@ -34,7 +20,8 @@ pub type Count = ready | unfinished_hours(limit: Hour, rules: Rules)
 pub type Read = for_client(query: Query, max_reply_size: Size) | for_server(Count)
 pub type ReadResult = for_client(Reply) | refused(Refusal) | for_server(Size)
 
-pub shared port Engine = state_machine.Machine<Dispatcher, Order, Read, Loan?, Refusal, ReadResult>
+pub shared port Engine =
+  state_machine.Machine<Dispatcher, BudgetedCommand, Read, Loan?, Refusal, ReadResult>
 
 // Loads what's saved in `folder`, and answers commands under `rules` for as long as `serve` runs.
 // It fails before it forgets or serves anything if it has no room for the rules.
@@ -61,18 +48,18 @@ pub fn drop_unfinished(folder: Path, rules: Rules, limit: Hour) {
 
 // `rules` are only for a new folder.
 fn with_saved_state(folder: Path, rules: Rules, work: concurrent fn() fails error.Error) {
-  max_reply_size = short_reply_size()
+  max_reply_size = memory.short_reply_size()
   state_machine.run(
     Engine,
     folder,
     () => Dispatcher(rules),
-    state_machine.Config<Order> { may_grow: needs_room },
-    execute: (state, order) => commands.apply(edit state, order.command, max_reply_size),
+    state_machine.Config<BudgetedCommand> { may_grow: memory.needs_room },
+    execute: (state, budgeted) => commands.apply(edit state, budgeted.command, max_reply_size),
     look_up: carry_out,
     serve: work,
-    precheck: (state, order) => {
-      commands.refuse_idle(state, order.command)
-      if not (fits(state, order) catch _ { true }) { fail Refusal.no_room }
+    precheck: (state, budgeted) => {
+      commands.refuse_idle(state, budgeted.command)
+      if not memory.fits(state, budgeted) { fail Refusal.no_room }
     },
   )
 }
@@ -89,14 +76,14 @@ fn forget(command: Command) {
 // Returns once the command is on disk.
 pub fn execute(command: Command) -> ignorable Loan? {
   // **No report is from the future.** Its hour begins within an hour of what the clock says.
-  claim before state_machine.execute<Dispatcher, Order, Read, Loan?>(_, sent) {
+  claim before state_machine.execute<Dispatcher, BudgetedCommand, Read, Loan?>(_, sent) {
     if sent.command is :report(_, hour, _) {
       last Clock.now() returned now and Int(hour) * 3600 <= now.seconds() + 3600
     }
   }
 
   // Nor is either hour of an exclusion or an inclusion.
-  claim before state_machine.execute<Dispatcher, Order, Read, Loan?>(_, sent) {
+  claim before state_machine.execute<Dispatcher, BudgetedCommand, Read, Loan?>(_, sent) {
     if sent.command is :exclude(_, first, end) | :include(_, first, end) {
       last Clock.now() returned now
         and Int(first) * 3600 <= now.seconds() + 3600
@@ -109,11 +96,9 @@ pub fn execute(command: Command) -> ignorable Loan? {
     fail Refusal.future_hour
   }
 
-  // Many commands may be on their way, each counting on the same room. So this offers just a share,
-  // which can't take a server that isn't full as far as the 80% at which the engine undoes one.
-  share = min(memory.room(), memory.limit() / 20)
-  order = Order { command, room: share, may_take_long: false }
-  state_machine.execute(Engine, order) catch Refusal(:no_room) { execute_large(command) }
+  state_machine.execute(Engine, memory.with_small_budget(command)) catch Refusal(:no_room) {
+    execute_large(command)
+  }
 }
 
 // These run one at a time, so each can be offered all the room there is.
@@ -122,8 +107,7 @@ fn execute_large(command: Command) -> Loan? {
     began = Clock.monotonic()
     if command is :hand_out(_) and HandOuts.are_paused(began) { fail no_room(command) }
 
-    order = Order { command, room: memory.room(), may_take_long: true }
-    state_machine.execute(Engine, order) catch Refusal(:no_room) {
+    state_machine.execute(Engine, memory.with_whole_budget(command)) catch Refusal(:no_room) {
       if command is :hand_out(_) {
         HandOuts.pause_until(began + (Clock.monotonic() - began) * 10)
       }
@@ -158,11 +142,8 @@ pub fn maintain(command: Command) {
 
 // Passes the reply to `send`. It shows nothing that a crash could undo.
 pub fn look_up(query: Query, send: fn(Str) fails listener.EndReason | error.Error) {
-  with_text(query, reply_to(query, short_reply_size()), send)
+  with_text(query, reply_to(query, memory.short_reply_size()), send)
 }
-
-// A reply of up to this size needs no turn, since hundreds of them fit on a full server.
-fn short_reply_size() -> Size { memory.limit() / 2048 }
 
 // Passes the text of a query's reply to `send`. One that was too long waits its turn for memory.
 pub fn with_text(query: Query, reply: Reply, send: fn(Str) fails listener.EndReason | error.Error) {
@@ -171,7 +152,7 @@ pub fn with_text(query: Query, reply: Reply, send: fn(Str) fails listener.EndRea
     :too_long(size) => slots.run_when_free_by_size(
       "long replies",
       size,
-      memory.limit() / 16,
+      memory.room_for_long_replies(),
       10s,
       () => send(long_reply(query, size)),
     ) else fail error.unavailable("other long replies are taking the memory")
@@ -180,7 +161,7 @@ pub fn with_text(query: Query, reply: Reply, send: fn(Str) fails listener.EndRea
 
 // It allows for a list that has grown a little since it was measured.
 fn long_reply(query: Query, size: Size) -> Frozen<Text> {
-  allowed = size + short_reply_size()
+  allowed = size + memory.short_reply_size()
   _reservation = runtime.reserve(allowed) else fail error.new(507, "there's no room for its reply")
   :worded(text) = reply_to(query, allowed) else fail error.unavailable("its reply kept growing")
   text
@@ -198,37 +179,6 @@ pub fn count(what: Count) -> Size {
   :for_server(number) = state_machine.look_up(Engine, :for_server(what))
     else panic("the server's read gets the server's result")
   number
-}
-
-// When memory is short, these are refused. Workers can still flag what they hold, and the operator
-// can still make room.
-fn needs_room(order: Order) -> Bool {
-  // **A full server isn't stuck.** It can start, finish the work that's out, and forget.
-  claim if order.command is :set_flag(_, _) | :set_rules(_) | :expire_leases(_, _) { not result }
-  claim if order.command is :forget_before(_) | :drop_before(_) | :renew_lease(_, _) { not result }
-
-  match order.command {
-    :add_station(_) | :rename(_, _) | :report(_, _, _) | :hand_out(_) => true
-    :exclude(_, _, _) | :include(_, _, _) => true
-    :set_rules(_) | :expire_leases(_, _) | :set_flag(_, _) => false
-    :forget_before(_) | :drop_before(_) | :renew_lease(_, _) => false
-  }
-}
-
-// This fails for a command that `apply` will refuse anyway.
-fn fits(state: Dispatcher, order: Order) -> Bool {
-  room = order.room
-  match order.command {
-    :report(name, hour, _) => state.has_room_to_report(state.subject_of(name, hour), room)
-    :exclude(name, first, last) =>
-      state.has_room_to_list(state.stations.id_of(name), Span.between(first, last), true, room)
-    :include(name, first, last) =>
-      state.has_room_to_list(state.stations.id_of(name), Span.between(first, last), false, room)
-    :hand_out(_) => state.has_room_to_hand_out(room, order.may_take_long)
-    :set_rules(rules) => state.has_room_for_rules(rules, room)
-    :add_station(_) | :rename(_, _) | :set_flag(_, _) | :expire_leases(_, _) => true
-    :forget_before(_) | :drop_before(_) | :renew_lease(_, _) => true
-  }
 }
 
 fn carry_out(state: Dispatcher, request: Read) -> ReadResult {
