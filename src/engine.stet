@@ -1,14 +1,12 @@
 // Runs commands on the Dispatcher, one at a time, and saves each before its caller gets the reply.
 import error
-import runtime
-import server/listener
-import server/slots
 import server/state_machine
 import ./bundles { Rules }
 import ./commands { Command, Loan }
 import ./dispatcher { Dispatcher }
 import ./memory { BudgetedCommand }
 import ./queries { Query, Reply }
+import ./rationing
 import ./refusal { Refusal }
 import ./units { Hour }
 
@@ -96,78 +94,16 @@ pub fn execute(command: Command) -> ignorable Loan? {
     fail Refusal.future_hour
   }
 
-  state_machine.execute(Engine, memory.with_small_budget(command)) catch Refusal(:no_room) {
-    execute_large(command)
-  }
+  rationing.run_with_budget(command, budgeted => state_machine.execute(Engine, budgeted))
 }
-
-// These run one at a time, so each can be offered all the room there is.
-fn execute_large(command: Command) -> Loan? {
-  slots.run_when_free("large commands", () => 1, forever, () => {
-    began = Clock.monotonic()
-    if command is :hand_out(_) and HandOuts.are_paused(began) { fail no_room(command) }
-
-    state_machine.execute(Engine, memory.with_whole_budget(command)) catch Refusal(:no_room) {
-      if command is :hand_out(_) {
-        HandOuts.pause_until(began + (Clock.monotonic() - began) * 10)
-      }
-
-      fail no_room(command)
-    }
-  }) else fail error.stopped("it was canceled while it waited for its turn")
-}
-
-fn no_room(command: Command) -> error.Error {
-  if command is :set_rules(_) {
-    error.new(507, "the new rules need more memory, for all the readings that they make ready")
-  } else {
-    error.new(507, "it needs more memory than there is")
-  }
-}
-
-// Finding that a hand-out has no room can hold up every caller for seconds, and workers keep
-// asking. So that answer stands for ten times as long as it took.
-type Pause { until: MonotonicTime? = none }
-
-shared port HandOuts = Pause { are_paused, pause_until }
-default HandOuts = Pause {}
-
-fn Pause.are_paused(self, now: MonotonicTime) -> Bool { @until is some(end) and now < end }
-fn Pause.pause_until(edit self, end: MonotonicTime) { @until = end }
 
 // Runs one of the server's own commands. It's no failure if there's nothing to do.
 pub fn maintain(command: Command) {
   execute(command) catch Refusal(_) { return }
 }
 
-// Passes the reply to `send`. It shows nothing that a crash could undo.
-pub fn look_up(query: Query, send: fn(Str) fails listener.EndReason | error.Error) {
-  with_text(query, reply_to(query, memory.short_reply_size()), send)
-}
-
-// Passes the text of a query's reply to `send`. One that was too long waits its turn for memory.
-pub fn with_text(query: Query, reply: Reply, send: fn(Str) fails listener.EndReason | error.Error) {
-  match reply {
-    :worded(text) => send(text)
-    :too_long(size) => slots.run_when_free_by_size(
-      "long replies",
-      size,
-      memory.room_for_long_replies(),
-      10s,
-      () => send(long_reply(query, size)),
-    ) else fail error.unavailable("other long replies are taking the memory")
-  }
-}
-
-// It allows for a list that has grown a little since it was measured.
-fn long_reply(query: Query, size: Size) -> Frozen<Text> {
-  allowed = size + memory.short_reply_size()
-  _reservation = runtime.reserve(allowed) else fail error.new(507, "there's no room for its reply")
-  :worded(text) = reply_to(query, allowed) else fail error.unavailable("its reply kept growing")
-  text
-}
-
-fn reply_to(query: Query, max_size: Size) -> Reply {
+// It shows nothing that a crash could undo.
+pub fn reply_to(query: Query, max_size: Size) -> Reply {
   match state_machine.look_up(Engine, :for_client(query, max_size)) {
     :for_client(reply) => reply
     :refused(reason) => fail reason

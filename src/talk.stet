@@ -3,6 +3,8 @@ import error
 import net
 import server/listener
 import ./engine
+import ./long_replies
+import ./memory
 import ./refusal { Refusal }
 import ./replies
 import ./requests
@@ -40,7 +42,10 @@ fn respond(edit connection: listener.Connection, line: [u8]) {
       engine.execute(command)
       replies.send(edit connection, "OK")
     }
-    :query(query) => engine.look_up(query, reply => replies.send(edit connection, reply))
+    :query(query) => {
+      reply = engine.reply_to(query, memory.short_reply_size())
+      long_replies.with_text(query, reply, text => replies.send(edit connection, text))
+    }
     :next(timeout) => workers.answer_next(edit connection, timeout)
   }
 }

@@ -7,6 +7,7 @@ import server/waiters { Waiters }
 import ./archive { BundleId }
 import ./commands { Loan }
 import ./engine
+import ./long_replies
 import ./refusal { Refusal }
 import ./replies
 
@@ -73,7 +74,7 @@ pub fn answer_next(edit connection: listener.Connection, timeout: Duration) {
     none => return replies.send(edit connection, "NONE")
   }
 
-  engine.with_text(:bundle(loan.id), loan.reply, reply => {
+  long_replies.with_text(:bundle(loan.id), loan.reply, reply => {
     hand_over(edit connection, hand_out, loan.id, reply)
   }) catch error.Error(failure) {
     fail failure.as_partly_done()  // The bundle stays lent until its lease runs out.
