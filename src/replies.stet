@@ -12,6 +12,15 @@ type Billionths = Decimal(9)
 
 const piece_size = 16_384
 
+// The most bytes that each part of a long reply can take, with the space or newline before it.
+const name_size = 1 + stations.max_name_size
+const neighbor_size = name_size + " reading=-1000000.00 meters=20100000 weight=1.000000000".size
+const history_entry_size = " 9223372036854775807=suspect".size
+const span_size = " 9999-12-31T23..9999-12-31T23".size
+const heading_size = 256  // A bundle's first line is under 200, even if each number is the longest.
+
+expect (name_size, neighbor_size, history_entry_size, span_size) == (33, 88, 28, 29)
+
 // A long reply goes in pieces, since a connection that holds much memory is ended if that's short.
 pub fn send(edit connection: listener.Connection, reply: Str) {
   var rest = reply.bytes
@@ -27,7 +36,7 @@ pub fn send(edit connection: listener.Connection, reply: Str) {
 
 // Each reply that can be long has a function like this, for the most bytes that it can take.
 pub fn bundle_size(released: Archive, id: BundleId) -> Size {
-  256 + 88 * (released.bundles.get(id)?.neighbors.size else 0)
+  heading_size + neighbor_size * (released.bundles.get(id)?.neighbors.size else 0)
 }
 
 // A released bundle has to read the same for good, so this isn't given today's rules or reports.
@@ -65,7 +74,7 @@ pub fn published(state: Dispatcher, subject: StationHour) -> Text {
 }
 
 pub fn history_size(state: Dispatcher, subject: StationHour) -> Size {
-  2 + 28 * state.archive.history(subject).size
+  "OK".size + history_entry_size * state.archive.history(subject).size
 }
 
 pub fn history(state: Dispatcher, subject: StationHour) -> Text {
@@ -78,7 +87,7 @@ pub fn history(state: Dispatcher, subject: StationHour) -> Text {
 }
 
 pub fn excluded_spans_size(state: Dispatcher, station: StationId) -> Size {
-  2 + 29 * (state.reject_list.by_station.get(station)?.all.size else 0)
+  "OK".size + span_size * (state.reject_list.by_station.get(station)?.all.size else 0)
 }
 
 pub fn excluded_spans(state: Dispatcher, station: StationId) -> Text {
@@ -92,7 +101,7 @@ pub fn excluded_spans(state: Dispatcher, station: StationId) -> Text {
 }
 
 pub fn excluded_stations_size(state: Dispatcher) -> Size {
-  2 + 33 * state.reject_list.by_station.size
+  "OK".size + name_size * state.reject_list.by_station.size
 }
 
 pub fn excluded_stations(state: Dispatcher) -> Text {

@@ -5,12 +5,14 @@ import ./places { Place }
 import ./refusal { Refusal }
 
 pub const max_stations = 10_000
+pub const max_name_size = 32
 
 pub type StationId = u16 where it < max_stations
 pub type Name = Text where is_name(it)
 
 fn is_name(text: Str) -> Bool {
-  1 <= text.size <= 32 and text.bytes.all(c => c is 'a'..='z' | 'A'..='Z' | '0'..='9' | '-' | '_')
+  1 <= text.size <= max_name_size
+    and text.bytes.all(c => c is 'a'..='z' | 'A'..='Z' | '0'..='9' | '-' | '_')
 }
 
 pub data Station { name: Name, place: Place }
