@@ -7,6 +7,7 @@ import server/waiters { Waiters }
 import ./archive { BundleId }
 import ./commands { Loan }
 import ./engine
+import ./hand_outs { HandOut, HandOuts }
 import ./long_replies
 import ./refusal { Refusal }
 import ./replies
@@ -20,23 +21,9 @@ pub type Line {
   waiting: Waiters = Waiters(),
   // It follows the engine's count, a moment behind, and only decides whom to wake.
   ready: Size = 0,
-
-  // When each hand-out that's under way began, by its number.
-  under_way: Map<Int, Moment> = Map(),
-  last_number: Int = 0,
 }
 
-pub shared port Workers = Line {
-  set_ready,
-  is_empty,
-  answer_waiter,
-  begin_hand_out,
-  end_hand_out,
-  has_slow_hand_out,
-}
-
-// A hand-out is under way until its lease is known to run from when the worker got the bundle.
-unique type HandOut { number: Int, began: Moment } cleanup Workers.end_hand_out(number)
+pub shared port Workers = Line { set_ready, is_empty, answer_waiter }
 
 type Outcome = lent(HandOut, Loan) | failed(error.Error)
 
@@ -52,19 +39,6 @@ fn Line.is_empty(self) -> Bool { @waiting.count() == 0 }
 fn Line.answer_waiter(edit self, query: waiters.Query) -> waiters.Reply {
   ready = @ready
   @waiting.answer(query, _ => ready)
-}
-
-fn Line.begin_hand_out(edit self, now: Moment) -> HandOut {
-  @last_number += 1
-  @under_way[@last_number] = now
-  HandOut { number: @last_number, began: now }
-}
-
-fn Line.end_hand_out(edit self, number: Int) { @under_way.swap_remove(number) }
-
-// Whether a bundle that's still on its way to a worker could seem to be overdue.
-fn Line.has_slow_hand_out(self, now: Moment, lease: Duration) -> Bool {
-  @under_way.any((_, began) => (now - began).abs() >= lease)
 }
 
 pub fn answer_next(edit connection: listener.Connection, timeout: Duration) {
@@ -93,7 +67,7 @@ fn hand_over(edit connection: listener.Connection, hand_out: HandOut, id: Bundle
         if not tasks.is_canceled() { Log.line("can't renew a lease: {failure}") }
       }
 
-      Workers.end_hand_out(number)  // The sending takes as long as the worker likes.
+      HandOuts.end(number)  // The sending takes as long as the worker likes.
     },
   )
 }
@@ -124,7 +98,7 @@ fn wait_for_bundle(edit connection: listener.Connection, timeout: Duration) -> O
 
 // A failure is an outcome too, since returning none would have the waiter try again at once.
 fn take_bundle() -> Outcome? {
-  hand_out = Workers.begin_hand_out(Clock.now())
+  hand_out = HandOuts.begin(Clock.now())
   loan = engine.execute(:hand_out(hand_out.began)) catch e {
     match e {
       Refusal(_) => return none
@@ -132,7 +106,7 @@ fn take_bundle() -> Outcome? {
     }
   }
 
-  :lent(hand_out, loan else panic("that's how it's answered"))
+  :lent(hand_out, loan else panic("a hand-out that succeeds has a loan"))
 }
 
 fn count_ready() { Workers.set_ready(engine.count(:ready)) }
@@ -145,7 +119,7 @@ pub fn keep_supplied(lease: Duration) {
 fn expire_leases(lease: Duration) {
   while tasks.sleep(1s) is :woke {
     now = Clock.now()
-    if Workers.has_slow_hand_out(now, lease) { continue }
+    if HandOuts.has_slow_one(now, lease) { continue }
     engine.maintain(:expire_leases(now, lease)) catch failure {
       if not tasks.is_canceled() { Log.line("can't take back overdue bundles: {failure}") }
     }
