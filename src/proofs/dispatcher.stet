@@ -1,76 +1,5 @@
-// Lemmas for the Dispatcher's claims, and the terms in which its private helpers state theirs.
+// Lemmas for the Dispatcher's claims.
 part of dispatcher
-
-// Nothing has changed but that some readings were scheduled.
-spec fn only_schedules(before: Dispatcher, after: Dispatcher) -> Bool {
-  identical(after, Dispatcher { ..before, backlog: after.backlog })
-    and only_adds_work(before, after)
-    and every subject: StationHour {
-      is_in_place(before, after, subject)
-        or (after.is_scheduled(subject)
-          and after.reading_of(subject) is not none
-          and subject.station < after.stations.all.size)
-    }
-}
-
-spec fn only_adds_work(before: Dispatcher, after: Dispatcher) -> Bool {
-  every subject: StationHour {
-    (if before.backlog.is_queued(subject) { after.backlog.is_queued(subject) })
-      and if before.backlog.has(subject) { after.backlog.has(subject) }
-  }
-}
-
-// Whether `recheck_outdated_by` has to schedule a bundle's station-hour.
-spec fn Dispatcher.is_outdated(self, id: BundleId, bundle: Bundle, source: StationHour) -> Bool {
-  has_neighbor(bundle, source)
-    or (bundle.subject.hour == source.hour
-      and @archive.inherited.radius_of(id, bundle) > @rules.radius
-      and @lacks_reading(id, bundle, source.station))
-}
-
-// Each newest bundle that lacks that reading has a recheck pending.
-spec fn Dispatcher.has_told_of(self, source: StationHour) -> Bool {
-  every id, bundle in @archive.bundles {
-    if bundle.subject.hour == source.hour
-        and @is_standing(id, bundle)
-        and @lacks_reading(id, bundle, source.station) {
-      @backlog.has(bundle.subject)
-    }
-  }
-}
-
-// One reading has been excluded or included, and that has only added work.
-spec fn changes_one(
-  before: Dispatcher,
-  after: Dispatcher,
-  source: StationHour,
-  is_excluded: Bool,
-) -> Bool {
-  identical(after, Dispatcher { ..before, backlog: after.backlog, excluded: after.excluded })
-    and only_adds_work(before, after)
-    and every subject: StationHour {
-      after.is_excluded(subject)
-        == if subject == source { is_excluded } else { before.is_excluded(subject) }
-    }
-}
-
-// The same for a station's readings at each of `hours`.
-spec fn has_caught_up(
-  before: Dispatcher,
-  after: Dispatcher,
-  station: StationId,
-  hours: [Hour],
-  is_excluded: Bool,
-) -> Bool {
-  identical(after, Dispatcher { ..before, backlog: after.backlog, excluded: after.excluded })
-    and only_adds_work(before, after)
-    and (if before.strands_nothing() { after.strands_nothing() })
-    and (if before.rechecks_exclusions() { after.rechecks_exclusions() })
-    and every subject: StationHour {
-      spec is_done = subject.station == station and hours.has(subject.hour)
-      after.is_excluded(subject) == if is_done { is_excluded } else { before.is_excluded(subject) }
-    }
-}
 
 // A change to one reading only adds to the counts of the stations near it, and to none if the
 // reading is then excluded.
