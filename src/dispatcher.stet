@@ -1,5 +1,9 @@
 // All that the server knows, and the rules for changing it. Nothing here waits or reads a clock.
-part dispatcher/terms, proofs/dispatcher
+part dispatcher/exclusions
+part dispatcher/reports
+part dispatcher/scheduling
+part dispatcher/terms
+part proofs/dispatcher
 
 import bytes { Bytes }
 import server/state_machine
@@ -194,230 +198,6 @@ pub fn Dispatcher.rename(edit self, from: Name, to: Name) {
   if @stations.rename(from, to) is some(station) { @archive.keep_name(station, from) }
 }
 
-// ## Reports
-
-// A second report for a station-hour corrects the first. Repeating one does nothing, so a client
-// can safely retry. Any other report needs a new bundle for its own station and for each neighbor,
-// which is a recheck for those that have had one. It also rechecks each bundle whose own radius
-// reaches it, and a correction rechecks whatever used the reading that it replaces. An excluded
-// reading only needs its own bundle.
-pub fn Dispatcher.report(edit self, subject: StationHour, reading: Reading) {
-  claim succeeds == (subject.hour >= @first_open_hour)
-  claim if succeeds { @reading_of(subject) == reading }
-  claim every other: StationHour {
-    other == subject or @reading_of(other) == (old self).reading_of(other)
-  }
-
-  claim identical(@archive, old @archive)
-
-  // **Late reports.** News queues a recheck of each released bundle that it bears on.
-  claim if succeeds and (old self).reading_of(subject) != reading {
-    @is_scheduled(subject) and every other: StationHour {
-      if @is_affected(other, subject) and not @is_excluded(subject) { @is_scheduled(other) }
-    }
-  }
-
-  // An excluded reading disturbs no other station.
-  claim if @is_excluded(subject) {
-    every other: StationHour { other == subject or is_in_place(old self, self, other) }
-  }
-
-  // **No result is left resting on a withdrawn reading,** whatever the rules have become. If it's
-  // excluded, then `rechecks_exclusions` has seen to that already.
-  claim if succeeds and (old self).reading_of(subject) is some(earlier) and earlier != reading {
-    every id, bundle in @archive.bundles {
-      if @is_standing(id, bundle) and rests_on(bundle, subject) and not @is_excluded(subject) {
-        @is_scheduled(bundle.subject)
-      }
-    }
-  }
-
-  if subject.hour < @first_open_hour { fail Refusal.forgotten }
-  edit readings = @hours.get_or_insert(subject.hour, Readings())
-  replaced = readings.get(subject.station)
-  if replaced == reading { return }
-  readings[subject.station] = reading
-  if replaced is none and @reject_list.has(subject) {
-    @excluded.get_or_insert(subject.hour, Excluded()).add(subject.station)
-  }
-
-  prove every other in @backlog.short {
-    if (old self).strands_nothing() {
-      @lacks_neighbors(other) or (@is_affected(other, subject) and not @is_excluded(subject))
-    }
-  } by {
-    helps_only_neighbors(old self, self, subject, other)
-  }
-
-  spec recorded = self
-  @schedule(subject)
-  prove if (old self).rechecks_exclusions() { @rechecks_exclusions() } by {
-    keeps_rechecks(old self, self)
-  }
-
-  if not @is_excluded(subject) { @spread_news(subject, is_correction: replaced is not none) }
-  prove only_adds_work(old self, self)
-  prove if (old self).strands_nothing() { @tracks_every_reading() }
-  prove every other in @backlog.short {
-    if (old self).strands_nothing() { @lacks_neighbors(other) }
-  } by {
-    prove @is_affected(other, subject) == recorded.is_affected(other, subject)
-    prove @lacks_neighbors(other) == recorded.lacks_neighbors(other)
-    prove @is_scheduled(other) or recorded.backlog.short.has(other)
-  }
-
-  prove if (old self).rechecks_exclusions() { overlooks_no_more(old self, self) } by {
-    overlooks_only_source(old self, self, subject)
-  }
-}
-
-// Schedules each other station-hour that a late reading bears on, with today's neighbors first.
-fn Dispatcher.spread_news(edit self, source: StationHour, is_correction: Bool) {
-  claim only_schedules(old self, self) and source.station < @stations.all.size
-  claim every other: StationHour {
-    if @is_affected(other, source) { @is_scheduled(other) }
-  }
-
-  claim @has_told_of(source)
-  claim every id, bundle in @archive.bundles {
-    if is_correction and @is_standing(id, bundle) and has_neighbor(bundle, source) {
-      @is_scheduled(bundle.subject)
-    }
-  }
-
-  @schedule_near(source)
-  prove every id, bundle in @archive.bundles {
-    if bundle.subject.hour == source.hour
-        and @is_standing(id, bundle)
-        and @lacks_reading(id, bundle, source.station) {
-      @is_affected(bundle.subject, source) or @is_outdated(id, bundle, source)
-    }
-  } by {
-    center = @stations.all[bundle.subject.station].place
-    late = @stations.all[source.station].place
-    places.wider_reaches_more(center, late, @archive.inherited.radius_of(id, bundle), @rules.radius)
-    places.is_same_both_ways(center, late, @rules.radius)
-  }
-
-  if is_correction or @has_wider_bundles(source.hour) { @recheck_outdated_by(source) }
-}
-
-// Schedules each station-hour that has `source` as a neighbor, even one that's excluded itself.
-fn Dispatcher.schedule_near(edit self, source: StationHour) {
-  claim only_schedules(old self, self) and source.station < @stations.all.size
-  claim every other: StationHour {
-    if @is_affected(other, source) {
-      @is_scheduled(other)
-    } else {
-      is_in_place(old self, self, other)
-    }
-  }
-
-  readings = @hours[source.hour]
-  found = neighbors.find(@stations.all, readings, neighbors.nobody, source.station, @rules.radius)
-  for at, near in found {
-    invariant only_schedules(old self, self)
-    invariant every done in found[..at] {
-      @is_scheduled(StationHour { ..source, station: done.station })
-    }
-
-    invariant every other: StationHour {
-      (old self).is_affected(other, source) or is_in_place(old self, self, other)
-    }
-
-    @schedule(StationHour { ..source, station: near.station })
-  }
-
-  prove every other: StationHour {
-    if (old self).is_affected(other, source) { @is_scheduled(other) }
-  } by {
-    prove any near in found { other == StationHour { ..source, station: near.station } }
-  }
-}
-
-// Schedules each station-hour whose newest bundle has `source` as a neighbor, or whose radius
-// reaches it if it isn't excluded. This is for those that aren't among today's neighbors.
-fn Dispatcher.recheck_outdated_by(edit self, source: StationHour) {
-  claim only_schedules(old self, self)
-  claim every id, bundle in @archive.bundles {
-    if @is_standing(id, bundle) and @is_outdated(id, bundle, source) {
-      @is_scheduled(bundle.subject)
-    }
-  }
-
-  may_reach = @has_wider_bundles(source.hour) and not @is_excluded(source)
-  for id in 0..@stations.all.size {
-    invariant only_schedules(old self, self)
-    invariant every done, bundle in @archive.bundles {
-      if bundle.subject.station < id
-          and @is_standing(done, bundle)
-          and @is_outdated(done, bundle, source) {
-        @is_scheduled(bundle.subject)
-      }
-    }
-
-    other = StationHour { ..source, station: StationId(id) }
-    if @backlog.is_queued(other) or not @hours[other.hour].has(other.station) { continue }
-    if @archive.has_used(other, source.station) or (may_reach and @reaches(other, source.station)) {
-      @schedule(other)
-    }
-  }
-}
-
-// Without any, a late report bears on today's neighbors alone, and needn't look further.
-fn Dispatcher.has_wider_bundles(self, hour: Hour) -> Bool {
-  @archive.widest_radius(hour) > @rules.radius
-}
-
-// Whether another station is within the radius of a station-hour's newest bundle.
-fn Dispatcher.reaches(self, subject: StationHour, station: StationId) -> Bool {
-  claim every id, bundle in @archive.bundles {
-    if bundle.subject == subject and @archive.is_newest(id, bundle) {
-      result
-        == (station != subject.station
-          and @are_within(subject.station, station, @archive.inherited.radius_of(id, bundle)))
-    }
-  }
-
-  radius = @archive.newest_radius(subject) else return false
-  center = @stations.all[subject.station].place
-  station != subject.station
-    and places.distance_within(center, @stations.all[station].place, radius) is not none
-}
-
-// Puts a station-hour that has news in the backlog.
-fn Dispatcher.schedule(edit self, subject: StationHour) {
-  claim identical(self, Dispatcher { ..old self, backlog: @backlog })
-  claim @is_scheduled(subject)
-  claim if (old @backlog).is_queued(subject) { @backlog.is_queued(subject) }
-  claim every other: StationHour { other == subject or is_in_place(old self, self, other) }
-
-  if @backlog.is_queued(subject) { return }
-
-  // One that was released had enough neighbors then, so they needn't be counted for its recheck,
-  // unless an exclusion may have taken some away.
-  had_enough = @archive.has_released(subject) and not @excluded.has(subject.hour)
-  if had_enough or @has_enough_neighbors(subject, @rules) {
-    @backlog.enqueue(subject)
-  } else {
-    @backlog.hold(subject)
-  }
-}
-
-pub fn Dispatcher.has_enough_neighbors(self, subject: StationHour, rules: Rules) -> Bool {
-  claim if rules == @rules { result == not @lacks_neighbors(subject) }
-
-  readings = @hours[subject.hour]
-  neighbors.has_at_least(
-    rules.min_neighbors,
-    @stations.all,
-    readings,
-    @excluded_at(subject.hour),
-    subject.station,
-    rules.radius,
-  )
-}
-
 fn Dispatcher.neighbors_of(self, subject: StationHour) -> List<Neighbor> {
   neighbors.find(
     @stations.all,
@@ -426,171 +206,6 @@ fn Dispatcher.neighbors_of(self, subject: StationHour) -> List<Neighbor> {
     subject.station,
     @rules.radius,
   )
-}
-
-// ## Exclusions
-
-// Keeps a station's readings for those hours out of new bundles, and rechecks whatever used them.
-pub fn Dispatcher.exclude(edit self, station: StationId, span: Span) {
-  claim succeeds == (span.first >= @first_open_hour)
-  claim if fails { identical(self, old self) }
-  claim if succeeds {
-    every subject: StationHour {
-      @reject_list.covers(subject)
-        == ((old @reject_list).covers(subject) or reject_list.is_within(subject, station, span))
-    }
-  }
-
-  claim identical(@archive, old @archive) and identical(@leases, old @leases)
-
-  if span.first < @first_open_hour { fail Refusal.forgotten }
-  @reject_list.add(station, span)
-
-  // These leave the queue together, since it may be long.
-  var left_short = Set<StationHour>()
-  hours = @hours_reported(station, span)
-  spec listed = self
-  for at, hour in hours {
-    invariant has_caught_up(listed, self, station, hours[..at], true)
-    invariant every other in left_short { @backlog.is_queued(other) and @lacks_neighbors(other) }
-
-    source = StationHour { station, hour }
-    if @is_excluded(source) { continue }
-    @exclude_reading(source)
-    left_short.extend(@left_short_by(source))
-  }
-
-  @backlog.withdraw(left_short)
-}
-
-fn Dispatcher.exclude_reading(edit self, source: StationHour) {
-  claim changes_one(old self, self, source, true)
-  claim every other: StationHour {
-    if (old self).lacks_neighbors(other) { @lacks_neighbors(other) }
-  }
-
-  @excluded.get_or_insert(source.hour, Excluded()).add(source.station)
-  prove every other: StationHour {
-    if (old self).lacks_neighbors(other) { @lacks_neighbors(other) }
-  } by {
-    helps_only_neighbors(old self, self, source, other)
-  }
-
-  @recheck_outdated_by(source)
-}
-
-// Lifts the exclusion from those hours.
-pub fn Dispatcher.include(edit self, station: StationId, span: Span) {
-  claim succeeds == (span.first >= @first_open_hour)
-  claim if fails { identical(self, old self) }
-  claim if succeeds {
-    every subject: StationHour {
-      @reject_list.covers(subject)
-        == ((old @reject_list).covers(subject)
-          and not reject_list.is_within(subject, station, span))
-    }
-  }
-
-  claim identical(@archive, old @archive) and identical(@leases, old @leases)
-
-  // To its neighbors, each reading that comes back is a late report.
-  claim if succeeds {
-    every other: StationHour {
-      spec source = StationHour { ..other, station }
-      if span.has(other.hour)
-          and @reading_of(source) is not none
-          and (old self).is_excluded(source)
-          and @is_affected(other, source) {
-        @backlog.has(other)
-      }
-    }
-  }
-
-  if span.first < @first_open_hour { fail Refusal.forgotten }
-  @reject_list.remove(station, span)
-
-  hours = @hours_reported(station, span)
-  spec listed = self
-  for at, hour in hours {
-    invariant has_caught_up(listed, self, station, hours[..at], false)
-    invariant if listed.strands_nothing() and listed.rechecks_exclusions() {
-      overlooks_no_more(listed, self)
-    }
-
-    invariant every other: StationHour {
-      spec source = StationHour { ..other, station }
-      if listed.is_excluded(source)
-          and not @is_excluded(source)
-          and listed.is_affected(other, source) {
-        @backlog.has(other)
-      }
-    }
-
-    source = StationHour { station, hour }
-    if @is_excluded(source) { @include_reading(source) }
-  }
-}
-
-fn Dispatcher.include_reading(edit self, source: StationHour) {
-  claim changes_one(old self, self, source, false)
-  claim every other: StationHour {
-    if @is_affected(other, source) { @is_scheduled(other) }
-  }
-
-  @excluded[source.hour].swap_remove(source.station)
-  prove every other in @backlog.short {
-    if (old self).strands_nothing() { @lacks_neighbors(other) or @is_affected(other, source) }
-  } by {
-    helps_only_neighbors(old self, self, source, other)
-  }
-
-  spec included = self
-  @spread_news(source, is_correction: false)
-  prove every other in @backlog.short {
-    if (old self).strands_nothing() { @lacks_neighbors(other) }
-  } by {
-    prove @is_affected(other, source) == included.is_affected(other, source)
-    prove @lacks_neighbors(other) == included.lacks_neighbors(other)
-    prove @is_scheduled(other) or included.backlog.short.has(other)
-  }
-
-  prove if (old self).rechecks_exclusions() { overlooks_no_more(old self, self) } by {
-    overlooks_only_source(old self, self, source)
-  }
-}
-
-// Earliest first.
-fn Dispatcher.hours_reported(self, station: StationId, span: Span) -> List<Hour> {
-  claim every hour: Hour {
-    result.has(hour) == (span.has(hour) and @reading_of(StationHour { station, hour }) is not none)
-  }
-
-  @hours.keys().filter(hour => span.has(hour) and @hours[hour].has(station)).sorted()
-}
-
-// The queued station-hours that counted on `source`, and have too few neighbors without it.
-fn Dispatcher.left_short_by(self, source: StationHour) -> List<StationHour> {
-  claim every other in result { @backlog.is_queued(other) and @lacks_neighbors(other) }
-
-  place = @stations.all[source.station].place
-  var found = List<StationHour>()
-  for id, station in @stations.all {
-    other = StationHour { ..source, station: StationId(id) }
-    if other == source or not @backlog.is_queued(other) { continue }
-    is_in_range = places.distance_within(place, station.place, @rules.radius) is not none
-    if not (is_in_range or @archive.has_used(other, source.station)) { continue }
-    if not @has_enough_neighbors(other, @rules) { found.push(other) }
-  }
-
-  found
-}
-
-pub fn Dispatcher.is_excluded(self, subject: StationHour) -> Bool {
-  @excluded_at(subject.hour).has(subject.station)
-}
-
-fn Dispatcher.excluded_at(self, hour: Hour) -> read Excluded {
-  @excluded.get(hour) else neighbors.nobody
 }
 
 // ## Work
