@@ -120,7 +120,7 @@ pub type Dispatcher {
   }
 
   claim every method except [restore] {
-    if (old self).rechecks_exclusions() { @rechecks_exclusions() }
+    if (old self).accounts_for_bundles() { @accounts_for_bundles() }
   }
 
   // A new bundle goes by its own radius, and nothing changes what an old one counts as.
@@ -129,7 +129,7 @@ pub type Dispatcher {
   // **No late reading is overlooked,** whatever the rules have become. Saved data may have some
   // that an earlier build overlooked, but no command adds to those.
   claim every method except [restore] {
-    if (old self).strands_nothing() and (old self).rechecks_exclusions() {
+    if (old self).strands_nothing() and (old self).accounts_for_bundles() {
       overlooks_no_more(old self, self)
     }
   }
@@ -146,7 +146,7 @@ pub type Dispatcher {
 
 pub fn Dispatcher.new(rules: Rules) -> Dispatcher {
   claim result.leases_are_right() and result.strands_nothing()
-  claim result.follows_reject_list() and result.rechecks_exclusions()
+  claim result.follows_reject_list() and result.accounts_for_bundles()
 
   Dispatcher { rules }
 }

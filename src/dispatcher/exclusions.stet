@@ -71,7 +71,7 @@ pub fn Dispatcher.include(edit self, station: StationId, span: Span) {
       if span.has(other.hour)
           and @reading_of(source) is not none
           and (old self).is_excluded(source)
-          and @is_affected(other, source) {
+          and @has_reported_near(other, source) {
         @backlog.has(other)
       }
     }
@@ -84,7 +84,7 @@ pub fn Dispatcher.include(edit self, station: StationId, span: Span) {
   spec listed = self
   for at, hour in hours {
     invariant has_caught_up(listed, self, station, hours[..at], false)
-    invariant if listed.strands_nothing() and listed.rechecks_exclusions() {
+    invariant if listed.strands_nothing() and listed.accounts_for_bundles() {
       overlooks_no_more(listed, self)
     }
 
@@ -92,7 +92,7 @@ pub fn Dispatcher.include(edit self, station: StationId, span: Span) {
       spec source = StationHour { ..other, station }
       if listed.is_excluded(source)
           and not @is_excluded(source)
-          and listed.is_affected(other, source) {
+          and listed.has_reported_near(other, source) {
         @backlog.has(other)
       }
     }
@@ -105,12 +105,12 @@ pub fn Dispatcher.include(edit self, station: StationId, span: Span) {
 fn Dispatcher.include_reading(edit self, source: StationHour) {
   claim changes_one(old self, self, source, false)
   claim every other: StationHour {
-    if @is_affected(other, source) { @is_scheduled(other) }
+    if @has_reported_near(other, source) { @is_scheduled(other) }
   }
 
   @excluded[source.hour].swap_remove(source.station)
   prove every other in @backlog.short {
-    if (old self).strands_nothing() { @lacks_neighbors(other) or @is_affected(other, source) }
+    if (old self).strands_nothing() { @lacks_neighbors(other) or @has_reported_near(other, source) }
   } by {
     helps_only_neighbors(old self, self, source, other)
   }
@@ -120,12 +120,12 @@ fn Dispatcher.include_reading(edit self, source: StationHour) {
   prove every other in @backlog.short {
     if (old self).strands_nothing() { @lacks_neighbors(other) }
   } by {
-    prove @is_affected(other, source) == included.is_affected(other, source)
+    prove @has_reported_near(other, source) == included.has_reported_near(other, source)
     prove @lacks_neighbors(other) == included.lacks_neighbors(other)
     prove @is_scheduled(other) or included.backlog.short.has(other)
   }
 
-  prove if (old self).rechecks_exclusions() { overlooks_no_more(old self, self) } by {
+  prove if (old self).accounts_for_bundles() { overlooks_no_more(old self, self) } by {
     overlooks_only_source(old self, self, source)
   }
 }

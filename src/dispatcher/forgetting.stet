@@ -47,7 +47,7 @@ pub fn Dispatcher.forget_before(edit self, limit: Hour) {
     same_hour_same_count(old self, self, subject)
   }
 
-  prove if (old self).rechecks_exclusions() { @rechecks_exclusions() } by {
+  prove if (old self).accounts_for_bundles() { @accounts_for_bundles() } by {
     keeps_rechecks(old self, self)
   }
 
@@ -150,7 +150,7 @@ pub fn Dispatcher.drop_before(edit self, limit: Hour) {
     same_hour_same_count(old self, self, subject)
   }
 
-  prove if (old self).rechecks_exclusions() { @rechecks_exclusions() } by {
+  prove if (old self).accounts_for_bundles() { @accounts_for_bundles() } by {
     keeps_rechecks(old self, self)
   }
 

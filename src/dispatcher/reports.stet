@@ -18,7 +18,7 @@ pub fn Dispatcher.report(edit self, subject: StationHour, reading: Reading) {
   // **Late reports.** News queues a recheck of each released bundle that it bears on.
   claim if succeeds and (old self).reading_of(subject) != reading {
     @is_scheduled(subject) and every other: StationHour {
-      if @is_affected(other, subject) and not @is_excluded(subject) { @is_scheduled(other) }
+      if @has_reported_near(other, subject) and not @is_excluded(subject) { @is_scheduled(other) }
     }
   }
 
@@ -48,7 +48,7 @@ pub fn Dispatcher.report(edit self, subject: StationHour, reading: Reading) {
 
   prove every other in @backlog.short {
     if (old self).strands_nothing() {
-      @lacks_neighbors(other) or (@is_affected(other, subject) and not @is_excluded(subject))
+      @lacks_neighbors(other) or (@has_reported_near(other, subject) and not @is_excluded(subject))
     }
   } by {
     helps_only_neighbors(old self, self, subject, other)
@@ -56,7 +56,7 @@ pub fn Dispatcher.report(edit self, subject: StationHour, reading: Reading) {
 
   spec recorded = self
   @schedule(subject)
-  prove if (old self).rechecks_exclusions() { @rechecks_exclusions() } by {
+  prove if (old self).accounts_for_bundles() { @accounts_for_bundles() } by {
     keeps_rechecks(old self, self)
   }
 
@@ -66,12 +66,12 @@ pub fn Dispatcher.report(edit self, subject: StationHour, reading: Reading) {
   prove every other in @backlog.short {
     if (old self).strands_nothing() { @lacks_neighbors(other) }
   } by {
-    prove @is_affected(other, subject) == recorded.is_affected(other, subject)
+    prove @has_reported_near(other, subject) == recorded.has_reported_near(other, subject)
     prove @lacks_neighbors(other) == recorded.lacks_neighbors(other)
     prove @is_scheduled(other) or recorded.backlog.short.has(other)
   }
 
-  prove if (old self).rechecks_exclusions() { overlooks_no_more(old self, self) } by {
+  prove if (old self).accounts_for_bundles() { overlooks_no_more(old self, self) } by {
     overlooks_only_source(old self, self, subject)
   }
 }

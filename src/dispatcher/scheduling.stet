@@ -6,10 +6,10 @@ part of dispatcher
 fn Dispatcher.spread_news(edit self, source: StationHour, is_correction: Bool) {
   claim only_schedules(old self, self) and source.station < @stations.all.size
   claim every other: StationHour {
-    if @is_affected(other, source) { @is_scheduled(other) }
+    if @has_reported_near(other, source) { @is_scheduled(other) }
   }
 
-  claim @has_told_of(source)
+  claim @rechecks_all_that_lack(source)
   claim every id, bundle in @archive.bundles {
     if is_correction and @is_standing(id, bundle) and has_neighbor(bundle, source) {
       @is_scheduled(bundle.subject)
@@ -21,7 +21,7 @@ fn Dispatcher.spread_news(edit self, source: StationHour, is_correction: Bool) {
     if bundle.subject.hour == source.hour
         and @is_standing(id, bundle)
         and @lacks_reading(id, bundle, source.station) {
-      @is_affected(bundle.subject, source) or @is_outdated(id, bundle, source)
+      @has_reported_near(bundle.subject, source) or @uses_or_reaches(id, bundle, source)
     }
   } by {
     center = @stations.all[bundle.subject.station].place
@@ -37,7 +37,7 @@ fn Dispatcher.spread_news(edit self, source: StationHour, is_correction: Bool) {
 fn Dispatcher.schedule_near(edit self, source: StationHour) {
   claim only_schedules(old self, self) and source.station < @stations.all.size
   claim every other: StationHour {
-    if @is_affected(other, source) {
+    if @has_reported_near(other, source) {
       @is_scheduled(other)
     } else {
       is_in_place(old self, self, other)
@@ -53,25 +53,26 @@ fn Dispatcher.schedule_near(edit self, source: StationHour) {
     }
 
     invariant every other: StationHour {
-      (old self).is_affected(other, source) or is_in_place(old self, self, other)
+      (old self).has_reported_near(other, source) or is_in_place(old self, self, other)
     }
 
     @schedule(StationHour { ..source, station: near.station })
   }
 
   prove every other: StationHour {
-    if (old self).is_affected(other, source) { @is_scheduled(other) }
+    if (old self).has_reported_near(other, source) { @is_scheduled(other) }
   } by {
     prove any near in found { other == StationHour { ..source, station: near.station } }
   }
 }
 
-// Schedules each station-hour whose newest bundle has `source` as a neighbor, or whose radius
-// reaches it if it isn't excluded. This is for those that aren't among today's neighbors.
+// Schedules each station-hour whose newest bundle has `source` as a neighbor, whether or not it's
+// within today's radius. An exclusion relies on that for all of its rechecks. Unless `source` is
+// excluded, it also schedules those whose newest bundle has a wider radius that reaches it.
 fn Dispatcher.recheck_outdated_by(edit self, source: StationHour) {
   claim only_schedules(old self, self)
   claim every id, bundle in @archive.bundles {
-    if @is_standing(id, bundle) and @is_outdated(id, bundle, source) {
+    if @is_standing(id, bundle) and @uses_or_reaches(id, bundle, source) {
       @is_scheduled(bundle.subject)
     }
   }
@@ -82,7 +83,7 @@ fn Dispatcher.recheck_outdated_by(edit self, source: StationHour) {
     invariant every done, bundle in @archive.bundles {
       if bundle.subject.station < id
           and @is_standing(done, bundle)
-          and @is_outdated(done, bundle, source) {
+          and @uses_or_reaches(done, bundle, source) {
         @is_scheduled(bundle.subject)
       }
     }

@@ -19,7 +19,7 @@ spec fn Dispatcher.lacks_neighbors(self, subject: StationHour) -> Bool {
 }
 
 // Whether `other` has reported within the radius of `subject` for the same hour, excluded or not.
-spec fn Dispatcher.is_affected(self, other: StationHour, subject: StationHour) -> Bool {
+spec fn Dispatcher.has_reported_near(self, other: StationHour, subject: StationHour) -> Bool {
   other.hour == subject.hour
     and @hours.get(subject.hour) is some(readings)
     and neighbors.counts(
@@ -35,6 +35,22 @@ spec fn Dispatcher.are_within(self, center: StationId, other: StationId, radius:
 }
 
 // ## Bundles
+
+// The second of these only stays true because of the first, so they're claimed together.
+spec fn Dispatcher.accounts_for_bundles(self) -> Bool {
+  @keeps_readings_of_bundles() and @rechecks_exclusions()
+}
+
+// Each station-hour that's in a bundle, as its subject or as a neighbor, still has a reading.
+spec fn Dispatcher.keeps_readings_of_bundles(self) -> Bool {
+  every _, bundle in @archive.bundles {
+    bundle.subject.station < @stations.all.size
+      and @reading_of(bundle.subject) is not none
+      and every neighbor in bundle.neighbors {
+        @reading_of(StationHour { ..bundle.subject, station: neighbor.station }) is not none
+      }
+  }
+}
 
 // **Real neighbors.** The bundle follows today's rules, and its readings are the latest that were
 // reported for its hour. It has each neighbor that has reported and isn't excluded, once.
@@ -194,7 +210,7 @@ spec fn Dispatcher.lacks_reading(self, id: BundleId, bundle: Bundle, station: St
 }
 
 // Each newest bundle that lacks that reading has a recheck pending.
-spec fn Dispatcher.has_told_of(self, source: StationHour) -> Bool {
+spec fn Dispatcher.rechecks_all_that_lack(self, source: StationHour) -> Bool {
   every id, bundle in @archive.bundles {
     if bundle.subject.hour == source.hour
         and @is_standing(id, bundle)
@@ -204,8 +220,14 @@ spec fn Dispatcher.has_told_of(self, source: StationHour) -> Bool {
   }
 }
 
-// Whether `recheck_outdated_by` has to schedule a bundle's station-hour.
-spec fn Dispatcher.is_outdated(self, id: BundleId, bundle: Bundle, source: StationHour) -> Bool {
+// Whether a bundle has `source` as a neighbor, or lacks it though its own radius, which is wider
+// than today's, reaches it.
+spec fn Dispatcher.uses_or_reaches(
+  self,
+  id: BundleId,
+  bundle: Bundle,
+  source: StationHour,
+) -> Bool {
   has_neighbor(bundle, source)
     or (bundle.subject.hour == source.hour
       and @archive.inherited.radius_of(id, bundle) > @rules.radius
@@ -225,18 +247,12 @@ spec fn Dispatcher.follows_reject_list(self) -> Bool {
   }
 }
 
-// A bundle only has readings that are still kept. If a neighbor's is excluded, the bundle has been
-// superseded or is in the backlog for a recheck.
+// A bundle that has an excluded neighbor has been superseded, or is in the backlog for a recheck.
 spec fn Dispatcher.rechecks_exclusions(self) -> Bool {
   every id, bundle in @archive.bundles {
-    bundle.subject.station < @stations.all.size
-      and @reading_of(bundle.subject) is not none
-      and (every neighbor in bundle.neighbors {
-        @reading_of(StationHour { ..bundle.subject, station: neighbor.station }) is not none
-      })
-      and if @archive.is_newest(id, bundle) and @has_excluded_neighbor(bundle) {
-        @backlog.has(bundle.subject)
-      }
+    if @archive.is_newest(id, bundle) and @has_excluded_neighbor(bundle) {
+      @backlog.has(bundle.subject)
+    }
   }
 }
 
@@ -272,7 +288,7 @@ spec fn has_caught_up(
   identical(after, Dispatcher { ..before, backlog: after.backlog, excluded: after.excluded })
     and only_adds_work(before, after)
     and (if before.strands_nothing() { after.strands_nothing() })
-    and (if before.rechecks_exclusions() { after.rechecks_exclusions() })
+    and (if before.accounts_for_bundles() { after.accounts_for_bundles() })
     and every subject: StationHour {
       spec is_done = subject.station == station and hours.has(subject.hour)
       after.is_excluded(subject) == if is_done { is_excluded } else { before.is_excluded(subject) }

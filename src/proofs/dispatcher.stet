@@ -20,9 +20,9 @@ proof fn helps_only_neighbors(
   require after.reading_of(other) is not none or after.is_excluded(subject)
 
   claim after.lacks_neighbors(other)
-    or (after.is_affected(other, subject) and not after.is_excluded(subject))
+    or (after.has_reported_near(other, subject) and not after.is_excluded(subject))
 
-  if after.is_affected(other, subject) and not after.is_excluded(subject) { return }
+  if after.has_reported_near(other, subject) and not after.is_excluded(subject) { return }
   network = after.stations.all
   radius = after.rules.radius
   if other.station < network.size and subject.station < network.size {
@@ -77,7 +77,7 @@ proof fn same_hour_same_count(before: Dispatcher, after: Dispatcher, subject: St
 
 // A change needs no new recheck if it leaves alone all that bears on the bundles that it keeps.
 proof fn keeps_rechecks(before: Dispatcher, after: Dispatcher) {
-  require before.rechecks_exclusions() and identical(after.stations, before.stations)
+  require before.accounts_for_bundles() and identical(after.stations, before.stations)
   require every id, bundle in after.archive.bundles { before.archive.bundles.get(id) == bundle }
   require every id, bundle in before.archive.bundles {
     after.archive.bundles.get(id) == bundle or not after.archive.has_released(bundle.subject)
@@ -96,7 +96,7 @@ proof fn keeps_rechecks(before: Dispatcher, after: Dispatcher) {
     }
   }
 
-  claim after.rechecks_exclusions()
+  claim after.accounts_for_bundles()
 
   prove every id, bundle in after.archive.bundles {
     if after.archive.is_newest(id, bundle) { before.archive.is_newest(id, bundle) }
@@ -110,14 +110,14 @@ proof fn keeps_rechecks(before: Dispatcher, after: Dispatcher) {
 // A change to one reading can only leave that one overlooked.
 proof fn overlooks_only_source(before: Dispatcher, after: Dispatcher, source: StationHour) {
   require identical(after.stations, before.stations) and identical(after.archive, before.archive)
-  require before.rechecks_exclusions() and only_adds_work(before, after)
+  require before.accounts_for_bundles() and only_adds_work(before, after)
   require every each: StationHour {
     each == source
       or (after.reading_of(each) == before.reading_of(each)
         and after.is_excluded(each) == before.is_excluded(each))
   }
 
-  require after.is_excluded(source) or after.has_told_of(source)
+  require after.is_excluded(source) or after.rechecks_all_that_lack(source)
 
   claim overlooks_no_more(before, after)
 }
