@@ -10,9 +10,10 @@ pub type BundleId = distinct Int  // They count from 1, in the order of release.
 pub type Flag = good | suspect | bad
 pub Flag is Bytes
 
-// What a station was called until a rename, which came after `last_bundle` was released.
-pub data PastName { name: Name, last_bundle: BundleId }
-pub PastName is Bytes
+// What bundles up to `last_bundle` call a station that was renamed after it. Unlike the former
+// names in stations.stet, which reserve a name, these only serve to word old bundles.
+pub data NameInBundles { name: Name, last_bundle: BundleId }
+pub NameInBundles is Bytes
 
 // The bundles up to `last_bundle` are from a build whose rechecks went by the radius of the day.
 // They all count as released under `radius`, which is the one that their data last ran with.
@@ -26,7 +27,7 @@ pub type Archive {
   by_subject: Map<StationHour, List<BundleId>> = Map(),
   pub readonly inherited: Inherited = Inherited { last_bundle: 0, radius: 0 },
   widest: Map<Hour, Distance> = Map(),  // Of the radii that each hour's bundles have or count as.
-  pub readonly past_names: Map<StationId, List<PastName>> = Map(),  // Oldest first.
+  pub readonly names_in_bundles: Map<StationId, List<NameInBundles>> = Map(),  // Oldest first.
 }
   claim every id, _ in @bundles { id <= @last_id }
   claim @inherited.last_bundle <= @last_id
@@ -47,8 +48,9 @@ pub type Archive {
     @widest.get(bundle.subject.hour) is some(radius) and @inherited.radius_of(id, bundle) <= radius
   }
 
-  // A station's past names are in order, and none is for a bundle that's still to come.
-  claim every _, names in @past_names {
+  // The names that are kept for a station are in order, and none is for a bundle that's still to
+  // come.
+  claim every _, names in @names_in_bundles {
     every j in 0..names.size {
       names[j].last_bundle <= @last_id
         and every i in 0..j { names[i].last_bundle < names[j].last_bundle }
@@ -147,7 +149,7 @@ pub fn Archive.set_flag(edit self, id: BundleId, flag: Flag) {
 
 // Has the bundles so far go on calling a station `name`, which it's giving up.
 pub fn Archive.keep_name(edit self, station: StationId, name: Name) {
-  claim identical(self, Archive { ..old self, past_names: @past_names })
+  claim identical(self, Archive { ..old self, names_in_bundles: @names_in_bundles })
   claim every id: BundleId {
     every other: StationId {
       spec earlier = (old self).name_kept(id, other)
@@ -160,30 +162,30 @@ pub fn Archive.keep_name(edit self, station: StationId, name: Name) {
   }
 
   // A name that came and went between two releases is in no bundle.
-  if @past_names.get(station)?.last()?.last_bundle == @last_id { return }
-  @restore_name(station, PastName { name, last_bundle: @last_id })
+  if @names_in_bundles.get(station)?.last()?.last_bundle == @last_id { return }
+  @restore_name(station, NameInBundles { name, last_bundle: @last_id })
 }
 
-pub fn Archive.restore_name(edit self, station: StationId, past: PastName) {
-  require past.last_bundle <= @last_id
-  require @past_names.get(station)?.last() is not some(newest)
-    or newest.last_bundle < past.last_bundle
+pub fn Archive.restore_name(edit self, station: StationId, kept: NameInBundles) {
+  require kept.last_bundle <= @last_id
+  require @names_in_bundles.get(station)?.last() is not some(newest)
+    or newest.last_bundle < kept.last_bundle
 
-  @past_names.get_or_insert(station, []).push(past)
+  @names_in_bundles.get_or_insert(station, []).push(kept)
 }
 
 // What a station was called when a bundle was released, if it has been renamed since.
-pub fn Archive.past_name(self, id: BundleId, station: StationId) -> read Name? {
+pub fn Archive.name_at_release(self, id: BundleId, station: StationId) -> read Name? {
   claim result == @name_kept(id, station)
 
-  names = try @past_names.get(station)
-  names.get(names.partition_point(past => past.last_bundle < id))?.name
+  names = try @names_in_bundles.get(station)
+  names.get(names.partition_point(kept => kept.last_bundle < id))?.name
 }
 
 // The first name that the station gave up after that bundle was released.
 pub spec fn Archive.name_kept(self, id: BundleId, station: StationId) -> Name? {
-  names = try @past_names.get(station)
-  names[try names.find_where(past => id <= past.last_bundle)].name
+  names = try @names_in_bundles.get(station)
+  names[try names.find_where(kept => id <= kept.last_bundle)].name
 }
 
 // The newest of a station-hour's bundles that has a flag.

@@ -6,7 +6,7 @@ part dispatcher/forgetting, dispatcher/snapshots, dispatcher/terms, proofs/dispa
 
 import bytes { Bytes }
 import server/state_machine
-import ./archive { Archive, BundleId, Flag, Inherited, PastName }
+import ./archive { Archive, BundleId, Flag, Inherited, NameInBundles }
 import ./backlog { Backlog }
 import ./bundles { Bundle, Rules, StationHour }
 import ./leases { Leases }

@@ -571,5 +571,5 @@ test "renaming back and forth takes no more room, unless bundles are released in
   var real = Dispatcher(rules_for(1, 1, 0))
   real.add_station(station_at(0, 0))
   for turn in 0..100 { real.rename(name_for(turn % 2), name_for(1 - turn % 2)) }
-  expect real.stations.former_names.size == 1 and real.archive.past_names[0].size == 1
+  expect real.stations.former_names.size == 1 and real.archive.names_in_bundles[0].size == 1
 }

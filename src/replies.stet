@@ -62,7 +62,7 @@ pub fn bundle(released: Archive, network: Stations, id: BundleId) -> Text {
 fn name_in(released: Archive, network: Stations, id: BundleId, station: StationId) -> Str {
   claim result == (released.name_kept(id, station) else network.all[station].name)
 
-  released.past_name(id, station) else network.name_of(station)
+  released.name_at_release(id, station) else network.name_of(station)
 }
 
 // The reading comes from the bundle that was flagged, since a later correction hasn't been checked.

@@ -16,10 +16,10 @@ pub type Row =
   | span(station: StationId, span: Span)
   | excluded(hour: Hour, stations: Excluded)
   | former_name(station: StationId, name: Name)
-  | past_name(station: StationId, past: PastName)
+  | name_in_bundles(station: StationId, kept: NameInBundles)
   | inherited(Inherited)
 
-pub Row is Bytes
+pub Row is Bytes { name_in_bundles as "past_name" }
 
 pub Dispatcher is state_machine.InRows {
   Row = Row
@@ -43,8 +43,8 @@ pub Dispatcher is state_machine.InRows {
     }
 
     for name, station in @stations.former_names { save(:former_name(station, name)) }
-    for station, names in @archive.past_names {
-      for past in names { save(:past_name(station, past)) }
+    for station, names in @archive.names_in_bundles {
+      for kept in names { save(:name_in_bundles(station, kept)) }
     }
   }
 
@@ -70,7 +70,7 @@ pub Dispatcher is state_machine.InRows {
       :span(station, span) => @reject_list.add(station, span)
       :excluded(hour, excluded) => @excluded[hour] = excluded
       :former_name(station, name) => @stations.restore_former_name(station, name)
-      :past_name(station, past) => @archive.restore_name(station, past)
+      :name_in_bundles(station, kept) => @archive.restore_name(station, kept)
     }
   }
 }
