@@ -26,12 +26,8 @@ pub fn Dispatcher.forget_before(edit self, limit: Hour) {
   }
 
   finished = @finished_before(limit)
-  @first_open_hour = max(@first_open_hour, limit)
-  @reject_list.forget_before(limit)
-  @hours.retain((hour, _) => not finished.has(hour))
-  @excluded.retain((hour, _) => not finished.has(hour))
   @backlog.forget(finished)
-  @archive.forget(finished)
+  close_hours(edit self, limit, deleted: finished)
   prove every subject: StationHour {
     if finished.has(subject.hour) {
       @reading_of(subject) is none and not @backlog.has(subject)
@@ -41,19 +37,7 @@ pub fn Dispatcher.forget_before(edit self, limit: Hour) {
     }
   }
 
-  prove every subject in @backlog.short {
-    if (old self).lacks_neighbors(subject) { @lacks_neighbors(subject) }
-  } by {
-    same_hour_same_count(old self, self, subject)
-  }
-
-  prove if (old self).accounts_for_bundles() { @accounts_for_bundles() } by {
-    keeps_rechecks(old self, self)
-  }
-
-  prove if (old self).leases_are_right() { @leases_are_right() } by {
-    prove every id, _ in @archive.bundles { @archive.flags.has(id) == (old @archive).flags.has(id) }
-  }
+  proof deleting_hours_spoils_no_others(old self, self, finished)
 }
 
 // The hours before `limit` that have no work for a worker.
@@ -67,7 +51,7 @@ fn Dispatcher.finished_before(self, limit: Hour) -> Set<Hour> {
     if @backlog.is_queued(subject) { not result.has(subject.hour) }
   }
 
-  var finished = Set.of(@hours.keys().filter(hour => hour < limit))
+  var finished = @hours_before(limit)
   for at, subject in @backlog.queue {
     invariant every hour in finished { hour < limit }
     invariant every done in 0..at { not finished.has(@backlog.queue[done].hour) }
@@ -117,13 +101,14 @@ pub fn Dispatcher.drop_before(edit self, limit: Hour) {
         and @leases.overdue.has(id) == (old @leases).overdue.has(id))
   }
 
-  var with_bundles = Set<Hour>()
+  var dropped = @hours_before(limit)
   for id, bundle in @archive.bundles {
     invariant identical(self, Dispatcher { ..old self, leases: @leases })
-    invariant every hour in with_bundles { hour < limit }
+    invariant every hour in dropped { hour < limit }
+    invariant every hour, _ in @hours { hour >= limit or dropped.has(hour) }
     invariant every other, done in @archive.bundles {
       if done.subject.hour < limit and not _rest.has(other) {
-        with_bundles.has(done.subject.hour) and not @leases.has(other)
+        dropped.has(done.subject.hour) and not @leases.has(other)
       }
     }
 
@@ -134,29 +119,28 @@ pub fn Dispatcher.drop_before(edit self, limit: Hour) {
     }
 
     if bundle.subject.hour >= limit { continue }
-    with_bundles.add(bundle.subject.hour)
+    dropped.add(bundle.subject.hour)
     @leases.end(id)
   }
 
-  @first_open_hour = max(@first_open_hour, limit)
-  @reject_list.forget_before(limit)
-  @hours.retain((hour, _) => hour >= limit)
-  @excluded.retain((hour, _) => hour >= limit)
   @backlog.drop_before(limit)
-  @archive.forget(with_bundles)
-  prove every subject in @backlog.short {
-    if (old self).lacks_neighbors(subject) { @lacks_neighbors(subject) }
-  } by {
-    same_hour_same_count(old self, self, subject)
-  }
+  close_hours(edit self, limit, deleted: dropped)
+  proof deleting_hours_spoils_no_others(old self, self, dropped)
+}
 
-  prove if (old self).accounts_for_bundles() { @accounts_for_bundles() } by {
-    keeps_rechecks(old self, self)
-  }
+fn Dispatcher.hours_before(self, limit: Hour) -> Set<Hour> {
+  Set.of(@hours.keys().filter(hour => hour < limit))
+}
 
-  prove if (old self).leases_are_right() { @leases_are_right() } by {
-    prove every id, _ in @archive.bundles { @archive.flags.has(id) == (old @archive).flags.has(id) }
-  }
+// Closes the hours before `limit` to reports, and deletes the readings and bundles of those in
+// `deleted`, whose work has to be gone already. It isn't a method, since it begins partway through
+// a command, where the claims about every method don't hold.
+fn close_hours(edit state: Dispatcher, limit: Hour, deleted: Set<Hour>) {
+  state.first_open_hour = max(state.first_open_hour, limit)
+  state.reject_list.forget_before(limit)
+  state.hours.retain((hour, _) => not deleted.has(hour))
+  state.excluded.retain((hour, _) => not deleted.has(hour))
+  state.archive.forget(deleted)
 }
 
 // How many of the hours before `limit` would be kept by `forget_before`, once `rules` were set.

@@ -53,6 +53,13 @@ fn Dispatcher.release(edit self) -> BundleId? {
         }
       }
 
+      prove if (old self).keeps_readings_of_bundles() { @keeps_readings_of_bundles() }
+      prove if (old self).rechecks_exclusions() { @rechecks_exclusions() } by {
+        prove every other: StationHour {
+          other == subject or @backlog.has(other) == (old @backlog).has(other)
+        }
+      }
+
       return id
     }
 

@@ -107,6 +107,56 @@ proof fn keeps_rechecks(before: Dispatcher, after: Dispatcher) {
   }
 }
 
+// Deleting whole hours leaves the counts, the rechecks and the leases of the others right.
+proof fn deleting_hours_spoils_no_others(
+  before: Dispatcher,
+  after: Dispatcher,
+  deleted: Set<Hour>,
+) {
+  require identical(after.stations, before.stations) and after.rules == before.rules
+  require every hour: Hour {
+    deleted.has(hour)
+      or (identical(after.hours.get(hour), before.hours.get(hour))
+        and identical(after.excluded.get(hour), before.excluded.get(hour)))
+  }
+
+  require every subject in after.backlog.short { not deleted.has(subject.hour) }
+  require every _, bundle in after.archive.bundles {
+    if before.backlog.has(bundle.subject) { after.backlog.has(bundle.subject) }
+  }
+
+  require every id, bundle in after.archive.bundles {
+    before.archive.bundles.get(id) == bundle and not deleted.has(bundle.subject.hour)
+  }
+
+  require every id, bundle in before.archive.bundles {
+    deleted.has(bundle.subject.hour)
+      or (after.archive.bundles.get(id) == bundle
+        and after.archive.flags.get(id) == before.archive.flags.get(id))
+  }
+
+  require if before.leases_are_right() {
+    every id: BundleId {
+      after.leases.has(id) == (before.leases.has(id) and after.archive.bundles.has(id))
+    }
+  }
+
+  claim every subject in after.backlog.short {
+    if before.lacks_neighbors(subject) { after.lacks_neighbors(subject) }
+  }
+
+  claim if before.accounts_for_bundles() { after.accounts_for_bundles() }
+  claim if before.leases_are_right() { after.leases_are_right() }
+
+  prove every subject in after.backlog.short {
+    if before.lacks_neighbors(subject) { after.lacks_neighbors(subject) }
+  } by {
+    same_hour_same_count(before, after, subject)
+  }
+
+  if before.accounts_for_bundles() { keeps_rechecks(before, after) }
+}
+
 // A change to one reading can only leave that one overlooked.
 proof fn overlooks_only_source(before: Dispatcher, after: Dispatcher, source: StationHour) {
   require identical(after.stations, before.stations) and identical(after.archive, before.archive)
