@@ -1,10 +1,30 @@
-// What a start does with its options, and in what order. The other scenes are in scenes/, by topic.
+// README.md's example, and what a start does with its options. The other scenes are in scenes/.
 import server/scenarios { checkpoint, close, listen_at, send_sigterm }
 import ./scenes/helpers {
   ask, expect_status, one_neighbor, report, send, start_with, take_next, with_server,
 }
 
 with scenarios
+
+test "the example in README.md publishes a reading" {
+  with_server(() => {
+    start_with(["--min-neighbors", "2"])
+    send(["STATION ash 50 0", "STATION birch 50.1 0", "STATION cedar 49.8 0"])
+    report(["birch 10", "cedar 13", "ash 25.5"])
+    expect ask("NEXT 30") == """
+      BUNDLE 1 ash T09 check=1 reading=25.50 estimate=11.00 tolerance=5.00 strays=yes neighbors=2
+      birch reading=10.00 meters=11120 weight=0.666656675
+      cedar reading=13.00 meters=22239 weight=0.333343325
+      """
+
+    expect ask("FLAG 1 good") == "ERR strays"
+    send(["FLAG 1 bad"])
+    expect ask("PUBLISHED ash T09") == "OK reading=25.50 flag=bad bundle=1 recheck=no"
+    expect_status("short=0 ready=2 lent=0")
+  })
+}
+
+// ## Starts
 
 // T09 has had its first checks, in bundles 1 and 2, and both of its rechecks are queued.
 fn with_queued_rechecks(scene: fn()) {
