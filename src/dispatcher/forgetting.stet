@@ -26,8 +26,9 @@ pub fn Dispatcher.forget_before(edit self, limit: Hour) {
   }
 
   finished = @finished_before(limit)
+  close_hours(edit self, limit, is_kept: hour => not finished.has(hour))
   @backlog.forget(finished)
-  close_hours(edit self, limit, deleted: finished)
+  @archive.forget(finished)
   prove every subject: StationHour {
     if finished.has(subject.hour) {
       @reading_of(subject) is none and not @backlog.has(subject)
@@ -37,7 +38,7 @@ pub fn Dispatcher.forget_before(edit self, limit: Hour) {
     }
   }
 
-  proof deleting_hours_spoils_no_others(old self, self, finished)
+  proof deleting_hours_spoils_no_others(old self, self)
 }
 
 // The hours before `limit` that have no work for a worker.
@@ -51,7 +52,7 @@ fn Dispatcher.finished_before(self, limit: Hour) -> Set<Hour> {
     if @backlog.is_queued(subject) { not result.has(subject.hour) }
   }
 
-  var finished = @hours_before(limit)
+  var finished = Set.of(@hours.keys().filter(hour => hour < limit))
   for at, subject in @backlog.queue {
     invariant every hour in finished { hour < limit }
     invariant every done in 0..at { not finished.has(@backlog.queue[done].hour) }
@@ -101,14 +102,13 @@ pub fn Dispatcher.drop_before(edit self, limit: Hour) {
         and @leases.overdue.has(id) == (old @leases).overdue.has(id))
   }
 
-  var dropped = @hours_before(limit)
+  var with_bundles = Set<Hour>()
   for id, bundle in @archive.bundles {
     invariant identical(self, Dispatcher { ..old self, leases: @leases })
-    invariant every hour in dropped { hour < limit }
-    invariant every hour, _ in @hours { hour >= limit or dropped.has(hour) }
+    invariant every hour in with_bundles { hour < limit }
     invariant every other, done in @archive.bundles {
       if done.subject.hour < limit and not _rest.has(other) {
-        dropped.has(done.subject.hour) and not @leases.has(other)
+        with_bundles.has(done.subject.hour) and not @leases.has(other)
       }
     }
 
@@ -119,28 +119,24 @@ pub fn Dispatcher.drop_before(edit self, limit: Hour) {
     }
 
     if bundle.subject.hour >= limit { continue }
-    dropped.add(bundle.subject.hour)
+    with_bundles.add(bundle.subject.hour)
     @leases.end(id)
   }
 
+  close_hours(edit self, limit, is_kept: hour => hour >= limit)
   @backlog.drop_before(limit)
-  close_hours(edit self, limit, deleted: dropped)
-  proof deleting_hours_spoils_no_others(old self, self, dropped)
+  @archive.forget(with_bundles)
+  proof deleting_hours_spoils_no_others(old self, self)
 }
 
-fn Dispatcher.hours_before(self, limit: Hour) -> Set<Hour> {
-  Set.of(@hours.keys().filter(hour => hour < limit))
-}
-
-// Closes the hours before `limit` to reports, and deletes the readings and bundles of those in
-// `deleted`, whose work has to be gone already. It isn't a method, since it begins partway through
-// a command, where the claims about every method don't hold.
-fn close_hours(edit state: Dispatcher, limit: Hour, deleted: Set<Hour>) {
+// Closes the hours before `limit` to reports, and deletes the readings of those that aren't kept.
+// It isn't a method, since it runs partway through a command, where the claims about every method
+// don't hold.
+fn close_hours(edit state: Dispatcher, limit: Hour, is_kept: fn(Hour) -> Bool) {
   state.first_open_hour = max(state.first_open_hour, limit)
   state.reject_list.forget_before(limit)
-  state.hours.retain((hour, _) => not deleted.has(hour))
-  state.excluded.retain((hour, _) => not deleted.has(hour))
-  state.archive.forget(deleted)
+  state.hours.retain((hour, _) => is_kept(hour))
+  state.excluded.retain((hour, _) => is_kept(hour))
 }
 
 // How many of the hours before `limit` would be kept by `forget_before`, once `rules` were set.

@@ -34,6 +34,12 @@ spec fn Dispatcher.are_within(self, center: StationId, other: StationId, radius:
       is not none
 }
 
+// An hour's readings are as they were, and so is which of them are excluded.
+spec fn keeps_hour(before: Dispatcher, after: Dispatcher, hour: Hour) -> Bool {
+  identical(after.hours.get(hour), before.hours.get(hour))
+    and identical(after.excluded.get(hour), before.excluded.get(hour))
+}
+
 // ## Bundles
 
 // The second of these only stays true because of the first, so they're claimed together.

@@ -69,8 +69,7 @@ proof fn new_station_helps_nobody(before: Dispatcher, after: Dispatcher, subject
 // A count only depends on its own hour.
 proof fn same_hour_same_count(before: Dispatcher, after: Dispatcher, subject: StationHour) {
   require identical(after.stations, before.stations) and after.rules == before.rules
-  require identical(after.hours.get(subject.hour), before.hours.get(subject.hour))
-  require identical(after.excluded.get(subject.hour), before.excluded.get(subject.hour))
+  require keeps_hour(before, after, subject.hour)
 
   claim after.lacks_neighbors(subject) == before.lacks_neighbors(subject)
 }
@@ -108,31 +107,18 @@ proof fn keeps_rechecks(before: Dispatcher, after: Dispatcher) {
 }
 
 // Deleting whole hours leaves the counts, the rechecks and the leases of the others right.
-proof fn deleting_hours_spoils_no_others(
-  before: Dispatcher,
-  after: Dispatcher,
-  deleted: Set<Hour>,
-) {
+proof fn deleting_hours_spoils_no_others(before: Dispatcher, after: Dispatcher) {
   require identical(after.stations, before.stations) and after.rules == before.rules
-  require every hour: Hour {
-    deleted.has(hour)
-      or (identical(after.hours.get(hour), before.hours.get(hour))
-        and identical(after.excluded.get(hour), before.excluded.get(hour)))
-  }
-
-  require every subject in after.backlog.short { not deleted.has(subject.hour) }
-  require every _, bundle in after.archive.bundles {
-    if before.backlog.has(bundle.subject) { after.backlog.has(bundle.subject) }
-  }
-
+  require every subject in after.backlog.short { keeps_hour(before, after, subject.hour) }
   require every id, bundle in after.archive.bundles {
-    before.archive.bundles.get(id) == bundle and not deleted.has(bundle.subject.hour)
+    before.archive.bundles.get(id) == bundle
+      and after.archive.flags.has(id) == before.archive.flags.has(id)
+      and keeps_hour(before, after, bundle.subject.hour)
+      and if before.backlog.has(bundle.subject) { after.backlog.has(bundle.subject) }
   }
 
   require every id, bundle in before.archive.bundles {
-    deleted.has(bundle.subject.hour)
-      or (after.archive.bundles.get(id) == bundle
-        and after.archive.flags.get(id) == before.archive.flags.get(id))
+    after.archive.bundles.get(id) == bundle or not after.archive.has_released(bundle.subject)
   }
 
   require if before.leases_are_right() {
