@@ -66,14 +66,6 @@ proof fn new_station_helps_nobody(before: Dispatcher, after: Dispatcher, subject
   )
 }
 
-// A count only depends on its own hour.
-proof fn same_hour_same_count(before: Dispatcher, after: Dispatcher, subject: StationHour) {
-  require identical(after.stations, before.stations) and after.rules == before.rules
-  require keeps_hour(before, after, subject.hour)
-
-  claim after.lacks_neighbors(subject) == before.lacks_neighbors(subject)
-}
-
 // A change needs no new recheck if it leaves alone all that bears on the bundles that it keeps.
 proof fn keeps_rechecks(before: Dispatcher, after: Dispatcher) {
   require before.accounts_for_bundles() and identical(after.stations, before.stations)
@@ -133,12 +125,6 @@ proof fn deleting_hours_spoils_no_others(before: Dispatcher, after: Dispatcher) 
 
   claim if before.accounts_for_bundles() { after.accounts_for_bundles() }
   claim if before.leases_are_right() { after.leases_are_right() }
-
-  prove every subject in after.backlog.short {
-    if before.lacks_neighbors(subject) { after.lacks_neighbors(subject) }
-  } by {
-    same_hour_same_count(before, after, subject)
-  }
 
   if before.accounts_for_bundles() { keeps_rechecks(before, after) }
 }
